@@ -1,0 +1,33 @@
+// What the library's tests share.
+import time { Date }
+import ./rules { Rule, Rules }
+
+// Returns the date that's `number` days after the one on which the tests' objects are found.
+pub fn day(number: Int) -> Date {
+  Date { year: 2026, month: 4, day: 1 }.plus_days(number) else panic("tests stay in the calendar")
+}
+
+pub fn sample_rules() -> Rules {
+  ordinary = Rule {
+    personal_information: false,
+    to_central_within: :days(2),
+    owner_period: :days(10),
+    finder_period: :days(5),
+    disposal_route: "sale",
+  }
+
+  Rules {
+    stations: ["Shibuya", "Meguro"],
+    categories: Map.of_pairs([
+      ("bag", ordinary),
+      ("book", ordinary),
+      ("wallet", Rule { ..ordinary, to_police_within: :days(4) }),
+      // This keeps the finder's period, which personal information has to override.
+      ("diary", Rule { ..ordinary, personal_information: true, disposal_route: "shredding" }),
+      (
+        "food",
+        Rule { personal_information: false, owner_period: :days(1), disposal_route: "waste" },
+      ),
+    ]),
+  }
+}

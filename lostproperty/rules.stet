@@ -1,0 +1,42 @@
+// What the railway supplies: its stations, and the rule for each category of object.
+import json { Json }
+import time { Date }
+import unicode
+import ./period { Period }
+
+pub type Name = Text where not unicode.trim(it).is_empty(), "can't be blank"
+
+type FinderPeriod = Period
+  where it != :days(0) and it != :months(0), "can't be zero. Leave it out if finders have no right"
+
+// The finder's period follows the owner's. The others all run from the day of the find.
+pub data Rule {
+  personal_information: Bool,
+  to_central_within: Period? = none,
+  to_police_within: Period? = none,
+  owner_period: Period,
+  finder_period: FinderPeriod? = none,
+  disposal_route: Name,
+}
+
+pub data Rules { stations: List<Name>, categories: Map<Name, Rule> }
+  where not stations.has("central") and not stations.has("police"),
+    "a station can't be called central or police"
+
+pub Rules is Json
+
+// An unknown name fails, since a misspelled "to_police_within" would keep wallets from the police.
+pub fn Rules.from_json(source: [u8]) -> Rules fails json.Error { json.decode_strict<Rules>(source) }
+
+// The last day of each of a rule's periods, for one object.
+pub data Deadlines { central: Date?, police: Date?, owner: Date, finder: Date? }
+
+// Returns none if a period would end after the year 9999.
+pub fn Rule.deadlines(self, found_on: Date) -> Deadlines? {
+  owner = try @owner_period.last_day_after(found_on)
+  var deadlines = Deadlines { central: none, police: none, owner, finder: none }
+  if @to_central_within is some(period) { deadlines.central = try period.last_day_after(found_on) }
+  if @to_police_within is some(period) { deadlines.police = try period.last_day_after(found_on) }
+  if @finder_period is some(period) { deadlines.finder = try period.last_day_after(owner) }
+  deadlines
+}
