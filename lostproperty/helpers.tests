@@ -1,6 +1,6 @@
 // What the library's tests share.
 import time { Date }
-import ./rules { Rule, Rules }
+import ./lostproperty { Intake, Label, Register, Rule, Rules, Tag }
 
 // Returns the date that's `number` days after the one on which the tests' objects are found.
 pub fn day(number: Int) -> Date {
@@ -30,4 +30,13 @@ pub fn sample_rules() -> Rules {
       ),
     ]),
   }
+}
+
+pub fn label(category: Str) -> Label { Label { category, description: "a {category}" } }
+
+pub fn empty_register() -> Register { Register.new(sample_rules()) }
+
+// Logs an object that Sato handed in at Shibuya on day 0.
+pub fn hand_in(edit register: Register, category: Str) -> Tag {
+  register.log_find(label(category), Intake { on: day(0), station: "Shibuya", finder: "Sato" })
 }

@@ -1,12 +1,71 @@
 // Follows found objects through a railway's stations, its central storage and the police.
+//
+// Make a `Register` from the railway's `Rules`, and log in it what staff do. The library reads no
+// clock and no files, so each call takes its date.
 
 pub module
 
+import time { Date }
+import ./find as finds
+import ./object as objects
 import ./period
-import ./rules
+import ./refusal
+import ./rules as railway
+import ./tag as tags
+
+pub type Serial = tags.Serial
+
+pub type Trail = objects.Trail
 
 pub type Period = period.Period
-pub type Name = rules.Name
-pub type Rule = rules.Rule
-pub type Rules = rules.Rules
-pub type Deadlines = rules.Deadlines
+pub type Name = railway.Name
+pub type Rule = railway.Rule
+pub type Rules = railway.Rules
+pub type Deadlines = railway.Deadlines
+pub type Tag = tags.Tag
+pub type Place = objects.Place
+pub type Arrival = objects.Arrival
+pub type Label = objects.Label
+pub type Object = objects.Object
+pub type Intake = finds.Intake
+pub type Find = finds.Find
+pub type Refusal = refusal.Refusal
+
+pub type Register { pub readonly rules: Rules, pub readonly finds: List<Find> }
+
+pub fn Register.new(take rules: Rules) -> Register { Register { rules, finds: [] } }
+
+// Records an object that was handed in at a station, and returns its tag.
+pub fn Register.log_find(edit self, label: Label, intake: Intake) -> Tag fails Refusal {
+  @check_place(:station(intake.station))
+  number = @finds.size + 1
+  @finds.push(Find.new(number, intake, label, @rule_for(label.category)))
+  Tag { find: number }
+}
+
+// Records that an object has gone to another place.
+pub fn Register.transfer(edit self, tag: Tag, to: Place, on: Date) fails Refusal {
+  @check_place(to)
+  @finds[@index_of(tag)].transfer(tag, to, on)
+}
+
+pub fn Register.object(self, tag: Tag) -> read Object fails Refusal { @find_of(tag).object(tag) }
+
+// Returns the find that an object belongs to.
+pub fn Register.find_of(self, tag: Tag) -> read Find fails Refusal { @finds[@index_of(tag)] }
+
+// Fails for a station that isn't in the rules.
+pub fn Register.check_place(self, place: Place) fails Refusal {
+  if place is :station(name) and not @rules.stations.has(name) { fail :unknown_station(name) }
+}
+
+fn Register.rule_for(self, category: Str) -> Rule {
+  @rules.categories.get(category) else fail Refusal.unknown_category(category)
+}
+
+fn Register.index_of(self, tag: Tag) -> Size {
+  index = tag.find - 1
+  find = @finds.get(index) else fail Refusal.unknown_tag(tag)
+  if tag.position >= find.objects.size { fail Refusal.unknown_tag(tag) }
+  index
+}
