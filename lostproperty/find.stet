@@ -1,5 +1,6 @@
 // A find is an object that was handed in, together with everything that was inside it. Only this
 // module can change one, and a method that fails has changed nothing.
+import json { Json }
 import time { Date }
 import ./object { Arrival, Label, Object, Place }
 import ./refusal { Refusal }
@@ -15,6 +16,8 @@ pub type Find {
   pub readonly objects: List<Object>,
   pub readonly last_entry_on: Date,
 }
+
+pub Find is Json
 
 internal fn Find.new(number: Serial, intake: Intake, label: Label, rule: Rule) -> Find {
   deadlines = rule.deadlines(intake.on) else fail Refusal.past_end_of_calendar

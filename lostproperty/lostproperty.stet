@@ -5,6 +5,7 @@
 
 pub module
 
+import json { Json }
 import time { Date }
 import ./find as finds
 import ./object as objects
@@ -32,6 +33,8 @@ pub type Find = finds.Find
 pub type Refusal = refusal.Refusal
 
 pub type Register { pub readonly rules: Rules, pub readonly finds: List<Find> }
+
+pub Register is Json { is_saved = true }
 
 pub fn Register.new(take rules: Rules) -> Register { Register { rules, finds: [] } }
 

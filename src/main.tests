@@ -1,0 +1,82 @@
+// These tests run the real main on a simulated machine.
+import server/scenarios {
+  CommandResult, check_all_or_nothing, check_concurrent, read_file, run_command, write_file,
+}
+import tasks
+
+const example_rules: [u8] = embed "../example-rules.json"
+
+// Runs a test on April 1, 2027, with a register whose find 1 is a school bag.
+fn with_register(scene: fn()) {
+  scenarios.run(main, autostart: false, files: [("rules.json", example_rules)], () => {
+    wait_until("2027-04-01T10:00:00+09:00")
+    expect output("init rules.json") == ""
+    expect output("found bag 'school bag' --at Shibuya --finder Sato") == "Logged as 1."
+    scene()
+  })
+}
+
+fn wait_until(timestamp: Str) {
+  moment = time.parse(timestamp) else panic("that's a timestamp")
+  expect moment > Clock.now()
+  _ = tasks.sleep(moment - Clock.now())
+}
+
+// Runs a command that has to succeed, and returns what it printed, without the last newline.
+fn output(arguments: Str) -> Text {
+  result = run_command(arguments)
+  expect result == CommandResult { stdout: result.stdout }
+  result.stdout.trim_suffix("\n")
+}
+
+fn refused(message: Str) -> CommandResult {
+  CommandResult { exit_code: 1, stderr: "lost: {message}\n" }
+}
+
+test "finds and transfers are kept from one run to the next" with scenarios {
+  with_register(() => {
+    expect output("found umbrella ビニール傘 --at 自由が丘 --on 2027-03-30") == "Logged as 2."
+    expect output("transfer 1 central") == "1  bag  school bag  at central"
+    expect output("list") == """
+      1  bag       school bag  at central
+      2  umbrella  ビニール傘  at 自由が丘
+      """
+    expect output("list --at Shibuya") == "Nothing is held."
+    expect output("show 2").contains("2027-03-30 at 自由が丘")
+    expect run_command("list --at Sibuya") == refused("the rules have no station called Sibuya")
+    expect run_command("show 3") == refused("no object has the tag 3")
+  })
+}
+
+test "an entry can't be dated after today in Japan" with scenarios {
+  with_register(() => {
+    wait_until("2027-04-01T23:59:00+09:00")
+    expect run_command("transfer 1 central --on 2027-04-02")
+      == refused("an entry can't be dated after today")
+    wait_until("2027-04-02T00:00:00+09:00")
+    _ = output("transfer 1 central --on 2027-04-02")
+  })
+}
+
+test "a register is never started afresh by mistake" with scenarios {
+  with_register(() => {
+    expect run_command("init rules.json").exit_code == 2
+    expect run_command("--register other found bag red --at Meguro")
+      == CommandResult { exit_code: 2, stderr: "lost: \"other\": no such file or folder\n" }
+
+    write_file("lost-property.json", "damaged")
+    result = run_command("found bag red --at Meguro")
+    expect result.exit_code == 2 and result.stderr.starts_with("lost: the register can't be read")
+    expect read_file("lost-property.json") == "damaged"
+  })
+}
+
+test "two commands at once act as if one ran after the other" with scenarios {
+  first = each("found bag red --at Meguro", "transfer 1 central")
+  second = each("found book blue --at Shibuya", "transfer 1 police", "list")
+  with_register(() => check_concurrent(first, second))
+}
+
+test "whatever fails, an entry is saved whole or not at all" with scenarios {
+  with_register(() => check_all_or_nothing("transfer 1 central", reads: ["show 1"]))
+}
