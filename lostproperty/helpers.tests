@@ -40,3 +40,7 @@ pub fn empty_register() -> Register { Register.new(sample_rules()) }
 pub fn hand_in(edit register: Register, category: Str) -> Tag {
   register.log_find(label(category), Intake { on: day(0), station: "Shibuya", finder: "Sato" })
 }
+
+pub fn put_in(edit register: Register, bag: Tag, category: Str) -> Tag {
+  register.log_content(bag, label(category), day(0))
+}

@@ -46,7 +46,19 @@ pub fn Register.log_find(edit self, label: Label, intake: Intake) -> Tag fails R
   Tag { find: number }
 }
 
-// Records that an object has gone to another place.
+// Records an object that's inside another, and returns its tag. If their rules differ, it's tracked
+// separately from now on, and staff have to take it out. Its `packed_in` says which.
+pub fn Register.log_content(edit self, bag: Tag, label: Label, on: Date) -> Tag fails Refusal {
+  rule = @rule_for(label.category)
+  @finds[@index_of(bag)].log_content(bag, label, rule, on)
+}
+
+// Takes an object out of its bag. What's packed in the object itself stays there.
+pub fn Register.unpack(edit self, tag: Tag, on: Date) fails Refusal {
+  @finds[@index_of(tag)].unpack(tag, on)
+}
+
+// Records that an object has gone to another place, with all that's packed in it.
 pub fn Register.transfer(edit self, tag: Tag, to: Place, on: Date) fails Refusal {
   @check_place(to)
   @finds[@index_of(tag)].transfer(tag, to, on)

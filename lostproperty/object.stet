@@ -39,7 +39,24 @@ pub data Object {
   rule: Rule,  // This is a copy, so that new rules can't shorten a right that has begun.
   deadlines: Deadlines,
   trail: Trail,
+
+  // The positions in the find of everything that this was found inside, outermost first.
+  // Unpacking doesn't change them.
+  found_in: List<Size> = [],
+
+  // The position of the outermost bag that this is still packed in, or else its own.
+  carrier: Size,
 }
 
 // Returns the last place that the object was brought to.
 pub fn Object.place(self) -> Place { @trail[@trail.size - 1].place }
+
+// Returns the bag that this travels in, or none if it's tracked separately.
+pub fn Object.packed_in(self) -> Tag? {
+  if @carrier == @tag.position { none } else { Tag { ..@tag, position: @carrier } }
+}
+
+// Whether this is the find's object at `position`, or was found somewhere inside that.
+internal fn Object.is_part_of(self, position: Size) -> Bool {
+  @tag.position == position or @found_in.has(position)
+}

@@ -10,6 +10,8 @@ pub type Refusal =
   | before_last_entry(Date)
   | past_end_of_calendar
   | already_there(Tag, Place)
+  | packed(object: Tag, bag: Tag)
+  | not_packed(Tag)
 
 pub Refusal is Shown {
   fn text(self) -> Text {
@@ -20,6 +22,8 @@ pub Refusal is Shown {
       :before_last_entry(date) => "this find already has an entry dated {date}, which is later"
       :past_end_of_calendar => "a holding period would end after the year 9999"
       :already_there(tag, place) => "{tag} is already at {place}"
+      :packed(object, bag) => "{object} is packed in {bag}, so unpack it first"
+      :not_packed(tag) => "{tag} isn't packed in anything"
     }
   }
 }

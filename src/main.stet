@@ -15,11 +15,13 @@ data Options {
 }
 
 type Command =
-  | init(rules: cli.File)                            // start a register with the railway's rules
+  | init(rules: cli.File)  // start a register with the railway's rules
   | found(category: Name, description: Name, Found)  // log an object that was handed in
-  | transfer(tag: Tag, place: Place)                 // log a move to a station, central or police
-  | list(Filter)                                     // list what's held
-  | show(tag: Tag)                                   // print the record of an object
+  | inside(bag: Tag, category: Name, description: Name)  // log an object that's inside another
+  | unpack(tag: Tag)  // take an object out of its bag
+  | transfer(tag: Tag, place: Place)  // log a move to a station, central or police
+  | list(Filter)  // list what's held
+  | show(tag: Tag)  // print the record of an object
 
 data Found {
   station: Name,  // where it was handed in
@@ -79,10 +81,12 @@ fn run(options: Options) -> Text {
       intake = Intake { on: day, station: found.station, finder: found.finder }
       report.logged(register.object(register.log_find(Label { category, description }, intake)))
     })
-    :transfer(tag, place) => file.update((edit register) => {
-      register.transfer(tag, place, day)
-      report.find(register.find_of(tag))
+    :inside(bag, category, description) => file.update((edit register) => {
+      tag = register.log_content(bag, Label { category, description }, day)
+      report.logged(register.object(tag))
     })
+    :unpack(tag) => file.update_find(tag, (edit register) => register.unpack(tag, day))
+    :transfer(tag, to) => file.update_find(tag, (edit register) => register.transfer(tag, to, day))
     :list(filter) => report.inventory(file.load(), filter.place)
     :show(tag) => report.record(file.load(), tag)
   }
@@ -110,6 +114,14 @@ fn RegisterFile.update(self, enter: pure fn(edit Register) -> Text fails Refusal
   })
 
   output
+}
+
+// Makes an entry about an object, and returns a list of its whole find as that now stands.
+fn RegisterFile.update_find(self, tag: Tag, enter: pure fn(edit Register) fails Refusal) -> Text {
+  @update((edit register) => {
+    enter(edit register)
+    report.find(register.find_of(tag))
+  })
 }
 
 fn decode(saved: [u8]) -> Register {

@@ -48,6 +48,21 @@ test "finds and transfers are kept from one run to the next" with scenarios {
   })
 }
 
+test "staff are told what to take out of a bag" with scenarios {
+  with_register(() => {
+    expect output("inside 1 book atlas") == "Logged as 1.1. Leave it packed."
+    expect output("inside 1 food lunch")
+      == "Logged as 1.2. Take it out: its rules differ, so it's tracked separately."
+    expect run_command("transfer 1.1 central") == refused("1.1 is packed in 1, so unpack it first")
+    expect output("transfer 1 central") == """
+      1    bag   school bag  at central
+      1.1  book  atlas       at central, in 1
+      1.2  food  lunch       at Shibuya
+      """
+    expect not output("unpack 1.1").contains("in 1")
+  })
+}
+
 test "an entry can't be dated after today in Japan" with scenarios {
   with_register(() => {
     wait_until("2027-04-01T23:59:00+09:00")

@@ -2,7 +2,17 @@
 import lostproperty { Find, Object, Place, Register, Tag }
 import unicode
 
-pub fn logged(object: Object) -> Text { lay_out([["Logged as {object.tag}."]]) }
+pub fn logged(object: Object) -> Text {
+  advice = if object.found_in.is_empty() {
+    ""
+  } else if object.packed_in() is none {
+    " Take it out: its rules differ, so it's tracked separately."
+  } else {
+    " Leave it packed."
+  }
+
+  "Logged as {object.tag}.{advice}\n"
+}
 
 // Lists all of a find's objects.
 pub fn find(found: Find) -> Text { lay_out(found.objects.map(object => row(object))) }
@@ -30,13 +40,22 @@ pub fn record(register: Register, tag: Tag) -> Text {
     ["description", object.label.description],
     ["finder", found.intake.finder else "none"],
   ]
+  if object.found_in.last() is some(position) {
+    rows.push(["found in", "{Tag { ..tag, position }}"])
+  }
+
   for arrival in object.trail { rows.push(["arrived", "{arrival.on} at {arrival.place}"]) }
   lay_out(rows)
 }
 
 fn row(object: Object) -> List<Text> {
-  ["{object.tag}", object.label.category, object.label.description, "at {object.place()}"]
+  ["{object.tag}", object.label.category, object.label.description, whereabouts(object)]
 }
 
-// Everything is printed through here, which also makes control characters harmless.
+fn whereabouts(object: Object) -> Text {
+  bag = object.packed_in() else return "at {object.place()}"
+  "at {object.place()}, in {bag}"
+}
+
+// What staff typed is printed through here, which makes control characters harmless.
 fn lay_out(rows: [List<Text>]) -> Text { unicode.format_table(rows, []) }
