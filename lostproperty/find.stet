@@ -2,9 +2,10 @@
 // module can change one, and a method that fails has changed nothing.
 import json { Json }
 import time { Date }
-import ./object { Arrival, Label, Object, Place }
+import ./object { Arrival, Ending, Label, Object, Outcome, Place }
 import ./refusal { Refusal }
 import ./rules { Name, Rule }
+import ./standing { FinderRight, Standing }
 import ./tag { Serial, Tag }
 
 // How an object came in. There's no finder if staff found it, or if the finder gave no name.
@@ -38,7 +39,7 @@ internal fn Find.new(number: Serial, intake: Intake, label: Label, rule: Rule) -
 // the find, however much later it's noticed.
 internal fn Find.log_content(edit self, bag_tag: Tag, label: Label, rule: Rule, on: Date) -> Tag {
   @check_date(on)
-  bag = @object(bag_tag)
+  bag = @held(bag_tag)
   deadlines = rule.deadlines(@intake.on) else fail Refusal.past_end_of_calendar
   tag = Tag { find: @number, position: @objects.size }
   stays_packed = rule == bag.rule
@@ -49,6 +50,7 @@ internal fn Find.log_content(edit self, bag_tag: Tag, label: Label, rule: Rule, 
     rule,
     deadlines,
     trail: if stays_packed { bag.trail } else { [Arrival { on, place: bag.place() }] },
+    is_waived: bag.is_waived,
     found_in: bag.found_in + [bag_tag.position],
     carrier: if stays_packed { bag.carrier } else { tag.position },
   })
@@ -59,7 +61,7 @@ internal fn Find.log_content(edit self, bag_tag: Tag, label: Label, rule: Rule, 
 
 internal fn Find.unpack(edit self, tag: Tag, on: Date) {
   @check_date(on)
-  bag = @object(tag).packed_in() else fail Refusal.not_packed(tag)
+  bag = @held(tag).packed_in() else fail Refusal.not_packed(tag)
 
   for edit object in @objects {
     if object.carrier == bag.position and object.is_part_of(tag.position) {
@@ -81,13 +83,81 @@ internal fn Find.transfer(edit self, tag: Tag, to: Place, on: Date) {
   @last_entry_on = on
 }
 
+internal fn Find.waive(edit self, tag: Tag, on: Date) {
+  @check_date(on)
+  _ = @held(tag)
+  if @intake.finder is none { fail Refusal.no_finder(tag) }
+
+  for edit object in @objects {
+    if object.outcome is none and object.is_part_of(tag.position) { object.is_waived = true }
+  }
+
+  @last_entry_on = on
+}
+
+// Gives an object, and all that's packed in it, their final outcome. Nothing else sets one.
+internal fn Find.end(edit self, tag: Tag, ending: Ending, on: Date) {
+  @check_date(on)
+  object = @loose(tag)
+  standing = @standing(object, on)
+  to = standing.recipient(ending) else fail Refusal.not_allowed(tag, ending, standing)
+  outcome = Outcome { ending, to, on }
+  if @obstacle(tag, outcome) is some(content) {
+    fail Refusal.content_differs(content.tag, @standing(content, on))
+  }
+
+  for edit leaving in @objects {
+    if leaving.carrier == tag.position { leaving.outcome = outcome }
+  }
+
+  @last_entry_on = on
+}
+
+// Returns something that's packed in a bag, and may not share its outcome.
+fn Find.obstacle(self, bag: Tag, outcome: Outcome) -> read Object? {
+  @objects.first_where(object => {
+    object.carrier == bag.position
+      and @standing(object, outcome.on).recipient(outcome.ending) != outcome.to
+  })
+}
+
+// Says who has the right to one of this find's objects, if nothing more is logged before `today`.
+pub fn Find.standing(self, object: Object, today: Date) -> Standing {
+  if object.outcome is some(outcome) { return :ended(outcome) }
+  if today <= object.deadlines.owner { return :awaiting_owner(until: object.deadlines.owner) }
+  if object.is_owed_to_police() { return :awaiting_police }
+  if @finder_right(object) is some(right) and today <= right.until {
+    return :finder_may_collect(finder: right.finder, until: right.until)
+  }
+
+  :disposable(route: object.rule.disposal_route)
+}
+
+// Returns the days on which the finder may collect an object that no owner has claimed, or none if
+// they never may.
+pub fn Find.finder_right(self, object: Object) -> FinderRight? {
+  if object.rule.personal_information or object.is_waived { return none }
+  FinderRight {
+    finder: try @intake.finder,
+    after: object.deadlines.owner,
+    until: try object.deadlines.finder,
+  }
+}
+
 internal fn Find.object(self, tag: Tag) -> read Object {
   @objects.get(tag.position) else fail Refusal.unknown_tag(tag)
 }
 
+// Returns an object that has no outcome yet.
+fn Find.held(self, tag: Tag) -> read Object {
+  object = @object(tag)
+  if object.outcome is some(outcome) { fail Refusal.already_ended(tag, outcome) }
+  object
+}
+
 // Returns an object that can go somewhere by itself.
 fn Find.loose(self, tag: Tag) -> read Object {
-  object = @object(tag)
+  object = @held(tag)
   if object.packed_in() is some(bag) { fail Refusal.packed(object: tag, bag: bag) }
   object
 }

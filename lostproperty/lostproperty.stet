@@ -12,6 +12,7 @@ import ./object as objects
 import ./period
 import ./refusal
 import ./rules as railway
+import ./standing as standings
 import ./tag as tags
 
 pub type Serial = tags.Serial
@@ -28,6 +29,11 @@ pub type Place = objects.Place
 pub type Arrival = objects.Arrival
 pub type Label = objects.Label
 pub type Object = objects.Object
+pub type Location = objects.Location
+pub type Ending = objects.Ending
+pub type Outcome = objects.Outcome
+pub type Standing = standings.Standing
+pub type FinderRight = standings.FinderRight
 pub type Intake = finds.Intake
 pub type Find = finds.Find
 pub type Refusal = refusal.Refusal
@@ -62,6 +68,22 @@ pub fn Register.unpack(edit self, tag: Tag, on: Date) fails Refusal {
 pub fn Register.transfer(edit self, tag: Tag, to: Place, on: Date) fails Refusal {
   @check_place(to)
   @finds[@index_of(tag)].transfer(tag, to, on)
+}
+
+// Records that the finder gives up their right to an object, and to all that was found in it.
+pub fn Register.waive(edit self, tag: Tag, on: Date) fails Refusal {
+  @finds[@index_of(tag)].waive(tag, on)
+}
+
+// Returns an object to its owner, releases it to its finder or disposes of it, with all that's
+// packed in it. The standing of each of them has to allow that.
+pub fn Register.end(edit self, tag: Tag, ending: Ending, on: Date) fails Refusal {
+  @finds[@index_of(tag)].end(tag, ending, on)
+}
+
+// Says who may collect an object, if nothing more is logged before `today`.
+pub fn Register.standing(self, tag: Tag, today: Date) -> Standing fails Refusal {
+  @find_of(tag).standing(@object(tag), today)
 }
 
 pub fn Register.object(self, tag: Tag) -> read Object fails Refusal { @find_of(tag).object(tag) }

@@ -1,4 +1,5 @@
 // The record of one object.
+import json { Json }
 import time { Date }
 import ./rules { Deadlines, Name, Rule }
 import ./tag { Tag }
@@ -30,6 +31,23 @@ pub Place is FromText {
 pub data Arrival { on: Date, place: Place }
 pub type Trail = List<Arrival> where it.size > 0
 
+pub table Ending | verb: Str {
+  returned       | "returned to its owner"
+  released       | "released to its finder"
+  disposed       | "disposed of"
+}
+
+// `to` is the owner, the finder or the disposal route.
+pub data Outcome { ending: Ending, to: Name, on: Date }
+
+pub Outcome is Json
+
+pub Outcome is Shown {
+  fn text(self) -> Text { "{@ending.verb} ({@to}) on {@on}" }
+}
+
+pub type Location = loose(Place) | packed(place: Place, bag: Tag) | gone(Outcome)
+
 // What staff say an object is.
 pub data Label { category: Name, description: Name }
 
@@ -39,6 +57,8 @@ pub data Object {
   rule: Rule,  // This is a copy, so that new rules can't shorten a right that has begun.
   deadlines: Deadlines,
   trail: Trail,
+  is_waived: Bool = false,
+  outcome: Outcome? = none,
 
   // The positions in the find of everything that this was found inside, outermost first.
   // Unpacking doesn't change them.
@@ -48,7 +68,13 @@ pub data Object {
   carrier: Size,
 }
 
-// Returns the last place that the object was brought to.
+pub fn Object.location(self) -> Location {
+  if @outcome is some(outcome) { return :gone(outcome) }
+  bag = @packed_in() else return :loose(@place())
+  :packed(place: @place(), bag)
+}
+
+// Returns the last place that the object was brought to, even if it has since gone.
 pub fn Object.place(self) -> Place { @trail[@trail.size - 1].place }
 
 // Returns the bag that this travels in, or none if it's tracked separately.
@@ -59,4 +85,9 @@ pub fn Object.packed_in(self) -> Tag? {
 // Whether this is the find's object at `position`, or was found somewhere inside that.
 internal fn Object.is_part_of(self, position: Size) -> Bool {
   @tag.position == position or @found_in.has(position)
+}
+
+// Whether the object's rule sends it to the police, and it hasn't been there yet.
+internal fn Object.is_owed_to_police(self) -> Bool {
+  @deadlines.police is not none and not @trail.any(arrival => arrival.place is :police)
 }

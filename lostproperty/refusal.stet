@@ -1,6 +1,7 @@
 // The reasons for which the register refuses an entry.
 import time { Date }
-import ./object { Place }
+import ./object { Ending, Outcome, Place }
+import ./standing { Standing }
 import ./tag { Tag }
 
 pub type Refusal =
@@ -12,6 +13,10 @@ pub type Refusal =
   | already_there(Tag, Place)
   | packed(object: Tag, bag: Tag)
   | not_packed(Tag)
+  | already_ended(Tag, Outcome)
+  | no_finder(Tag)
+  | not_allowed(Tag, Ending, Standing)
+  | content_differs(Tag, Standing)
 
 pub Refusal is Shown {
   fn text(self) -> Text {
@@ -24,6 +29,10 @@ pub Refusal is Shown {
       :already_there(tag, place) => "{tag} is already at {place}"
       :packed(object, bag) => "{object} is packed in {bag}, so unpack it first"
       :not_packed(tag) => "{tag} isn't packed in anything"
+      :already_ended(tag, outcome) => "{tag} was {outcome}"
+      :no_finder(tag) => "{tag} has no finder"
+      :not_allowed(tag, ending, standing) => "{tag} can't be {ending.verb}: {standing}"
+      :content_differs(tag, standing) => "unpack {tag} first: {standing}"
     }
   }
 }

@@ -20,6 +20,9 @@ type Command =
   | inside(bag: Tag, category: Name, description: Name)  // log an object that's inside another
   | unpack(tag: Tag)  // take an object out of its bag
   | transfer(tag: Tag, place: Place)  // log a move to a station, central or police
+  | waive(tag: Tag)  // log that the finder gives up an object and its contents
+  | release(tag: Tag)  // hand an object to its finder
+  | dispose(tag: Tag)  // dispose of an object by its category's route
   | list(Filter)  // list what's held
   | show(tag: Tag)  // print the record of an object
 
@@ -67,28 +70,28 @@ fn complain(exit_code: u8, message: Str) -> u8 {
 fn run(options: Options) -> Text {
   today = time.date(Clock.now() + japan_offset)
   day = options.on else today
-  file = RegisterFile {
-    path: options.register?.path() else "lost-property.json",
-    is_future: day > today,
-  }
+  desk = Desk { path: options.register?.path() else "lost-property.json", day, today }
 
   match options.command {
     :init(rules) => {
-      io.save_new(file.path, json.encode(Register.new(read_rules(rules.path()))))
+      io.save_new(desk.path, json.encode(Register.new(read_rules(rules.path()))))
       ""
     }
-    :found(category, description, found) => file.update((edit register) => {
+    :found(category, description, found) => desk.update((edit register) => {
       intake = Intake { on: day, station: found.station, finder: found.finder }
       report.logged(register.object(register.log_find(Label { category, description }, intake)))
     })
-    :inside(bag, category, description) => file.update((edit register) => {
+    :inside(bag, category, description) => desk.update((edit register) => {
       tag = register.log_content(bag, Label { category, description }, day)
       report.logged(register.object(tag))
     })
-    :unpack(tag) => file.update_find(tag, (edit register) => register.unpack(tag, day))
-    :transfer(tag, to) => file.update_find(tag, (edit register) => register.transfer(tag, to, day))
-    :list(filter) => report.inventory(file.load(), filter.place)
-    :show(tag) => report.record(file.load(), tag)
+    :unpack(tag) => desk.update_find(tag, (edit register) => register.unpack(tag, day))
+    :transfer(tag, to) => desk.update_find(tag, (edit register) => register.transfer(tag, to, day))
+    :waive(tag) => desk.update_find(tag, (edit register) => register.waive(tag, day))
+    :release(tag) => desk.update_find(tag, (edit register) => register.end(tag, :released, day))
+    :dispose(tag) => desk.update_find(tag, (edit register) => register.end(tag, :disposed, day))
+    :list(filter) => report.inventory(desk.load(), filter.place, day)
+    :show(tag) => report.record(desk.load(), tag, day)
   }
 }
 
@@ -97,14 +100,15 @@ fn read_rules(path: Path) -> Rules {
   Rules.from_json(source) catch cause { fail BadFile { what: "the rules", cause } }
 }
 
-// A question may look ahead, but an entry that did could end someone's right early.
-data RegisterFile { path: Path, is_future: Bool }
+// The register's file, and the day that a command is about.
+data Desk { path: Path, day: Date, today: Date }
 
-fn RegisterFile.load(self) -> Register { decode(io.read(@path)) }
+fn Desk.load(self) -> Register { decode(io.read(@path)) }
 
 // Makes an entry and saves it, while other runs wait their turn. Returns what `enter` did.
-fn RegisterFile.update(self, enter: pure fn(edit Register) -> Text fails Refusal) -> Text {
-  if @is_future { fail FutureEntry {} }
+fn Desk.update(self, enter: pure fn(edit Register) -> Text fails Refusal) -> Text {
+  // A question may look ahead, but an entry that did could end someone's right early.
+  if @day > @today { fail FutureEntry {} }
 
   var output = ""
   io.update(@path, saved => {
@@ -117,10 +121,10 @@ fn RegisterFile.update(self, enter: pure fn(edit Register) -> Text fails Refusal
 }
 
 // Makes an entry about an object, and returns a list of its whole find as that now stands.
-fn RegisterFile.update_find(self, tag: Tag, enter: pure fn(edit Register) fails Refusal) -> Text {
+fn Desk.update_find(self, tag: Tag, enter: pure fn(edit Register) fails Refusal) -> Text {
   @update((edit register) => {
     enter(edit register)
-    report.find(register.find_of(tag))
+    report.find(register.find_of(tag), @day)
   })
 }
 

@@ -36,10 +36,11 @@ fn refused(message: Str) -> CommandResult {
 test "finds and transfers are kept from one run to the next" with scenarios {
   with_register(() => {
     expect output("found umbrella ビニール傘 --at 自由が丘 --on 2027-03-30") == "Logged as 2."
-    expect output("transfer 1 central") == "1  bag  school bag  at central"
+    expect output("transfer 1 central")
+      == "1  bag  school bag  at central  its owner may claim it until 2027-07-01"
     expect output("list") == """
-      1  bag       school bag  at central
-      2  umbrella  ビニール傘  at 自由が丘
+      1  bag       school bag  at central   its owner may claim it until 2027-07-01
+      2  umbrella  ビニール傘  at 自由が丘  its owner may claim it until 2027-04-13
       """
     expect output("list --at Shibuya") == "Nothing is held."
     expect output("show 2").contains("2027-03-30 at 自由が丘")
@@ -55,11 +56,41 @@ test "staff are told what to take out of a bag" with scenarios {
       == "Logged as 1.2. Take it out: its rules differ, so it's tracked separately."
     expect run_command("transfer 1.1 central") == refused("1.1 is packed in 1, so unpack it first")
     expect output("transfer 1 central") == """
-      1    bag   school bag  at central
-      1.1  book  atlas       at central, in 1
-      1.2  food  lunch       at Shibuya
+      1    bag   school bag  at central        its owner may claim it until 2027-07-01
+      1.1  book  atlas       at central, in 1  its owner may claim it until 2027-07-01
+      1.2  food  lunch       at Shibuya        its owner may claim it until 2027-04-02
       """
     expect not output("unpack 1.1").contains("in 1")
+  })
+}
+
+test "a finder collects a bag, without the book that they waived" with scenarios {
+  with_register(() => {
+    _ = output("inside 1 book atlas")
+    _ = output("waive 1.1")
+    expect run_command("release 1")
+      == refused("1 can't be released to its finder: its owner may claim it until 2027-07-01")
+
+    wait_until("2027-07-02T09:00:00+09:00")
+    expect output("show 1") == """
+      tag             1
+      category        bag
+      description     school bag
+      location        at Shibuya
+      standing        its finder (Sato) may collect it until 2027-09-01
+      finder          Sato
+      owner's right   from 2027-04-01 until 2027-07-01
+      finder's right  after 2027-07-01 until 2027-09-01
+      arrived         2027-04-01 at Shibuya
+      """
+    expect run_command("release 1") == refused("unpack 1.1 first: it's due for disposal (donation)")
+    _ = output("unpack 1.1")
+    _ = output("release 1")
+    expect output("dispose 1.1") == """
+      1    bag   school bag  gone  it was released to its finder (Sato) on 2027-07-02
+      1.1  book  atlas       gone  it was disposed of (donation) on 2027-07-02
+      """
+    expect output("list") == "Nothing is held."
   })
 }
 

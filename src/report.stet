@@ -1,5 +1,6 @@
 // Words what the register says, for staff to read.
 import lostproperty { Find, Object, Place, Register, Tag }
+import time { Date }
 import unicode
 
 pub fn logged(object: Object) -> Text {
@@ -15,31 +16,43 @@ pub fn logged(object: Object) -> Text {
 }
 
 // Lists all of a find's objects.
-pub fn find(found: Find) -> Text { lay_out(found.objects.map(object => row(object))) }
+pub fn find(found: Find, today: Date) -> Text {
+  lay_out(found.objects.map(object => row(found, object, today)))
+}
 
 // Lists what's held at one place, or everywhere.
-pub fn inventory(register: Register, place: Place?) -> Text {
+pub fn inventory(register: Register, place: Place?, today: Date) -> Text {
   if place is some(chosen) { register.check_place(chosen) }
 
   var rows = List<List<Text>>()
   for found in register.finds {
     for object in found.objects {
-      if place is none or object.place() == place { rows.push(row(object)) }
+      if object.outcome is none and (place is none or object.place() == place) {
+        rows.push(row(found, object, today))
+      }
     }
   }
 
   if rows.is_empty() { "Nothing is held.\n" } else { lay_out(rows) }
 }
 
-pub fn record(register: Register, tag: Tag) -> Text {
+pub fn record(register: Register, tag: Tag, today: Date) -> Text {
   found = register.find_of(tag)
   object = register.object(tag)
   var rows: List<List<Text>> = [
     ["tag", "{tag}"],
     ["category", object.label.category],
     ["description", object.label.description],
+    ["location", whereabouts(object)],
+    ["standing", "{found.standing(object, today)}"],
     ["finder", found.intake.finder else "none"],
   ]
+  if object.outcome is none {
+    rows.push(["owner's right", "from {found.intake.on} until {object.deadlines.owner}"])
+    right = found.finder_right(object).map(days => "after {days.after} until {days.until}")
+    rows.push(["finder's right", right else "none"])
+  }
+
   if object.found_in.last() is some(position) {
     rows.push(["found in", "{Tag { ..tag, position }}"])
   }
@@ -48,13 +61,23 @@ pub fn record(register: Register, tag: Tag) -> Text {
   lay_out(rows)
 }
 
-fn row(object: Object) -> List<Text> {
-  ["{object.tag}", object.label.category, object.label.description, whereabouts(object)]
+fn row(found: Find, object: Object, today: Date) -> List<Text> {
+  standing = found.standing(object, today)
+  [
+    "{object.tag}",
+    object.label.category,
+    object.label.description,
+    whereabouts(object),
+    "{standing}",
+  ]
 }
 
 fn whereabouts(object: Object) -> Text {
-  bag = object.packed_in() else return "at {object.place()}"
-  "at {object.place()}, in {bag}"
+  match object.location() {
+    :loose(place) => "at {place}"
+    :packed(place, bag) => "at {place}, in {bag}"
+    :gone(_) => "gone"
+  }
 }
 
 // What staff typed is printed through here, which makes control characters harmless.

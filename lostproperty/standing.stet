@@ -1,0 +1,35 @@
+// Who has the right to an object on a given day.
+import time { Date }
+import ./object { Ending, Outcome }
+import ./rules { Name }
+
+pub type Standing =
+  | awaiting_owner(until: Date)
+  | awaiting_police  // The owner's time is over, but the police have yet to see the object.
+  | finder_may_collect(finder: Name, until: Date)
+  | disposable(route: Name)
+  | ended(Outcome)
+
+pub Standing is Shown {
+  fn text(self) -> Text {
+    match self {
+      :awaiting_owner(until) => "its owner may claim it until {until}"
+      :awaiting_police => "it has to go to the police first"
+      :finder_may_collect(finder, until) => "its finder ({finder}) may collect it until {until}"
+      :disposable(route) => "it's due for disposal ({route})"
+      :ended(outcome) => "it was {outcome}"
+    }
+  }
+}
+
+// Returns who or what would get the object, or none if it may not end that way now.
+pub fn Standing.recipient(self, ending: Ending) -> Name? {
+  match self {
+    :finder_may_collect(finder, _) if ending is :released => finder
+    :disposable(route) if ending is :disposed => route
+    else => none
+  }
+}
+
+// A finder may collect an object from the day after `after`, up to and including `until`.
+pub data FinderRight { finder: Name, after: Date, until: Date }
