@@ -3,10 +3,11 @@
 import json { Json }
 import time { Date }
 import ./object { Arrival, Ending, Label, Object, Outcome, Place }
+import ./owner_claim { ClaimStatus, OwnerClaim }
 import ./refusal { Refusal }
-import ./rules { Name, Rule }
+import ./rules { Deadlines, Name, Rule }
 import ./standing { FinderRight, Standing }
-import ./tag { Serial, Tag }
+import ./tag { ClaimId, Serial, Tag }
 
 // How an object came in. There's no finder if staff found it, or if the finder gave no name.
 pub data Intake { on: Date, station: Name, finder: Name? = none }
@@ -15,6 +16,7 @@ pub type Find {
   pub readonly number: Serial,
   pub readonly intake: Intake,
   pub readonly objects: List<Object>,
+  pub readonly claims: List<OwnerClaim> = [],
   pub readonly last_entry_on: Date,
 }
 
@@ -76,9 +78,15 @@ internal fn Find.transfer(edit self, tag: Tag, to: Place, on: Date) {
   @check_date(on)
   if @loose(tag).place() == to { fail Refusal.already_there(tag, to) }
 
-  for edit object in @objects {
-    if object.carrier == tag.position { object.trail.push(Arrival { on, place: to }) }
-  }
+  @objects = @objects.map(object => {
+    if object.carrier != tag.position { return object }
+    moved = Object { ..object, trail: object.trail + [Arrival { on, place: to }] }
+    if to is :police and object.is_owed_to_police() {
+      with_full_finder_period(moved, on)
+    } else {
+      moved
+    }
+  })
 
   @last_entry_on = on
 }
@@ -93,6 +101,58 @@ internal fn Find.waive(edit self, tag: Tag, on: Date) {
   }
 
   @last_entry_on = on
+}
+
+// A claim may be dated before the last entry, so that an owner who asked in time doesn't lose by
+// its being logged late.
+internal fn Find.lodge_claim(edit self, tag: Tag, claimant: Name, on: Date) -> ClaimId {
+  last_day = @held(tag).deadlines.owner
+  if not @intake.on <= on <= last_day {
+    fail Refusal.outside_owner_period(tag, first_day: @intake.on, last_day)
+  }
+
+  id = ClaimId { find: @number, number: @claims.size + 1 }
+  @claims.push(OwnerClaim { id, tag, claimant, lodged_on: on, status: :pending })
+  @last_entry_on = max(@last_entry_on, on)
+  id
+}
+
+internal fn Find.uphold_claim(edit self, id: ClaimId, on: Date) {
+  lodged = @lodged(id)
+  if lodged.status is not :pending { fail Refusal.already_decided(id) }
+  rival = @claims.first_where(other => other.tag == lodged.tag and other.status is :upheld(_))
+  if rival is some(upheld) { fail Refusal.rival_upheld(upheld.id) }
+
+  @decide(id, :upheld(on), on)
+}
+
+internal fn Find.dismiss_claim(edit self, id: ClaimId, on: Date) {
+  if @lodged(id).status is :dismissed(_) { fail Refusal.already_decided(id) }
+
+  @decide(id, :dismissed(on), on)
+}
+
+// Changes a claim's status, and makes up for the time that it kept the finder waiting.
+fn Find.decide(edit self, id: ClaimId, status: ClaimStatus, on: Date) {
+  @check_date(on)
+  lodged = @lodged(id)
+
+  @objects = @objects.map(object => {
+    had_time_left = object.deadlines.finder is some(last_day) and lodged.lodged_on <= last_day
+    was_kept_waiting = object.outcome is none and lodged.holds(object) and had_time_left
+    if was_kept_waiting { with_full_finder_period(object, on) } else { object }
+  })
+
+  @claims[id.number - 1].status = status
+  @last_entry_on = on
+}
+
+// Makes sure that the finder has a whole period after a hold that ends on this day.
+fn with_full_finder_period(object: Object, hold_ended_on: Date) -> Object {
+  period = object.rule.finder_period else return object
+  last_day = period.last_day_after(max(hold_ended_on, object.deadlines.owner))
+    else fail Refusal.past_end_of_calendar
+  Object { ..object, deadlines: Deadlines { ..object.deadlines, finder: last_day } }
 }
 
 // Gives an object, and all that's packed in it, their final outcome. Nothing else sets one.
@@ -124,6 +184,11 @@ fn Find.obstacle(self, bag: Tag, outcome: Outcome) -> read Object? {
 // Says who has the right to one of this find's objects, if nothing more is logged before `today`.
 pub fn Find.standing(self, object: Object, today: Date) -> Standing {
   if object.outcome is some(outcome) { return :ended(outcome) }
+  if @claims.first_where(lodged => lodged.status is :pending) is some(pending) {
+    return :claim_pending(pending.id)
+  }
+
+  if @verified_owner(object) is some(owner) { return :owner_may_collect(owner) }
   if today <= object.deadlines.owner { return :awaiting_owner(until: object.deadlines.owner) }
   if object.is_owed_to_police() { return :awaiting_police }
   if @finder_right(object) is some(right) and today <= right.until {
@@ -131,6 +196,12 @@ pub fn Find.standing(self, object: Object, today: Date) -> Standing {
   }
 
   :disposable(route: object.rule.disposal_route)
+}
+
+// The innermost upheld claim wins, so that a library gets back its book from a pupil's bag.
+fn Find.verified_owner(self, object: Object) -> Name? {
+  upheld = @claims.filter(lodged => lodged.status is :upheld(_) and lodged.covers(object))
+  upheld.max_by(lodged => lodged.tag.position)?.claimant
 }
 
 // Returns the days on which the finder may collect an object that no owner has claimed, or none if
@@ -160,6 +231,10 @@ fn Find.loose(self, tag: Tag) -> read Object {
   object = @held(tag)
   if object.packed_in() is some(bag) { fail Refusal.packed(object: tag, bag: bag) }
   object
+}
+
+fn Find.lodged(self, id: ClaimId) -> read OwnerClaim {
+  @claims.get(id.number - 1) else fail Refusal.unknown_claim(id)
 }
 
 // Entries go in date order, so that none can be backdated to a time when other facts held.

@@ -9,6 +9,7 @@ import json { Json }
 import time { Date }
 import ./find as finds
 import ./object as objects
+import ./owner_claim
 import ./period
 import ./refusal
 import ./rules as railway
@@ -34,6 +35,9 @@ pub type Ending = objects.Ending
 pub type Outcome = objects.Outcome
 pub type Standing = standings.Standing
 pub type FinderRight = standings.FinderRight
+pub type ClaimId = tags.ClaimId
+pub type ClaimStatus = owner_claim.ClaimStatus
+pub type OwnerClaim = owner_claim.OwnerClaim
 pub type Intake = finds.Intake
 pub type Find = finds.Find
 pub type Refusal = refusal.Refusal
@@ -75,6 +79,23 @@ pub fn Register.waive(edit self, tag: Tag, on: Date) fails Refusal {
   @finds[@index_of(tag)].waive(tag, on)
 }
 
+// Records that someone says they own an object, and what was found in it. Until that's decided,
+// nothing from the same find can be handed over or disposed of.
+pub fn Register.lodge_claim(edit self, tag: Tag, claimant: Name, on: Date) -> ClaimId
+    fails Refusal {
+  @finds[@index_of(tag)].lodge_claim(tag, claimant, on)
+}
+
+// Records that the claimant is the owner. They may then collect, however long they take.
+pub fn Register.uphold_claim(edit self, id: ClaimId, on: Date) fails Refusal {
+  @finds[@index_of_claim(id)].uphold_claim(id, on)
+}
+
+// Closes a claim that was false or withdrawn, or one that was upheld and whose owner never came.
+pub fn Register.dismiss_claim(edit self, id: ClaimId, on: Date) fails Refusal {
+  @finds[@index_of_claim(id)].dismiss_claim(id, on)
+}
+
 // Returns an object to its owner, releases it to its finder or disposes of it, with all that's
 // packed in it. The standing of each of them has to allow that.
 pub fn Register.end(edit self, tag: Tag, ending: Ending, on: Date) fails Refusal {
@@ -105,4 +126,9 @@ fn Register.index_of(self, tag: Tag) -> Size {
   find = @finds.get(index) else fail Refusal.unknown_tag(tag)
   if tag.position >= find.objects.size { fail Refusal.unknown_tag(tag) }
   index
+}
+
+fn Register.index_of_claim(self, id: ClaimId) -> Size {
+  if id.find > @finds.size { fail Refusal.unknown_claim(id) }
+  id.find - 1
 }

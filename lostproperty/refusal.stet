@@ -2,7 +2,7 @@
 import time { Date }
 import ./object { Ending, Outcome, Place }
 import ./standing { Standing }
-import ./tag { Tag }
+import ./tag { ClaimId, Tag }
 
 pub type Refusal =
   | unknown_station(Text)
@@ -17,6 +17,10 @@ pub type Refusal =
   | no_finder(Tag)
   | not_allowed(Tag, Ending, Standing)
   | content_differs(Tag, Standing)
+  | unknown_claim(ClaimId)
+  | outside_owner_period(tag: Tag, first_day: Date, last_day: Date)
+  | already_decided(ClaimId)
+  | rival_upheld(ClaimId)
 
 pub Refusal is Shown {
   fn text(self) -> Text {
@@ -33,6 +37,10 @@ pub Refusal is Shown {
       :no_finder(tag) => "{tag} has no finder"
       :not_allowed(tag, ending, standing) => "{tag} can't be {ending.verb}: {standing}"
       :content_differs(tag, standing) => "unpack {tag} first: {standing}"
+      :unknown_claim(id) => "there's no claim {id}"
+      :outside_owner_period(tag, first, last) => "{tag} can only be claimed from {first} to {last}"
+      :already_decided(id) => "claim {id} has already been decided"
+      :rival_upheld(id) => "claim {id} on the same object was upheld, so dismiss that first"
     }
   }
 }

@@ -2,9 +2,12 @@
 import time { Date }
 import ./object { Ending, Outcome }
 import ./rules { Name }
+import ./tag { ClaimId }
 
 pub type Standing =
   | awaiting_owner(until: Date)
+  | claim_pending(ClaimId)
+  | owner_may_collect(owner: Name)
   | awaiting_police  // The owner's time is over, but the police have yet to see the object.
   | finder_may_collect(finder: Name, until: Date)
   | disposable(route: Name)
@@ -14,6 +17,8 @@ pub Standing is Shown {
   fn text(self) -> Text {
     match self {
       :awaiting_owner(until) => "its owner may claim it until {until}"
+      :claim_pending(id) => "it's on hold while claim {id} is checked"
+      :owner_may_collect(owner) => "its owner ({owner}) may collect it"
       :awaiting_police => "it has to go to the police first"
       :finder_may_collect(finder, until) => "its finder ({finder}) may collect it until {until}"
       :disposable(route) => "it's due for disposal ({route})"
@@ -25,6 +30,7 @@ pub Standing is Shown {
 // Returns who or what would get the object, or none if it may not end that way now.
 pub fn Standing.recipient(self, ending: Ending) -> Name? {
   match self {
+    :owner_may_collect(owner) if ending is :returned => owner
     :finder_may_collect(finder, _) if ending is :released => finder
     :disposable(route) if ending is :disposed => route
     else => none

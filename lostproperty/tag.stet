@@ -22,9 +22,32 @@ pub Tag is FromText {
   }
 }
 
+// Names an owner's claim. "12-c2" is the second claim on any object of the twelfth find.
+pub data ClaimId { find: Serial, number: Serial }
+
+pub ClaimId is Shown {
+  fn text(self) -> Text { "{@find}-c{@number}" }
+}
+
+pub ClaimId is FromText {
+  misfit = "must be a claim's number, such as 12-c1"
+
+  fn read(text: Str) -> ClaimId? {
+    (find, number) = text.cut_text("-c")
+    ClaimId { find: try read_serial(find), number: try read_serial(try number) }
+  }
+}
+
+// Returns the tag of the object that was handed in as this claim's find.
+pub fn ClaimId.find_tag(self) -> Tag { Tag { find: @find } }
+
 fn read_serial(digits: Str) -> Serial? { Serial.of(try digits.parse_digits(10)) }
 
 test "a tag reads back as it's written" (tag: Tag) { expect Tag.read("{tag}") == tag }
+
+test "a claim's number reads back as it's written" (id: ClaimId) {
+  expect ClaimId.read("{id}") == id
+}
 
 test "other text isn't a tag" {
   expect Tag.read(each("", "0", "1.", "1.0", "1.2.3", "-1", "99999999999999999999")) is none

@@ -2,7 +2,7 @@
 import cli
 import io
 import json
-import lostproperty { Intake, Label, Name, Place, Refusal, Register, Rules, Tag }
+import lostproperty { ClaimId, Intake, Label, Name, Place, Refusal, Register, Rules, Tag }
 import system
 import time { Date }
 import ./report
@@ -20,7 +20,11 @@ type Command =
   | inside(bag: Tag, category: Name, description: Name)  // log an object that's inside another
   | unpack(tag: Tag)  // take an object out of its bag
   | transfer(tag: Tag, place: Place)  // log a move to a station, central or police
+  | lodge(tag: Tag, claimant: Name)  // log an owner's claim, which pauses disposal
+  | uphold(id: ClaimId)  // accept a claim
+  | dismiss(id: ClaimId)  // close a claim that's false or given up
   | waive(tag: Tag)  // log that the finder gives up an object and its contents
+  | give_back(tag: Tag)  // hand an object to its verified owner
   | release(tag: Tag)  // hand an object to its finder
   | dispose(tag: Tag)  // dispose of an object by its category's route
   | list(Filter)  // list what's held
@@ -39,6 +43,7 @@ Options is cli.Cli {
   register as "--register FILE", on as "--on DATE", command as "COMMAND"
 }
 
+Command is cli.Cli { lodge as "claim", give_back as "return" }
 Found is cli.Cli { station as "--at STATION", finder as "--finder NAME" }
 Filter is cli.Cli { place as "--at PLACE" }
 
@@ -87,7 +92,15 @@ fn run(options: Options) -> Text {
     })
     :unpack(tag) => desk.update_find(tag, (edit register) => register.unpack(tag, day))
     :transfer(tag, to) => desk.update_find(tag, (edit register) => register.transfer(tag, to, day))
+    :lodge(tag, claimant) => desk.update((edit register) => {
+      "Logged as claim {register.lodge_claim(tag, claimant, day)}.\n"
+    })
+    :uphold(id) =>
+      desk.update_find(id.find_tag(), (edit register) => register.uphold_claim(id, day))
+    :dismiss(id) =>
+      desk.update_find(id.find_tag(), (edit register) => register.dismiss_claim(id, day))
     :waive(tag) => desk.update_find(tag, (edit register) => register.waive(tag, day))
+    :give_back(tag) => desk.update_find(tag, (edit register) => register.end(tag, :returned, day))
     :release(tag) => desk.update_find(tag, (edit register) => register.end(tag, :released, day))
     :dispose(tag) => desk.update_find(tag, (edit register) => register.end(tag, :disposed, day))
     :list(filter) => report.inventory(desk.load(), filter.place, day)

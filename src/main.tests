@@ -94,6 +94,20 @@ test "a finder collects a bag, without the book that they waived" with scenarios
   })
 }
 
+test "a bag goes back to the claimant who was upheld" with scenarios {
+  with_register(() => {
+    expect output("claim 1 Suzuki") == "Logged as claim 1-c1."
+    expect output("claim 1 Tanaka") == "Logged as claim 1-c2."
+    _ = output("uphold 1-c2")
+    expect run_command("return 1")
+      == refused("1 can't be returned to its owner: it's on hold while claim 1-c1 is checked")
+    expect output("dismiss 1-c1").ends_with("its owner (Tanaka) may collect it")
+    expect output("return 1").ends_with("it was returned to its owner (Tanaka) on 2027-04-01")
+    expect output("show 1")
+      .ends_with("claim 1-c2   2027-04-01 by Tanaka for 1, upheld on 2027-04-01")
+  })
+}
+
 test "an entry can't be dated after today in Japan" with scenarios {
   with_register(() => {
     wait_until("2027-04-01T23:59:00+09:00")

@@ -1,5 +1,5 @@
 // Words what the register says, for staff to read.
-import lostproperty { Find, Object, Place, Register, Tag }
+import lostproperty { Find, Object, OwnerClaim, Place, Register, Tag }
 import time { Date }
 import unicode
 
@@ -58,7 +58,18 @@ pub fn record(register: Register, tag: Tag, today: Date) -> Text {
   }
 
   for arrival in object.trail { rows.push(["arrived", "{arrival.on} at {arrival.place}"]) }
+  for lodged in found.claims { rows.push(["claim {lodged.id}", describe(lodged)]) }
   lay_out(rows)
+}
+
+fn describe(lodged: OwnerClaim) -> Text {
+  status = match lodged.status {
+    :pending => "pending"
+    :upheld(on) => "upheld on {on}"
+    :dismissed(on) => "dismissed on {on}"
+  }
+
+  "{lodged.lodged_on} by {lodged.claimant} for {lodged.tag}, {status}"
 }
 
 fn row(found: Find, object: Object, today: Date) -> List<Text> {

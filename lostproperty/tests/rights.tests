@@ -78,3 +78,11 @@ test "nothing happens to an object after its outcome" {
   expect register.waive(tag, day(16)) fails :already_ended(_, _)
   expect register.log_content(tag, label("book"), day(16)) fails :already_ended(_, _)
 }
+
+test "a finder doesn't lose by a late handover to the police" {
+  var register = empty_register()
+  wallet = hand_in(edit register, "wallet")
+  register.transfer(wallet, :police, day(20))
+
+  expect register.standing(wallet, day(20)) == :finder_may_collect(finder: "Sato", until: day(25))
+}

@@ -1,0 +1,24 @@
+// Someone's claim to be the owner of an object.
+import time { Date }
+import ./object { Object }
+import ./rules { Name }
+import ./tag { ClaimId, Tag }
+
+pub type ClaimStatus = pending | upheld(on: Date) | dismissed(on: Date)
+
+pub data OwnerClaim { id: ClaimId, tag: Tag, claimant: Name, lodged_on: Date, status: ClaimStatus }
+
+// A claim on a bag is also one on all that was found in it, whose owner's period was still running.
+internal fn OwnerClaim.covers(self, object: Object) -> Bool {
+  object.is_part_of(@tag.position) and @lodged_on <= object.deadlines.owner
+}
+
+// Whether this claim keeps an object of the same find from its finder and from disposal. Things
+// that were found together probably have one owner, so a pending claim holds them all.
+internal fn OwnerClaim.holds(self, object: Object) -> Bool {
+  match @status {
+    :pending => true
+    :upheld(_) => @covers(object)
+    :dismissed(_) => false
+  }
+}
