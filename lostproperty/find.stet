@@ -174,7 +174,7 @@ internal fn Find.end(edit self, tag: Tag, ending: Ending, on: Date) {
 }
 
 // Returns something that's packed in a bag, and may not share its outcome.
-fn Find.obstacle(self, bag: Tag, outcome: Outcome) -> read Object? {
+internal fn Find.obstacle(self, bag: Tag, outcome: Outcome) -> read Object? {
   @objects.first_where(object => {
     object.carrier == bag.position
       and @standing(object, outcome.on).recipient(outcome.ending) != outcome.to

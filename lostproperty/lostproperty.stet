@@ -7,6 +7,7 @@ pub module
 
 import json { Json }
 import time { Date }
+import ./duty
 import ./find as finds
 import ./object as objects
 import ./owner_claim
@@ -38,6 +39,8 @@ pub type FinderRight = standings.FinderRight
 pub type ClaimId = tags.ClaimId
 pub type ClaimStatus = owner_claim.ClaimStatus
 pub type OwnerClaim = owner_claim.OwnerClaim
+pub type Duty = duty.Duty
+pub type Task = duty.Task
 pub type Intake = finds.Intake
 pub type Find = finds.Find
 pub type Refusal = refusal.Refusal
@@ -105,6 +108,19 @@ pub fn Register.end(edit self, tag: Tag, ending: Ending, on: Date) fails Refusal
 // Says who may collect an object, if nothing more is logged before `today`.
 pub fn Register.standing(self, tag: Tag, today: Date) -> Standing fails Refusal {
   @find_of(tag).standing(@object(tag), today)
+}
+
+// Lists what has to be forwarded or disposed of today, including what's overdue, in order of tag.
+pub fn Register.duties(self, today: Date) -> List<Duty> {
+  var duties = List<Duty>()
+  for find in @finds {
+    for object in find.objects {
+      task = duty.task_for(find, object, today) else continue
+      duties.push(Duty { tag: object.tag, place: object.place(), task })
+    }
+  }
+
+  duties
 }
 
 pub fn Register.object(self, tag: Tag) -> read Object fails Refusal { @find_of(tag).object(tag) }

@@ -27,6 +27,7 @@ type Command =
   | give_back(tag: Tag)  // hand an object to its verified owner
   | release(tag: Tag)  // hand an object to its finder
   | dispose(tag: Tag)  // dispose of an object by its category's route
+  | due(Filter)  // list what has to be forwarded or disposed of
   | list(Filter)  // list what's held
   | show(tag: Tag)  // print the record of an object
 
@@ -103,6 +104,7 @@ fn run(options: Options) -> Text {
     :give_back(tag) => desk.update_find(tag, (edit register) => register.end(tag, :returned, day))
     :release(tag) => desk.update_find(tag, (edit register) => register.end(tag, :released, day))
     :dispose(tag) => desk.update_find(tag, (edit register) => register.end(tag, :disposed, day))
+    :due(filter) => report.duties(desk.load(), filter.place, day)
     :list(filter) => report.inventory(desk.load(), filter.place, day)
     :show(tag) => report.record(desk.load(), tag, day)
   }

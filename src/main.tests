@@ -108,6 +108,21 @@ test "a bag goes back to the claimant who was upheld" with scenarios {
   })
 }
 
+test "each place has its list for the day, and can look ahead" with scenarios {
+  with_register(() => {
+    _ = output("inside 1 food lunch")
+    _ = output("found wallet brown --at Meguro")
+    expect output("due") == "Nothing is due."
+    expect output("due --on 2027-04-04") == """
+      1    bag     school bag  at Shibuya  forward to central
+      1.1  food    lunch       at Shibuya  dispose (waste)
+      2    wallet  brown       at Meguro   forward to central (was due on 2027-04-02)
+      """
+    expect output("due --at Meguro --on 2027-04-08")
+      == "2  wallet  brown  at Meguro  forward to police"
+  })
+}
+
 test "an entry can't be dated after today in Japan" with scenarios {
   with_register(() => {
     wait_until("2027-04-01T23:59:00+09:00")

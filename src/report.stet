@@ -36,6 +36,26 @@ pub fn inventory(register: Register, place: Place?, today: Date) -> Text {
   if rows.is_empty() { "Nothing is held.\n" } else { lay_out(rows) }
 }
 
+// Lists the day's work at one place, or everywhere.
+pub fn duties(register: Register, place: Place?, today: Date) -> Text {
+  if place is some(chosen) { register.check_place(chosen) }
+
+  var rows = List<List<Text>>()
+  for duty in register.duties(today) {
+    if place is some(chosen) and duty.place != chosen { continue }
+    label = register.object(duty.tag).label
+    task = match duty.task {
+      :forward(to, due_on) if due_on < today => "forward to {to} (was due on {due_on})"
+      :forward(to, _) => "forward to {to}"
+      :dispose(route) => "dispose ({route})"
+    }
+
+    rows.push(["{duty.tag}", label.category, label.description, "at {duty.place}", task])
+  }
+
+  if rows.is_empty() { "Nothing is due.\n" } else { lay_out(rows) }
+}
+
 pub fn record(register: Register, tag: Tag, today: Date) -> Text {
   found = register.find_of(tag)
   object = register.object(tag)

@@ -1,0 +1,36 @@
+// What staff have to do on a given day.
+import time { Date }
+import ./find { Find }
+import ./object { Object, Outcome, Place }
+import ./rules { Name }
+import ./tag { Tag }
+
+pub type Task = forward(to: Place, due_on: Date) | dispose(route: Name)
+
+// A task for the staff at `place`. It covers all that's packed in the object too.
+pub data Duty { tag: Tag, place: Place, task: Task }
+
+// Returns what has to be done with one of a find's objects today, or should have been done before.
+internal fn task_for(find: Find, object: Object, today: Date) -> Task? {
+  :loose(place) = object.location() else return none
+  standing = find.standing(object, today)
+
+  // The police look after what they hold, and what an owner is coming for waits where it is.
+  if place is :police or standing is :owner_may_collect(_) { return none }
+
+  if object.is_owed_to_police() and object.deadlines.police is some(due_on) and due_on <= today {
+    return :forward(to: :police, due_on)
+  }
+
+  if standing is :disposable(route) {
+    disposal = Outcome { ending: :disposed, to: route, on: today }
+    if find.obstacle(object.tag, disposal) is not none { return none }
+    return :dispose(route)
+  }
+
+  if place is :station(_) and object.deadlines.central is some(due_on) and due_on <= today {
+    return :forward(to: :central, due_on)
+  }
+
+  none
+}
