@@ -5,7 +5,7 @@ import time { Date }
 import ./object { Arrival, Ending, Label, Object, Outcome, Place }
 import ./owner_claim { ClaimStatus, OwnerClaim }
 import ./refusal { Refusal }
-import ./rules { Deadlines, Name, Rule }
+import ./rules { Deadlines, Name, Rule, Rules }
 import ./standing { FinderRight, Standing }
 import ./tag { ClaimId, Serial, Tag }
 
@@ -101,6 +101,15 @@ internal fn Find.waive(edit self, tag: Tag, on: Date) {
   }
 
   @last_entry_on = on
+}
+
+// Marks the held objects whose category is one of personal information under new rules.
+internal fn Find.mark_personal(edit self, rules: Rules) {
+  for edit object in @objects {
+    if object.outcome is none and rules.is_personal(object.label.category) {
+      object.rule.personal_information = true
+    }
+  }
 }
 
 // A claim may be dated before the last entry, so that an owner who asked in time doesn't lose by

@@ -51,6 +51,21 @@ pub Register is Json { is_saved = true }
 
 pub fn Register.new(take rules: Rules) -> Register { Register { rules, finds: [] } }
 
+// Uses new rules for what's logged from now on. What's already held keeps its periods and its
+// route, but is kept from finders if its category has become one of personal information.
+pub fn Register.adopt_rules(edit self, take rules: Rules) fails Refusal {
+  for find in @finds {
+    for object in find.objects {
+      if object.location() is :loose(:station(name)) and not rules.stations.has(name) {
+        fail :station_in_use(name)
+      }
+    }
+  }
+
+  for edit find in @finds { find.mark_personal(rules) }
+  @rules = rules
+}
+
 // Records an object that was handed in at a station, and returns its tag.
 pub fn Register.log_find(edit self, label: Label, intake: Intake) -> Tag fails Refusal {
   @check_place(:station(intake.station))

@@ -6,6 +6,7 @@ import ./tag { ClaimId, Tag }
 
 pub type Refusal =
   | unknown_station(Text)
+  | station_in_use(Text)
   | unknown_category(Text)
   | unknown_tag(Tag)
   | before_last_entry(Date)
@@ -26,6 +27,7 @@ pub Refusal is Shown {
   fn text(self) -> Text {
     match self {
       :unknown_station(name) => "the rules have no station called {name}"
+      :station_in_use(name) => "the rules leave out {name}, which still holds objects"
       :unknown_category(name) => "the rules have no category called {name}"
       :unknown_tag(tag) => "no object has the tag {tag}"
       :before_last_entry(date) => "this find already has an entry dated {date}, which is later"

@@ -28,6 +28,10 @@ pub Rules is Json
 // An unknown name fails, since a misspelled "to_police_within" would keep wallets from the police.
 pub fn Rules.from_json(source: [u8]) -> Rules fails json.Error { json.decode_strict<Rules>(source) }
 
+internal fn Rules.is_personal(self, category: Str) -> Bool {
+  @categories.get(category) is some(rule) and rule.personal_information
+}
+
 // The last day of each of a rule's periods, for one object.
 pub data Deadlines { central: Date?, police: Date?, owner: Date, finder: Date? }
 

@@ -16,6 +16,7 @@ data Options {
 
 type Command =
   | init(rules: cli.File)  // start a register with the railway's rules
+  | adopt(rules: cli.File)  // change to new rules
   | found(category: Name, description: Name, Found)  // log an object that was handed in
   | inside(bag: Tag, category: Name, description: Name)  // log an object that's inside another
   | unpack(tag: Tag)  // take an object out of its bag
@@ -82,6 +83,13 @@ fn run(options: Options) -> Text {
     :init(rules) => {
       io.save_new(desk.path, json.encode(Register.new(read_rules(rules.path()))))
       ""
+    }
+    :adopt(file) => {
+      rules = read_rules(file.path())
+      desk.update((edit register) => {
+        register.adopt_rules(rules)
+        ""
+      })
     }
     :found(category, description, found) => desk.update((edit register) => {
       intake = Intake { on: day, station: found.station, finder: found.finder }

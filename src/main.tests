@@ -123,6 +123,18 @@ test "each place has its list for the day, and can look ahead" with scenarios {
   })
 }
 
+test "the railway can change its rules" with scenarios {
+  with_register(() => {
+    write_file("bad.json", example_rules.replace("14 days", "2 weeks"))
+    result = run_command("adopt bad.json")
+    expect result.exit_code == 2 and result.stderr.contains("must be a period")
+
+    write_file("new.json", example_rules.replace("Meguro", "Ebisu"))
+    expect output("adopt new.json") == ""
+    expect output("found bag red --at Ebisu") == "Logged as 2."
+  })
+}
+
 test "an entry can't be dated after today in Japan" with scenarios {
   with_register(() => {
     wait_until("2027-04-01T23:59:00+09:00")
