@@ -2,8 +2,11 @@
 
 ## Open questions about the spec
 - **Is police handover a final outcome?** Here it's a location. Rights go on running there, and staff log the outcome that the police report, or the object's return to the railway.
-- **Does a claim on a bag pause what was taken out of it?** Here a pending claim on any object pauses everything that was found with it, since one person probably lost it all.
+- **When does the owner's period begin?** Here it runs from the find. The law counts from the police's public notice, which the register isn't told of, so the railway's periods have to allow for that delay.
+- **Does a claim on a bag pause what was taken out of it?** Here a pending claim on any object pauses everything that was found with it, even food, since one person probably lost it all.
 - **May an owner claim after the holding period?** Here the claim is refused, even if the object is still on the shelf, since the right has passed to the finder or the railway.
+- **What if a finder claims to be the owner?** Staff check that claim like any other. Names aren't compared, since many people share one.
+- **How are mistakes corrected?** The spec has no corrections, so no entry can be edited or undone.
 
 ## Rules that must always hold
 1. Every recorded object is in exactly one place, even after its bag is unpacked. What's packed is where its bag is.
@@ -11,4 +14,34 @@
 3. Nothing is disposed of, or handed to anyone, while an owner's claim on it is pending.
 4. An object in a personal information category is never released to a finder, alone or inside a bag.
 5. Nothing is disposed of or given to a finder while its owner still has time, and nothing is disposed of while its finder may collect it.
-6. Whatever must be forwarded is on the day's list, and stays there until it has gone.
+6. Whatever must be forwarded is on the day's list, however late it is.
+
+## Other rules
+Periods
+- The day of the find isn't counted, and a period includes its last day. Holidays make no difference.
+- Months end on the same day of the month, or on the month's last day if it's too short or the period began on the 1st. Three months after February 28, 2027 end on May 31.
+- The finder's period begins on the day after the owner's ends. What staff found has no finder.
+
+Bags
+- An object stays packed only if every part of its rule is the same as its bag's. Nothing can be packed again.
+- A packed object moves and ends with its bag. If it may not end the same way, the bag waits until it's unpacked, and isn't listed for disposal.
+- Contents may be logged late. Their periods still run from the find.
+- A waiver covers all that was found in the object, packed or not, and can't be taken back.
+
+Claims
+- A claim covers all that was found in the object, except what was past its owner's period on the claim's date.
+- An object can have several pending claims, but only one upheld. If a bag and something from it have different upheld claims, each goes to its own claimant.
+- An upheld claim has no time limit. Staff dismiss it if the owner never comes.
+- When a claim stops holding an object, the finder has at least a whole period from that day, unless their time was over before the claim.
+
+Forwarding
+- An object whose rule sends it to the police can't be released or disposed of until it has been there. The finder has at least a whole period from its arrival.
+- An object has one task at a time: the police come first, then disposal, then central storage.
+- Nothing is listed for what the police hold, or what a verified owner is coming for. A pending claim doesn't stop forwarding.
+- Staff may log a transfer between any two places, whether or not it's due.
+
+Dates and new rules
+- A find's entries go in date order, except that a claim may be logged late with its true date.
+- The command refuses an entry that's dated after today in Japan. A question about another day uses all that has been logged so far, so it doesn't show the past as it was.
+- New rules apply to objects that are logged afterwards. But a category that becomes personal protects what's already held, and an object never loses that protection.
+- New rules can't leave out a station that still holds something.

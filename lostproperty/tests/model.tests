@@ -1,0 +1,256 @@
+// Compares the register with a plain model of one find, which is written from NOTES.md and uses
+// none of the library's logic. It counts days as numbers, and keeps what's packed as a tree.
+import random
+import ../helpers { day, empty_register, label }
+import ../lostproperty { ClaimId, Ending, Intake, Outcome, Place, Register, Standing, Tag, Task }
+
+// The sample rules again. Categories with the same rule have the same `group`.
+table Category | group: Int | central: Int? | police: Int? | owner: Int | finder_may: Bool
+    | route: Str {
+  bag    | 1 | 2    | none | 10 | true  | "sale"
+  book   | 1 | 2    | none | 10 | true  | "sale"
+  wallet | 2 | 2    | 4    | 10 | true  | "sale"
+  diary  | 3 | 2    | none | 10 | false | "shredding"
+  food   | 4 | none | none | 1  | false | "waste"
+}
+
+const finder_days = 5
+const places: List<Place> = [:station("Shibuya"), :station("Meguro"), :central, :police]
+
+type Step =
+  | put_in(item: Size, category: Category)
+  | unpack(item: Size)
+  | transfer(item: Size, to: Place)
+  | waive(item: Size)
+  | end(item: Size, ending: Ending)
+  | lodge(item: Size)
+  | uphold(request: Size)
+  | dismiss(request: Size)
+
+data Item {
+  category: Category,
+  place: Place,
+  finder_until: Int,
+  found_in: Size? = none,
+  packed_in: Size? = none,
+  has_seen_police: Bool = false,
+  is_waived: Bool = false,
+  outcome: Outcome? = none,
+}
+
+type Verdict = open | upheld | dismissed
+data Request { item: Size, made_on: Int, verdict: Verdict = :open }
+data Model { has_finder: Bool, items: List<Item>, requests: List<Request> = [], today: Int = 0 }
+
+// Lists an item, what it was found in, what that was found in, and so on.
+fn Model.origins(self, item: Size) -> List<Size> {
+  outer = @items[item].found_in else return [item]
+  [item] + @origins(outer)
+}
+
+fn Model.outermost(self, item: Size) -> Size { @outermost(@items[item].packed_in else return item) }
+
+fn Model.is_for(self, request: Request, item: Size) -> Bool {
+  @origins(item).has(request.item) and request.made_on <= @items[item].category.owner
+}
+
+fn Model.standing(self, index: Size) -> Standing {
+  item = @items[index]
+  if item.outcome is some(outcome) { return :ended(outcome) }
+  for at, request in @requests {
+    if request.verdict is :open { return :claim_pending(ClaimId { find: 1, number: at + 1 }) }
+  }
+
+  for origin in @origins(index) {
+    for at, request in @requests {
+      if request.verdict is :upheld and request.item == origin and @is_for(request, index) {
+        return :owner_may_collect("owner {at}")
+      }
+    }
+  }
+
+  if @today <= item.category.owner { return :awaiting_owner(day(item.category.owner)) }
+  if item.category.police is not none and not item.has_seen_police { return :awaiting_police }
+  has_right = @has_finder and item.category.finder_may and not item.is_waived
+  if has_right and @today <= item.finder_until {
+    return :finder_may_collect("Sato", day(item.finder_until))
+  }
+
+  :disposable(item.category.route)
+}
+
+// Whether all that's packed in an item stands as the item does.
+fn Model.is_uniform(self, item: Size) -> Bool {
+  every other in 0..@items.size {
+    @outermost(other) != item or @standing(other) == @standing(item)
+  }
+}
+
+fn Model.task(self, index: Size) -> Task? {
+  item = @items[index]
+  standing = @standing(index)
+  if item.packed_in is not none or item.place is :police { return none }
+  if standing is :ended(_) | :owner_may_collect(_) { return none }
+  if item.category.police is some(due) and @today >= due and not item.has_seen_police {
+    return :forward(:police, day(due))
+  }
+
+  if standing is :disposable(route) {
+    return if @is_uniform(index) { :dispose(route) } else { none }
+  }
+
+  due = try item.category.central
+  if @today >= due and item.place is not :central { :forward(:central, day(due)) } else { none }
+}
+
+fn Model.allows(self, step: Step) -> Bool {
+  match step {
+    :put_in(item, _) => @is_held(item)
+    :unpack(item) => @is_held(item) and not @is_loose(item)
+    :transfer(item, to) => @is_loose(item) and @items[item].place != to
+    :waive(item) => @is_held(item) and @has_finder
+    :lodge(item) => @is_held(item) and @today <= @items[item].category.owner
+    :end(item, ending) => @is_loose(item) and @is_uniform(item) and match ending {
+      :returned => @standing(item) is :owner_may_collect(_)
+      :released => @standing(item) is :finder_may_collect(_, _)
+      :disposed => @standing(item) is :disposable(_)
+    }
+    :uphold(at) => @requests.get(at) is some(request)
+      and request.verdict is :open
+      and not @requests.any(other => other.item == request.item and other.verdict is :upheld)
+    :dismiss(at) => @requests.get(at) is some(request) and request.verdict is not :dismissed
+  }
+}
+
+fn Model.is_held(self, item: Size) -> Bool { @items[item].outcome is none }
+fn Model.is_loose(self, item: Size) -> Bool { @is_held(item) and @items[item].packed_in is none }
+
+fn Model.apply(edit self, step: Step) {
+  match step {
+    :put_in(bag, category) => {
+      outer = @items[bag]
+      stays = category.group == outer.category.group
+      @items.push(Item {
+        category,
+        place: outer.place,
+        finder_until: category.owner + finder_days,
+        found_in: bag,
+        packed_in: if stays { bag } else { none },
+        has_seen_police: outer.place is :police or (stays and outer.has_seen_police),
+        is_waived: outer.is_waived,
+      })
+    }
+    :unpack(item) => @items[item].packed_in = none
+    :transfer(item, to) => for other in 0..@items.size {
+      if @outermost(other) == item { @arrive(other, to) }
+    }
+    :waive(item) => for other in 0..@items.size {
+      if @origins(other).has(item) { @items[other].is_waived = true }
+    }
+    :end(item, ending) => {
+      to = match @standing(item) {
+        :owner_may_collect(name) | :finder_may_collect(name, _) | :disposable(name) => copy name
+        else => panic("the step was allowed")
+      }
+
+      for other in 0..@items.size {
+        if @outermost(other) == item {
+          @items[other].outcome = Outcome { ending, to, on: day(@today) }
+        }
+      }
+    }
+    :lodge(item) => @requests.push(Request { item, made_on: @today })
+    :uphold(at) => @decide(at, :upheld)
+    :dismiss(at) => @decide(at, :dismissed)
+  }
+}
+
+fn Model.arrive(edit self, index: Size, place: Place) {
+  edit item = @items[index]
+  item.place = place
+  if place is :police and item.category.police is not none and not item.has_seen_police {
+    item.has_seen_police = true
+    item.finder_until = max(item.finder_until, @today + finder_days)
+  }
+}
+
+fn Model.decide(edit self, at: Size, verdict: Verdict) {
+  request = @requests[at]
+  for index in 0..@items.size {
+    if request.verdict is :upheld and not @is_for(request, index) { continue }
+    edit until = @items[index].finder_until
+    if request.made_on <= until { until = max(until, @today + finder_days) }
+  }
+
+  @requests[at].verdict = verdict
+}
+
+fn tag(position: Size) -> Tag { Tag { find: 1, position } }
+
+fn enter(edit register: Register, step: Step, model: Model) {
+  on = day(model.today)
+  match step {
+    :put_in(item, category) => _ = register.log_content(tag(item), label(category.name), on)
+    :unpack(item) => register.unpack(tag(item), on)
+    :transfer(item, to) => register.transfer(tag(item), to, on)
+    :waive(item) => register.waive(tag(item), on)
+    :end(item, ending) => register.end(tag(item), ending, on)
+    :lodge(item) => _ = register.lodge_claim(tag(item), "owner {model.requests.size}", on)
+    :uphold(at) => register.uphold_claim(ClaimId { find: 1, number: at + 1 }, on)
+    :dismiss(at) => register.dismiss_claim(ClaimId { find: 1, number: at + 1 }, on)
+  }
+}
+
+// Claims are decided more often than they're lodged, or a run would be on hold for most of its
+// time.
+fn random_step(edit rng: random.Rng, model: Model) -> Step {
+  item = rng.below(model.items.size)
+  request = rng.below(model.requests.size + 1)
+  match rng.below(16) {
+    0..=2 => :put_in(item, Category.all[rng.below(Category.all.size)])
+    3 => :unpack(item)
+    4..=5 => :transfer(item, places[rng.below(places.size)])
+    6 => :waive(item)
+    7 => :lodge(item)
+    8..=10 => :uphold(request)
+    11..=12 => :dismiss(request)
+    else => :end(item, Ending.all[rng.below(Ending.all.size)])
+  }
+}
+
+fn expect_agreement(register: Register, model: Model) {
+  today = day(model.today)
+  duties = register.duties(today)
+  expect register.finds[0].objects.size == model.items.size
+  for index, item in model.items {
+    expect register.standing(tag(index), today) == model.standing(index)
+    expect duties.first_where(duty => duty.tag == tag(index))?.task == model.task(index)
+    expect register.object(tag(index)).location() == match (item.outcome, item.packed_in) {
+      (some(outcome), _) => :gone(outcome)
+      (none, none) => :loose(item.place)
+      (none, some(_)) => :packed(item.place, tag(model.outermost(index)))
+    }
+  }
+}
+
+test "the register accepts, refuses and reports as the model does" (
+  seed: u64,
+  category: Category,
+  has_finder: Bool,
+) {
+  var rng = random.new(seed), register = empty_register()
+  intake = Intake { on: day(0), station: "Shibuya", finder: if has_finder { "Sato" } else { none } }
+  _ = register.log_find(label(category.name), intake)
+  first = Item { category, place: places[0], finder_until: category.owner + finder_days }
+  var model = Model { has_finder, items: [first] }
+
+  for _ in 0..80 {
+    if rng.below(4) == 0 { model.today += 1 }
+    step = random_step(edit rng, model)
+    var is_accepted = true
+    enter(edit register, step, model) catch _ { is_accepted = false }
+    expect is_accepted == model.allows(step)
+    if is_accepted { model.apply(step) }
+    expect_agreement(register, model)
+  }
+}
