@@ -4,6 +4,7 @@ import json { Json }
 import time { Date }
 import ./object { Arrival, Ending, Label, Object, Outcome, Place }
 import ./owner_claim { ClaimStatus, OwnerClaim }
+import ./promises { keeps_records, respects_rights, waits_for_claims }
 import ./refusal { Refusal }
 import ./rules { Deadlines, Name, Rule, Rules }
 import ./standing { FinderRight, Standing }
@@ -19,6 +20,30 @@ pub type Find {
   pub readonly claims: List<OwnerClaim> = [],
   pub readonly last_entry_on: Date,
 }
+  // Each object has one record, under its own tag.
+  claim every at, object in @objects {
+    object.tag.find == @number and object.tag.position == at and object.carrier <= at
+  }
+
+  // **One location.** What's packed is where its bag is, and leaves when that does.
+  claim every object in @objects {
+    bag = @objects[object.carrier]
+    bag.carrier == object.carrier
+      and bag.place() == object.place()
+      and bag.outcome == object.outcome
+  }
+
+  // **Personal information** never goes to a finder.
+  claim every object in @objects {
+    if object.rule.personal_information { object.outcome?.ending != Ending.released }
+  }
+
+  claim every method { keeps_records(old self, self) }
+  claim every method { waits_for_claims(old self, self) }
+  claim every method { respects_rights(old self, self) }
+  claim every method {
+    if fails { identical(self, old self) }
+  }
 
 pub Find is Json
 
@@ -65,7 +90,8 @@ internal fn Find.unpack(edit self, tag: Tag, on: Date) {
   @check_date(on)
   bag = @held(tag).packed_in() else fail Refusal.not_packed(tag)
 
-  for edit object in @objects {
+  // What's inside an object was logged after it.
+  for edit object in @objects[tag.position..] {
     if object.carrier == bag.position and object.is_part_of(tag.position) {
       object.carrier = tag.position
     }
@@ -78,16 +104,23 @@ internal fn Find.transfer(edit self, tag: Tag, to: Place, on: Date) {
   @check_date(on)
   if @loose(tag).place() == to { fail Refusal.already_there(tag, to) }
 
-  @objects = @objects.map(object => {
-    if object.carrier != tag.position { return object }
-    moved = Object { ..object, trail: object.trail + [Arrival { on, place: to }] }
-    if to is :police and object.is_owed_to_police() {
-      with_full_finder_period(moved, on)
-    } else {
-      moved
+  // This works on a copy, so that a failure can't leave a bag apart from its contents.
+  var objects = @objects
+  for at, edit object in objects {
+    invariant every done in 0..at {
+      was = @objects[done]
+      now = objects[done]
+      now.carrier == was.carrier
+        and now.outcome == was.outcome
+        and now.place() == if was.carrier == tag.position { to } else { was.place() }
     }
-  })
 
+    if object.carrier != tag.position { continue }
+    if to is :police and object.is_owed_to_police() { object = with_full_finder_period(object, on) }
+    object.trail.push(Arrival { on, place: to })
+  }
+
+  @objects = objects
   @last_entry_on = on
 }
 
@@ -105,6 +138,8 @@ internal fn Find.waive(edit self, tag: Tag, on: Date) {
 
 // Marks the held objects whose category is one of personal information under new rules.
 internal fn Find.mark_personal(edit self, rules: Rules) {
+  claim promises.marks_personal(self, rules)
+
   for edit object in @objects {
     if object.outcome is none and rules.is_personal(object.label.category) {
       object.rule.personal_information = true

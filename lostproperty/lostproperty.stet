@@ -12,6 +12,7 @@ import ./find as finds
 import ./object as objects
 import ./owner_claim
 import ./period
+import ./promises { keeps_records, respects_rights, waits_for_claims }
 import ./refusal
 import ./rules as railway
 import ./standing as standings
@@ -46,6 +47,22 @@ pub type Find = finds.Find
 pub type Refusal = refusal.Refusal
 
 pub type Register { pub readonly rules: Rules, pub readonly finds: List<Find> }
+  claim every at, find in @finds { find.number == at + 1 }
+
+  // Whatever is held in a personal information category is marked so, even after the rules change.
+  claim every find in @finds { promises.marks_personal(find, @rules) }
+
+  claim every method {
+    old @finds.size <= @finds.size and every at, was in old @finds {
+      now = @finds[at]
+      keeps_records(was, now) and waits_for_claims(was, now) and respects_rights(was, now)
+    }
+  }
+
+  // A refused entry changes nothing.
+  claim every method {
+    if fails { identical(self, old self) }
+  }
 
 pub Register is Json { is_saved = true }
 
@@ -62,7 +79,12 @@ pub fn Register.adopt_rules(edit self, take rules: Rules) fails Refusal {
     }
   }
 
-  for edit find in @finds { find.mark_personal(rules) }
+  for at, edit find in @finds {
+    invariant every done in 0..at { promises.marks_personal(@finds[done], rules) }
+
+    find.mark_personal(rules)
+  }
+
   @rules = rules
 }
 

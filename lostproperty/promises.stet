@@ -1,0 +1,82 @@
+// What no entry may do to a find, in terms of the find before and after it. These are claimed of
+// every method of `Register`. They read the records directly, and share no helper with the code.
+import ./find { Find }
+import ./object { Object, Outcome }
+import ./owner_claim { OwnerClaim }
+import ./rules { Rules }
+
+// No object is dropped or turns into another, and one that has an outcome never changes again.
+internal spec fn keeps_records(was: Find, now: Find) -> Bool {
+  was.objects.size <= now.objects.size
+    and now.intake == was.intake
+    and every at, object in now.objects {
+      if at < was.objects.size {
+        is_same_object(was.objects[at], object)
+      } else {
+        object.outcome is none
+      }
+    }
+}
+
+spec fn is_same_object(was: Object, now: Object) -> Bool {
+  if was.outcome is not none { return now == was }
+  now.tag == was.tag
+    and now.label == was.label
+    and now.found_in == was.found_in
+    and now.deadlines.owner == was.deadlines.owner
+    and (now.rule.personal_information or not was.rule.personal_information)
+}
+
+// While any claim is pending, nothing in the find gets an outcome.
+internal spec fn waits_for_claims(was: Find, now: Find) -> Bool {
+  if any lodged in was.claims { lodged.status is :pending } {
+    every at, object in was.objects {
+      at < now.objects.size and now.objects[at].outcome == object.outcome
+    }
+  }
+}
+
+// Each new outcome is one that the object's owner and finder can't complain of.
+internal spec fn respects_rights(was: Find, now: Find) -> Bool {
+  every at, object in was.objects {
+    if object.outcome is none
+        and at < now.objects.size
+        and now.objects[at].outcome is some(outcome) {
+      is_rightful(was, object, outcome)
+    }
+  }
+}
+
+internal spec fn is_rightful(find: Find, object: Object, outcome: Outcome) -> Bool {
+  owner_has_right = outcome.on <= object.deadlines.owner
+    or any lodged in find.claims { is_upheld_for(lodged, object) }
+  finder_has_right = find.intake.finder is not none
+    and not object.rule.personal_information
+    and not object.is_waived
+    and object.deadlines.finder is some(last_day)
+    and outcome.on <= last_day
+
+  match outcome.ending {
+    :returned => any lodged in find.claims {
+      is_upheld_for(lodged, object) and lodged.claimant == outcome.to
+    }
+    :released => not owner_has_right and finder_has_right and find.intake.finder == outcome.to
+    :disposed =>
+      not owner_has_right and not finder_has_right and outcome.to == object.rule.disposal_route
+  }
+}
+
+spec fn is_upheld_for(lodged: OwnerClaim, object: Object) -> Bool {
+  claimed = lodged.tag.position
+  lodged.status is :upheld(_)
+    and lodged.lodged_on <= object.deadlines.owner
+    and (claimed == object.tag.position or object.found_in.has(claimed))
+}
+
+internal spec fn marks_personal(find: Find, rules: Rules) -> Bool {
+  every object in find.objects {
+    if object.outcome is none and rules.categories.get(object.label.category) is some(rule) {
+      object.rule.personal_information or not rule.personal_information
+    }
+  }
+}
