@@ -2,6 +2,7 @@
 import time { Date }
 import ./find { Find }
 import ./object { Object, Outcome, Place }
+import ./promises { must_leave }
 import ./rules { Name }
 import ./tag { Tag }
 
@@ -12,6 +13,14 @@ pub data Duty { tag: Tag, place: Place, task: Task }
 
 // Returns what has to be done with one of a find's objects today, or should have been done before.
 internal fn task_for(find: Find, object: Object, today: Date) -> Task? {
+  claim if must_leave(find, object, today) { result is not none }
+
+  // Staff are never told to dispose of something that's still someone's.
+  claim if result is some(:dispose(route)) {
+    promises.is_rightful(find, object, Outcome { ending: :disposed, to: route, on: today })
+      and every lodged in find.claims { lodged.status is not :pending }
+  }
+
   :loose(place) = object.location() else return none
   standing = find.standing(object, today)
 
@@ -24,8 +33,7 @@ internal fn task_for(find: Find, object: Object, today: Date) -> Task? {
 
   if standing is :disposable(route) {
     disposal = Outcome { ending: :disposed, to: route, on: today }
-    if find.obstacle(object.tag, disposal) is not none { return none }
-    return :dispose(route)
+    if find.obstacle(object.tag, disposal) is none { return :dispose(route) }
   }
 
   if place is :station(_) and object.deadlines.central is some(due_on) and due_on <= today {

@@ -149,6 +149,15 @@ pub fn Register.standing(self, tag: Tag, today: Date) -> Standing fails Refusal 
 
 // Lists what has to be forwarded or disposed of today, including what's overdue, in order of tag.
 pub fn Register.duties(self, today: Date) -> List<Duty> {
+  // **Nothing that has to be forwarded is left off the list.**
+  claim every find in @finds {
+    every object in find.objects {
+      if promises.must_leave(find, object, today) {
+        any listed in result { listed.tag == object.tag }
+      }
+    }
+  }
+
   var duties = List<Duty>()
   for find in @finds {
     for object in find.objects {

@@ -1,5 +1,6 @@
-// What no entry may do to a find, in terms of the find before and after it. These are claimed of
-// every method of `Register`. They read the records directly, and share no helper with the code.
+// The terms in which the library's rules are claimed. `was` and `now` are a find before and after
+// an entry. These read the records directly, and share no helper with the code that they judge.
+import time { Date }
 import ./find { Find }
 import ./object { Object, Outcome }
 import ./owner_claim { OwnerClaim }
@@ -79,4 +80,19 @@ internal spec fn marks_personal(find: Find, rules: Rules) -> Bool {
       object.rule.personal_information or not rule.personal_information
     }
   }
+}
+
+// Whether an object should have left where it is by today, with no owner coming for it.
+internal spec fn must_leave(find: Find, object: Object, today: Date) -> Bool {
+  place = object.trail[object.trail.size - 1].place
+  is_due_at_police = object.deadlines.police is some(police_day)
+    and police_day <= today
+    and every arrival in object.trail { arrival.place is not :police }
+  is_due_at_central =
+    object.deadlines.central is some(central_day) and central_day <= today and place is :station(_)
+
+  object.outcome is none
+    and object.carrier == object.tag.position
+    and (is_due_at_police or is_due_at_central)
+    and every lodged in find.claims { not is_upheld_for(lodged, object) }
 }

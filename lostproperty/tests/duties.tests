@@ -48,6 +48,8 @@ test "a bag isn't listed for disposal while an owner's book is in it" {
   id = register.lodge_claim(book, "Suzuki", day(1))
   register.uphold_claim(id, day(1))
 
+  expect tasks_on(register, 16) == [:forward(to: :central, due_on: day(2))]
+  register.transfer(bag, :central, day(16))
   expect tasks_on(register, 16).is_empty()
   register.unpack(book, day(16))
   expect register.duties(day(16)).map(duty => duty.tag) == [bag]
