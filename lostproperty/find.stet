@@ -45,6 +45,11 @@ pub type Find {
     if fails { identical(self, old self) }
   }
 
+  // A claim stays pending until staff decide it.
+  claim every method except [lodge_claim, uphold_claim, dismiss_claim, decide] {
+    @claims == old @claims
+  }
+
 pub Find is Json
 
 internal fn Find.new(number: Serial, intake: Intake, label: Label, rule: Rule) -> Find {
@@ -150,6 +155,11 @@ internal fn Find.mark_personal(edit self, rules: Rules) {
 // A claim may be dated before the last entry, so that an owner who asked in time doesn't lose by
 // its being logged late.
 internal fn Find.lodge_claim(edit self, tag: Tag, claimant: Name, on: Date) -> ClaimId {
+  claim if succeeds {
+    @claims
+      == old @claims + [OwnerClaim { id: result, tag, claimant, lodged_on: on, status: :pending }]
+  }
+
   last_day = @held(tag).deadlines.owner
   if not @intake.on <= on <= last_day {
     fail Refusal.outside_owner_period(tag, first_day: @intake.on, last_day)
@@ -178,6 +188,8 @@ internal fn Find.dismiss_claim(edit self, id: ClaimId, on: Date) {
 
 // Changes a claim's status, and makes up for the time that it kept the finder waiting.
 fn Find.decide(edit self, id: ClaimId, status: ClaimStatus, on: Date) {
+  claim every at, other in old @claims { at == id.number - 1 or @claims.get(at) == other }
+
   @check_date(on)
   lodged = @lodged(id)
 

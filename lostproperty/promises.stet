@@ -56,12 +56,15 @@ internal spec fn is_rightful(find: Find, object: Object, outcome: Outcome) -> Bo
     and not object.is_waived
     and object.deadlines.finder is some(last_day)
     and outcome.on <= last_day
+  skips_police = object.deadlines.police is not none
+    and every arrival in object.trail { arrival.place is not :police }
+  is_unclaimed = not owner_has_right and not skips_police
 
   match outcome.ending {
     :returned => any lodged in find.claims {
       is_upheld_for(lodged, object) and lodged.claimant == outcome.to
     }
-    :released => not owner_has_right and finder_has_right and find.intake.finder == outcome.to
+    :released => is_unclaimed and finder_has_right and find.intake.finder == outcome.to
     :disposed =>
       not owner_has_right and not finder_has_right and outcome.to == object.rule.disposal_route
   }
