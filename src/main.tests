@@ -158,6 +158,19 @@ test "a register is never started afresh by mistake" with scenarios {
   })
 }
 
+test "a file that puts a packed book away from its bag is refused" with scenarios {
+  with_register(() => {
+    _ = output("inside 1 book atlas")
+    _ = output("unpack 1.1")
+    _ = output("transfer 1.1 central")
+    saved = read_file("lost-property.json") else panic("it was just saved")
+    write_file("lost-property.json", saved.replace(`"carrier":1`, `"carrier":0`))
+
+    result = run_command("list")
+    expect result.exit_code == 2 and result.stderr.starts_with("lost: the register can't be read")
+  })
+}
+
 test "two commands at once act as if one ran after the other" with scenarios {
   first = each("found bag red --at Meguro", "transfer 1 central")
   second = each("found book blue --at Shibuya", "transfer 1 police", "list")

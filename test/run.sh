@@ -1,0 +1,30 @@
+#!/bin/sh
+# Runs the built command, $PROGRAM, in an empty folder, with many clerks at once.
+set -eu
+
+cat > rules.json <<'END'
+{
+  "stations": ["渋谷"],
+  "categories": {
+    "傘": { "personal_information": false, "owner_period": "14 days", "disposal_route": "売却" }
+  }
+}
+END
+"$PROGRAM" init rules.json
+
+# Each clerk gets a tag of their own, and no entry is lost.
+for clerk in $(seq 20); do
+  "$PROGRAM" found 傘 "umbrella $clerk" --at 渋谷 --on 2020-04-01 > "tag.$clerk" &
+done
+wait
+test "$(sort -u tag.* | wc -l)" -eq 20
+test "$("$PROGRAM" due | grep -c 'dispose (売却)')" -eq 20
+
+# If a claim races with a disposal, exactly one of them is accepted.
+for tag in $(seq 20); do
+  ("$PROGRAM" claim "$tag" 鈴木 --on 2020-04-15 && echo "$tag" >> accepted) > /dev/null 2>&1 &
+  ("$PROGRAM" dispose "$tag" && echo "$tag" >> accepted) > /dev/null 2>&1 &
+done
+wait
+test "$(sort -n accepted)" = "$(seq 20)"
+test "$("$PROGRAM" due)" = "Nothing is due."
