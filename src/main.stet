@@ -49,7 +49,8 @@ Command is cli.Cli { lodge as "claim", give_back as "return" }
 Found is cli.Cli { station as "--at STATION", finder as "--finder NAME" }
 Filter is cli.Cli { place as "--at PLACE" }
 
-const japan_offset = 9h  // Japan has no daylight saving time.
+const japan_offset = 9h           // Japan has no daylight saving time.
+const closed_pipe_code: u8 = 141  // A shell reports this for other tools after `| head`.
 
 fn main() -> u8 {
   options = cli.read<Options>("lost") catch e { return cli.report(e) }
@@ -62,7 +63,11 @@ fn main() -> u8 {
     }
   }
 
-  io.write_stdout(output) catch e { return complain(3, "done, but the output was lost: {e}") }
+  io.write_stdout(output) catch e {
+    if e.reason is :closed { return closed_pipe_code }
+    return complain(3, "done, but the output was lost: {e}")
+  }
+
   0
 }
 

@@ -1,6 +1,7 @@
 // These tests run the real main on a simulated machine.
 import server/scenarios {
-  CommandResult, check_all_or_nothing, check_concurrent, read_file, run_command, write_file,
+  CommandResult, check_all_or_nothing, check_concurrent, read_file, run_command, start_command,
+  write_file,
 }
 import tasks
 
@@ -179,4 +180,12 @@ test "two commands at once act as if one ran after the other" with scenarios {
 
 test "whatever fails, an entry is saved whole or not at all" with scenarios {
   with_register(() => check_all_or_nothing("transfer 1 central", reads: ["show 1"]))
+}
+
+test "a reader that goes away ends the command with 141" with scenarios {
+  with_register(() => {
+    process = start_command("list")
+    process.close_output()
+    expect process.wait_for_exit(1m) == 141
+  })
 }
