@@ -10,6 +10,7 @@ import ./rules { Rules }
 internal spec fn keeps_records(was: Find, now: Find) -> Bool {
   was.objects.size <= now.objects.size
     and now.intake == was.intake
+    and was.claims.size <= now.claims.size
     and every at, object in now.objects {
       if at < was.objects.size {
         is_same_object(was.objects[at], object)
@@ -25,6 +26,10 @@ spec fn is_same_object(was: Object, now: Object) -> Bool {
     and now.label == was.label
     and now.found_in == was.found_in
     and now.deadlines.owner == was.deadlines.owner
+    and now.deadlines.central == was.deadlines.central
+    and now.deadlines.police == was.deadlines.police
+    and now.rule.disposal_route == was.rule.disposal_route
+    and (now.is_waived or not was.is_waived)
     and (now.rule.personal_information or not was.rule.personal_information)
 }
 
