@@ -70,8 +70,7 @@ internal spec fn is_rightful(find: Find, object: Object, outcome: Outcome) -> Bo
       is_upheld_for(lodged, object) and lodged.claimant == outcome.to
     }
     :released => is_unclaimed and finder_has_right and find.intake.finder == outcome.to
-    :disposed =>
-      not owner_has_right and not finder_has_right and outcome.to == object.rule.disposal_route
+    :disposed => is_unclaimed and not finder_has_right and outcome.to == object.rule.disposal_route
   }
 }
 
