@@ -8,6 +8,7 @@ pub module
 import json { Json }
 import time { Date }
 import ./duty
+import ./entries
 import ./find as finds
 import ./object as objects
 import ./owner_claim
@@ -57,6 +58,11 @@ pub type Register { pub readonly rules: Rules, pub readonly finds: List<Find> }
       now = @finds[at]
       keeps_records(was, now) and waits_for_claims(was, now) and respects_rights(was, now)
     }
+  }
+
+  // A claim stays pending until staff decide it.
+  claim every method except [lodge_claim, uphold_claim, dismiss_claim] {
+    every at, was in old @finds { @finds[at].claims == was.claims }
   }
 
   // A refused entry changes nothing.
@@ -123,16 +129,40 @@ pub fn Register.waive(edit self, tag: Tag, on: Date) fails Refusal {
 // nothing from the same find can be handed over or disposed of.
 pub fn Register.lodge_claim(edit self, tag: Tag, claimant: Name, on: Date) -> ClaimId
     fails Refusal {
+  spec at = tag.find - 1
+
+  claim changes_only(old self, self, at)
+  claim succeeds == (at < @finds.size and entries.may_lodge(old @finds[at], tag, on))
+  claim if succeeds {
+    entries.lodges(old @finds[at], @finds[at], result, tag, claimant, on)
+  }
+
   @finds[@index_of(tag)].lodge_claim(tag, claimant, on)
 }
 
 // Records that the claimant is the owner. They may then collect, however long they take.
 pub fn Register.uphold_claim(edit self, id: ClaimId, on: Date) fails Refusal {
+  spec at = id.find - 1
+  spec is_allowed = at < old @finds.size and entries.may_uphold(old @finds[at], id, on)
+
+  claim changes_only(old self, self, at)
+  claim if is_allowed { succeeds or fails :past_end_of_calendar } else { fails }
+  claim if succeeds { entries.decides(old @finds[at], @finds[at], id, :upheld(on)) }
+
   @finds[@index_of_claim(id)].uphold_claim(id, on)
 }
 
 // Closes a claim that was false or withdrawn, or one that was upheld and whose owner never came.
 pub fn Register.dismiss_claim(edit self, id: ClaimId, on: Date) fails Refusal {
+  spec at = id.find - 1
+  spec is_allowed = at < old @finds.size and entries.may_dismiss(old @finds[at], id, on)
+
+  claim changes_only(old self, self, at)
+  claim if is_allowed { succeeds or fails :past_end_of_calendar } else { fails }
+  claim if succeeds {
+    entries.decides(old @finds[at], @finds[at], id, :dismissed(on))
+  }
+
   @finds[@index_of_claim(id)].dismiss_claim(id, on)
 }
 
@@ -193,4 +223,11 @@ fn Register.index_of(self, tag: Tag) -> Size {
 fn Register.index_of_claim(self, id: ClaimId) -> Size {
   if id.find > @finds.size { fail Refusal.unknown_claim(id) }
   id.find - 1
+}
+
+// The rules are as they were, and so is every find but the one at this index.
+spec fn changes_only(was: Register, now: Register, index: Int) -> Bool {
+  identical(now.rules, was.rules)
+    and now.finds.size == was.finds.size
+    and every at, find in was.finds { at == index or identical(now.finds[at], find) }
 }

@@ -1,0 +1,53 @@
+// The terms in which each kind of entry is claimed: when it's allowed, and what it records. As in
+// promises.stet, `was` and `now` are a find before and after, and no helper is shared with the
+// code.
+import time { Date }
+import ./find { Find }
+import ./owner_claim { ClaimStatus, OwnerClaim }
+import ./rules { Name }
+import ./tag { ClaimId, Tag }
+
+spec fn is_held(find: Find, tag: Tag) -> Bool {
+  tag.position < find.objects.size and find.objects[tag.position].outcome is none
+}
+
+internal spec fn may_lodge(find: Find, tag: Tag, on: Date) -> Bool {
+  is_held(find, tag) and find.intake.on <= on <= find.objects[tag.position].deadlines.owner
+}
+
+// A pending claim is added under the next number, and no object changes.
+internal spec fn lodges(
+  was: Find,
+  now: Find,
+  id: ClaimId,
+  tag: Tag,
+  claimant: Name,
+  on: Date,
+) -> Bool {
+  id.find == was.number
+    and id.number == was.claims.size + 1
+    and now.claims
+      == was.claims + [OwnerClaim { id, tag, claimant, lodged_on: on, status: :pending }]
+    and now.objects == was.objects
+}
+
+// Only a pending claim can be upheld, and only if no other claim on its object is.
+internal spec fn may_uphold(find: Find, id: ClaimId, on: Date) -> Bool {
+  find.last_entry_on <= on
+    and find.claims.get(id.number - 1) is some(lodged)
+    and lodged.status is :pending
+    and every other in find.claims { other.tag != lodged.tag or other.status is not :upheld(_) }
+}
+
+internal spec fn may_dismiss(find: Find, id: ClaimId, on: Date) -> Bool {
+  find.last_entry_on <= on
+    and find.claims.get(id.number - 1) is some(lodged)
+    and lodged.status is not :dismissed(_)
+}
+
+// The named claim gets this status, and nothing else about any claim changes.
+internal spec fn decides(was: Find, now: Find, id: ClaimId, status: ClaimStatus) -> Bool {
+  now.claims.size == was.claims.size and every at, lodged in was.claims {
+    now.claims[at] == if at == id.number - 1 { OwnerClaim { ..lodged, status } } else { lodged }
+  }
+}
