@@ -3,12 +3,38 @@
 // code.
 import time { Date }
 import ./find { Find }
+import ./object { Arrival, Object, Place }
 import ./owner_claim { ClaimStatus, OwnerClaim }
-import ./rules { Name }
+import ./rules { Name, Rules }
 import ./tag { ClaimId, Tag }
 
 spec fn is_held(find: Find, tag: Tag) -> Bool {
   tag.position < find.objects.size and find.objects[tag.position].outcome is none
+}
+
+spec fn is_loose(find: Find, tag: Tag) -> Bool {
+  is_held(find, tag) and find.objects[tag.position].carrier == tag.position
+}
+
+internal spec fn may_transfer(find: Find, rules: Rules, tag: Tag, to: Place, on: Date) -> Bool {
+  if not is_loose(find, tag) { return false }
+  trail = find.objects[tag.position].trail
+  find.last_entry_on <= on
+    and trail[trail.size - 1].place != to
+    and if to is :station(name) { rules.stations.has(name) }
+}
+
+// The object and what's packed in it each get one more arrival. All else stays as it is.
+internal spec fn transfers(was: Find, now: Find, tag: Tag, to: Place, on: Date) -> Bool {
+  now.objects.size == was.objects.size and every at, object in was.objects {
+    moved = now.objects[at]
+    if object.carrier == tag.position {
+      moved.trail == object.trail + [Arrival { on, place: to }]
+        and moved == Object { ..object, trail: moved.trail, deadlines: moved.deadlines }
+    } else {
+      moved == object
+    }
+  }
 }
 
 internal spec fn may_lodge(find: Find, tag: Tag, on: Date) -> Bool {

@@ -116,6 +116,14 @@ pub fn Register.unpack(edit self, tag: Tag, on: Date) fails Refusal {
 
 // Records that an object has gone to another place, with all that's packed in it.
 pub fn Register.transfer(edit self, tag: Tag, to: Place, on: Date) fails Refusal {
+  spec at = tag.find - 1
+  spec is_allowed =
+    at < old @finds.size and entries.may_transfer(old @finds[at], old @rules, tag, to, on)
+
+  claim changes_only(old self, self, at)
+  claim if is_allowed { succeeds or fails :past_end_of_calendar } else { fails }
+  claim if succeeds { entries.transfers(old @finds[at], @finds[at], tag, to, on) }
+
   @check_place(to)
   @finds[@index_of(tag)].transfer(tag, to, on)
 }

@@ -4,9 +4,10 @@ import time { Date }
 import ./find { Find }
 import ./object { Object, Outcome }
 import ./owner_claim { OwnerClaim }
-import ./rules { Rules }
+import ./rules { Rule, Rules }
 
-// No object is dropped or turns into another, and one that has an outcome never changes again.
+// No object is dropped, turns into another or loses any of its trail, and one that has an outcome
+// never changes again.
 internal spec fn keeps_records(was: Find, now: Find) -> Bool {
   was.objects.size <= now.objects.size
     and now.intake == was.intake
@@ -28,7 +29,9 @@ spec fn is_same_object(was: Object, now: Object) -> Bool {
     and now.deadlines.owner == was.deadlines.owner
     and now.deadlines.central == was.deadlines.central
     and now.deadlines.police == was.deadlines.police
-    and now.rule.disposal_route == was.rule.disposal_route
+    and now.rule == Rule { ..was.rule, personal_information: now.rule.personal_information }
+    and was.trail.size <= now.trail.size
+    and now.trail[..was.trail.size] == was.trail
     and (now.is_waived or not was.is_waived)
     and (now.rule.personal_information or not was.rule.personal_information)
 }
