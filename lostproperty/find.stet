@@ -4,7 +4,7 @@ import json { Json }
 import time { Date }
 import ./object { Arrival, Ending, Label, Object, Outcome, Place }
 import ./owner_claim { ClaimStatus, OwnerClaim }
-import ./promises { keeps_records, respects_rights, waits_for_claims }
+import ./promises { keeps_date_order, keeps_records, respects_rights, waits_for_claims }
 import ./refusal { Refusal }
 import ./rules { Deadlines, Name, Rule, Rules }
 import ./standing { FinderRight, Standing }
@@ -38,7 +38,14 @@ pub type Find {
     if object.rule.personal_information { object.outcome?.ending != Ending.released }
   }
 
+  // Nothing is dated after the last entry, so an entry that follows that one follows them all.
+  claim every object in @objects { promises.is_logged_by(object, @last_entry_on) }
+  claim every lodged in @claims {
+    lodged.lodged_on <= promises.last_changed_on(lodged) <= @last_entry_on
+  }
+
   claim every method { keeps_records(old self, self) }
+  claim every method { keeps_date_order(old self, self) }
   claim every method { waits_for_claims(old self, self) }
   claim every method { respects_rights(old self, self) }
   claim every method {
@@ -188,6 +195,8 @@ internal fn Find.dismiss_claim(edit self, id: ClaimId, on: Date) {
 
 // Changes a claim's status, and makes up for the time that it kept the finder waiting.
 fn Find.decide(edit self, id: ClaimId, status: ClaimStatus, on: Date) {
+  proved require status == :upheld(on) or status == :dismissed(on)
+
   claim every at, other in old @claims { at == id.number - 1 or @claims.get(at) == other }
 
   @check_date(on)

@@ -13,7 +13,7 @@ import ./find as finds
 import ./object as objects
 import ./owner_claim
 import ./period
-import ./promises { keeps_records, respects_rights, waits_for_claims }
+import ./promises { keeps_date_order, keeps_records, respects_rights, waits_for_claims }
 import ./refusal
 import ./rules as railway
 import ./standing as standings
@@ -56,7 +56,10 @@ pub type Register { pub readonly rules: Rules, pub readonly finds: List<Find> }
   claim every method {
     old @finds.size <= @finds.size and every at, was in old @finds {
       now = @finds[at]
-      keeps_records(was, now) and waits_for_claims(was, now) and respects_rights(was, now)
+      keeps_records(was, now)
+        and keeps_date_order(was, now)
+        and waits_for_claims(was, now)
+        and respects_rights(was, now)
     }
   }
 

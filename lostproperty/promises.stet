@@ -36,13 +36,49 @@ spec fn is_same_object(was: Object, now: Object) -> Bool {
     and (now.rule.personal_information or not was.rule.personal_information)
 }
 
-// While any claim is pending, nothing in the find gets an outcome.
-internal spec fn waits_for_claims(was: Find, now: Find) -> Bool {
-  if any lodged in was.claims { lodged.status is :pending } {
-    every at, object in was.objects {
-      at < now.objects.size and now.objects[at].outcome == object.outcome
+// No arrival, outcome or decision is dated before an entry that was already there.
+internal spec fn keeps_date_order(was: Find, now: Find) -> Bool {
+  was.last_entry_on <= now.last_entry_on
+    and every at, object in was.objects {
+      now.objects.get(at) is some(later) and adds_nothing_before(object, later, was.last_entry_on)
     }
+    and every at, lodged in was.claims {
+      now.claims.get(at) is some(later)
+        and (later == lodged or was.last_entry_on <= last_changed_on(later))
+    }
+}
+
+spec fn adds_nothing_before(was: Object, now: Object, day: Date) -> Bool {
+  every at in was.trail.size..now.trail.size { day <= now.trail[at].on }
+    and if was.outcome is none and now.outcome is some(outcome) { day <= outcome.on }
+}
+
+internal spec fn is_logged_by(object: Object, day: Date) -> Bool {
+  every arrival in object.trail { arrival.on <= day }
+    and if object.outcome is some(outcome) { outcome.on <= day }
+}
+
+internal spec fn last_changed_on(lodged: OwnerClaim) -> Date {
+  match lodged.status {
+    :pending => lodged.lodged_on
+    :upheld(on) | :dismissed(on) => on
   }
+}
+
+// Nothing in the find gets an outcome while a claim is pending, or one that's dated before a claim
+// was decided.
+internal spec fn waits_for_claims(was: Find, now: Find) -> Bool {
+  every at, object in was.objects {
+    at < now.objects.size
+      and if now.objects[at].outcome != object.outcome {
+        now.objects[at].outcome is some(outcome)
+          and every lodged in was.claims { is_decided_by(lodged, outcome.on) }
+      }
+  }
+}
+
+spec fn is_decided_by(lodged: OwnerClaim, day: Date) -> Bool {
+  lodged.status is not :pending and last_changed_on(lodged) <= day
 }
 
 // Each new outcome is one that the object's owner and finder can't complain of.

@@ -172,6 +172,23 @@ test "a file that puts a packed book away from its bag is refused" with scenario
   })
 }
 
+test "a file whose last entry was moved back is refused" with scenarios {
+  with_register(() => {
+    _ = output("claim 1 Suzuki")
+    wait_until("2027-10-01T10:00:00+09:00")
+    _ = output("dismiss 1-c1")
+    expect run_command("dispose 1 --on 2027-09-30")
+      == refused("this find already has an entry dated 2027-10-01, which is later")
+
+    saved = read_file("lost-property.json") else panic("it was just saved")
+    tampered = saved.replace(`"last_entry_on":"2027-10-01"`, `"last_entry_on":"2027-04-01"`)
+    write_file("lost-property.json", tampered)
+
+    result = run_command("dispose 1 --on 2027-09-30")
+    expect result.exit_code == 2 and result.stderr.starts_with("lost: the register can't be read")
+  })
+}
+
 test "two commands at once act as if one ran after the other" with scenarios {
   first = each("found bag red --at Meguro", "transfer 1 central")
   second = each("found book blue --at Shibuya", "transfer 1 police", "list")
