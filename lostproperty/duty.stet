@@ -13,7 +13,10 @@ pub data Duty { tag: Tag, place: Place, task: Task }
 
 // Returns what has to be done with one of a find's objects today, or should have been done before.
 internal fn task_for(find: Find, object: Object, today: Date) -> Task? {
+  proved require find.objects.has(object)
+
   claim if must_leave(find, object, today) { result is not none }
+  claim result == promises.task_of(find, object, today)
 
   // Staff are never told to dispose of something that's still someone's.
   claim if result is some(:dispose(route)) {

@@ -5,6 +5,7 @@ import time { Date }
 import ./find { Find }
 import ./object { Arrival, Object, Place }
 import ./owner_claim { ClaimStatus, OwnerClaim }
+import ./promises
 import ./rules { Name, Rules }
 import ./tag { ClaimId, Tag }
 
@@ -17,10 +18,9 @@ spec fn is_loose(find: Find, tag: Tag) -> Bool {
 }
 
 internal spec fn may_transfer(find: Find, rules: Rules, tag: Tag, to: Place, on: Date) -> Bool {
-  if not is_loose(find, tag) { return false }
-  trail = find.objects[tag.position].trail
   find.last_entry_on <= on
-    and trail[trail.size - 1].place != to
+    and is_loose(find, tag)
+    and promises.place_of(find.objects[tag.position]) != to
     and if to is :station(name) { rules.stations.has(name) }
 }
 

@@ -199,6 +199,20 @@ pub fn Register.duties(self, today: Date) -> List<Duty> {
     }
   }
 
+  // Each object is listed with the right task, for the place where it is.
+  claim every find in @finds {
+    every object in find.objects {
+      if promises.duty_of(find, object, today) is some(due) { result.has(due) }
+    }
+  }
+
+  // Nothing else is listed.
+  claim every listed in result {
+    @finds.get(listed.tag.find - 1) is some(find)
+      and find.objects.get(listed.tag.position) is some(object)
+      and promises.duty_of(find, object, today) == listed
+  }
+
   var duties = List<Duty>()
   for find in @finds {
     for object in find.objects {

@@ -1,8 +1,9 @@
 // The terms in which the library's rules are claimed. `was` and `now` are a find before and after
 // an entry. These read the records directly, and share no helper with the code that they judge.
 import time { Date }
+import ./duty { Duty, Task }
 import ./find { Find }
-import ./object { Object, Outcome }
+import ./object { Object, Outcome, Place }
 import ./owner_claim { OwnerClaim }
 import ./rules { Rule, Rules }
 
@@ -130,15 +131,57 @@ internal spec fn marks_personal(find: Find, rules: Rules) -> Bool {
 
 // Whether an object should have left where it is by today, with no owner coming for it.
 internal spec fn must_leave(find: Find, object: Object, today: Date) -> Bool {
-  place = object.trail[object.trail.size - 1].place
-  is_due_at_police = object.deadlines.police is some(police_day)
-    and police_day <= today
-    and every arrival in object.trail { arrival.place is not :police }
-  is_due_at_central =
-    object.deadlines.central is some(central_day) and central_day <= today and place is :station(_)
-
   object.outcome is none
     and object.carrier == object.tag.position
-    and (is_due_at_police or is_due_at_central)
+    and (is_due_at_police(object, today) or is_due_at_central(object, today))
     and every lodged in find.claims { not is_upheld_for(lodged, object) }
 }
+
+// The one line that an object should have in the day's list, if any.
+internal spec fn duty_of(find: Find, object: Object, today: Date) -> Duty? {
+  Duty { tag: object.tag, place: place_of(object), task: try task_of(find, object, today) }
+}
+
+internal spec fn task_of(find: Find, object: Object, today: Date) -> Task? {
+  is_staffs_to_move = object.outcome is none
+    and object.carrier == object.tag.position
+    and place_of(object) is not :police
+  owner_is_coming = not has_pending_claim(find)
+    and any lodged in find.claims { is_upheld_for(lodged, object) }
+  disposal = Outcome { ending: :disposed, to: object.rule.disposal_route, on: today }
+
+  if not is_staffs_to_move or owner_is_coming {
+    none
+  } else if is_due_at_police(object, today) {
+    :forward(to: :police, due_on: try object.deadlines.police)
+  } else if is_rightful_for_bag(find, object.tag.position, disposal) {
+    :dispose(route: disposal.to)
+  } else if is_due_at_central(object, today) {
+    :forward(to: :central, due_on: try object.deadlines.central)
+  } else {
+    none
+  }
+}
+
+// Whether the object at this position, and all that's packed in it, may have an outcome now.
+internal spec fn is_rightful_for_bag(find: Find, bag: Size, outcome: Outcome) -> Bool {
+  not has_pending_claim(find) and every object in find.objects {
+    if object.carrier == bag { is_rightful(find, object, outcome) }
+  }
+}
+
+spec fn has_pending_claim(find: Find) -> Bool {
+  any lodged in find.claims { lodged.status is :pending }
+}
+
+spec fn is_due_at_police(object: Object, today: Date) -> Bool {
+  object.deadlines.police is some(due_on)
+    and due_on <= today
+    and every arrival in object.trail { arrival.place is not :police }
+}
+
+spec fn is_due_at_central(object: Object, today: Date) -> Bool {
+  object.deadlines.central is some(due_on) and due_on <= today and place_of(object) is :station(_)
+}
+
+internal spec fn place_of(object: Object) -> Place { object.trail[object.trail.size - 1].place }
