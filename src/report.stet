@@ -1,5 +1,5 @@
 // Words what the register says, for staff to read.
-import lostproperty { Find, Object, OwnerClaim, Place, Register, Tag }
+import lostproperty { Duty, Find, Object, OwnerClaim, Place, Register, Tag }
 import time { Date }
 import unicode
 
@@ -41,8 +41,7 @@ pub fn duties(register: Register, place: Place?, today: Date) -> Text {
   if place is some(chosen) { register.check_place(chosen) }
 
   var rows = List<List<Text>>()
-  for duty in register.duties(today) {
-    if place is some(chosen) and duty.place != chosen { continue }
+  for duty in duties_at(register, place, today) {
     label = register.object(duty.tag).label
     task = match duty.task {
       :forward(to, due_on) if due_on < today => "forward to {to} (was due on {due_on})"
@@ -54,6 +53,21 @@ pub fn duties(register: Register, place: Place?, today: Date) -> Text {
   }
 
   if rows.is_empty() { "Nothing is due.\n" } else { lay_out(rows) }
+}
+
+fn duties_at(register: Register, place: Place?, today: Date) -> List<Duty> {
+  spec all = register.duties(today)
+
+  // Each place sees all of its own work, and nobody else's.
+  claim every duty in all {
+    if place is none or duty.place == place { result.has(duty) }
+  }
+
+  claim every duty in result { all.has(duty) and (place is none or duty.place == place) }
+
+  var listed = register.duties(today)
+  if place is some(chosen) { listed.retain(duty => duty.place == chosen) }
+  listed
 }
 
 pub fn record(register: Register, tag: Tag, today: Date) -> Text {
