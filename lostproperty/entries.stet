@@ -2,11 +2,11 @@
 // promises.stet, `was` and `now` are a find before and after, and no helper is shared with the
 // code.
 import time { Date }
-import ./find { Find }
-import ./object { Arrival, Object, Place }
+import ./find { Find, Intake }
+import ./object { Arrival, Label, Object, Place }
 import ./owner_claim { ClaimStatus, OwnerClaim }
 import ./promises
-import ./rules { Name, Rules }
+import ./rules { Name, Rule, Rules }
 import ./tag { ClaimId, Tag }
 
 spec fn is_held(find: Find, tag: Tag) -> Bool {
@@ -15,6 +15,23 @@ spec fn is_held(find: Find, tag: Tag) -> Bool {
 
 spec fn is_loose(find: Find, tag: Tag) -> Bool {
   is_held(find, tag) and find.objects[tag.position].carrier == tag.position
+}
+
+// A new find is one loose object at its station, with the deadlines that its rule sets.
+internal spec fn is_new_find(find: Find, label: Label, intake: Intake, rule: Rule) -> Bool {
+  [object] = find.objects else return false
+  find.intake == intake
+    and find.last_entry_on == intake.on
+    and find.claims.size == 0
+    and rule.sets(object.deadlines, intake.on)
+    and object == Object {
+      tag: Tag { find: find.number },
+      label,
+      rule,
+      deadlines: object.deadlines,
+      trail: [Arrival { on: intake.on, place: :station(intake.station) }],
+      carrier: 0,
+    }
 }
 
 internal spec fn may_transfer(find: Find, rules: Rules, tag: Tag, to: Place, on: Date) -> Bool {

@@ -68,6 +68,8 @@ pub type Register { pub readonly rules: Rules, pub readonly finds: List<Find> }
     every at, was in old @finds { @finds[at].claims == was.claims }
   }
 
+  claim every method except [adopt_rules] { identical(@rules, old @rules) }
+
   // A refused entry changes nothing.
   claim every method {
     if fails { identical(self, old self) }
@@ -99,6 +101,17 @@ pub fn Register.adopt_rules(edit self, take rules: Rules) fails Refusal {
 
 // Records an object that was handed in at a station, and returns its tag.
 pub fn Register.log_find(edit self, label: Label, intake: Intake) -> Tag fails Refusal {
+  spec rule = (old @rules).categories.get(label.category)
+  spec is_allowed = rule is not none and (old @rules).stations.has(intake.station)
+
+  claim if is_allowed { succeeds or fails :past_end_of_calendar } else { fails }
+  claim if succeeds {
+    result == Tag { find: @finds.size }
+      and @finds[..@finds.size - 1] == old @finds
+      and rule is some(given)
+      and entries.is_new_find(@finds[@finds.size - 1], label, intake, given)
+  }
+
   @check_place(:station(intake.station))
   number = @finds.size + 1
   @finds.push(Find.new(number, intake, label, @rule_for(label.category)))
@@ -250,9 +263,8 @@ fn Register.index_of_claim(self, id: ClaimId) -> Size {
   id.find - 1
 }
 
-// The rules are as they were, and so is every find but the one at this index.
+// Every find is as it was, except the one at this index.
 spec fn changes_only(was: Register, now: Register, index: Int) -> Bool {
-  identical(now.rules, was.rules)
-    and now.finds.size == was.finds.size
+  now.finds.size == was.finds.size
     and every at, find in was.finds { at == index or identical(now.finds[at], find) }
 }

@@ -37,10 +37,34 @@ pub data Deadlines { central: Date?, police: Date?, owner: Date, finder: Date? }
 
 // Returns none if a period would end after the year 9999.
 pub fn Rule.deadlines(self, found_on: Date) -> Deadlines? {
+  claim if result is some(days) { @sets(days, found_on) }
+  claim if result is none { @outlasts_calendar(found_on) }
+
   owner = try @owner_period.last_day_after(found_on)
   var deadlines = Deadlines { central: none, police: none, owner, finder: none }
   if @to_central_within is some(period) { deadlines.central = try period.last_day_after(found_on) }
   if @to_police_within is some(period) { deadlines.police = try period.last_day_after(found_on) }
   if @finder_period is some(period) { deadlines.finder = try period.last_day_after(owner) }
   deadlines
+}
+
+// Whether these are the deadlines of an object that was found on this day, before any extension.
+internal spec fn Rule.sets(self, deadlines: Deadlines, found_on: Date) -> Bool {
+  is_end_of(@to_central_within, found_on, deadlines.central)
+    and is_end_of(@to_police_within, found_on, deadlines.police)
+    and @owner_period.ends_on(found_on, deadlines.owner)
+    and is_end_of(@finder_period, deadlines.owner, deadlines.finder)
+}
+
+// There's a deadline exactly if there's a period.
+spec fn is_end_of(period: Period?, event: Date, deadline: Date?) -> Bool {
+  given = period else return deadline is none
+  deadline is some(last_day) and given.ends_on(event, last_day)
+}
+
+spec fn Rule.outlasts_calendar(self, found_on: Date) -> Bool {
+  owner = @owner_period.last_day_after(found_on) else return true
+  (@to_central_within is some(central) and central.outlasts_calendar(found_on))
+    or (@to_police_within is some(police) and police.outlasts_calendar(found_on))
+    or (@finder_period is some(finder) and finder.outlasts_calendar(owner))
 }
