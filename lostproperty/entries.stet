@@ -1,6 +1,6 @@
 // The terms in which each kind of entry is claimed: when it's allowed, and what it records. As in
-// promises.stet, `was` and `now` are a find before and after, and no helper is shared with the
-// code.
+// promises.stet, `was` and `now` are a find before and after, and no unproved helper is shared with
+// the code.
 import time { Date }
 import ./find { Find, Intake }
 import ./object { Arrival, Label, Object, Place }
@@ -92,5 +92,54 @@ internal spec fn may_dismiss(find: Find, id: ClaimId, on: Date) -> Bool {
 internal spec fn decides(was: Find, now: Find, id: ClaimId, status: ClaimStatus) -> Bool {
   now.claims.size == was.claims.size and every at, lodged in was.claims {
     now.claims[at] == if at == id.number - 1 { OwnerClaim { ..lodged, status } } else { lodged }
+  }
+}
+
+// A finder is given more time for just what first reaches the police, if its rule sends it there.
+internal spec fn makes_up_for_police(was: Find, now: Find, tag: Tag, to: Place, on: Date) -> Bool {
+  every at, object in was.objects {
+    now.objects.get(at) is some(later)
+      and later.deadlines.finder == finder_deadline_after_transfer(object, tag, to, on)
+  }
+}
+
+internal spec fn finder_deadline_after_transfer(
+  object: Object,
+  tag: Tag,
+  to: Place,
+  on: Date,
+) -> Date? {
+  was_waiting = object.carrier == tag.position and to is :police and promises.skips_police(object)
+  if was_waiting { extended(object, on) } else { object.deadlines.finder }
+}
+
+// A finder is given more time for just what the claim held, unless their time was over before it.
+// Nothing else about any object changes.
+internal spec fn makes_up_for_claim(was: Find, now: Find, id: ClaimId, on: Date) -> Bool {
+  lodged = was.claims.get(id.number - 1) else return false
+  now.objects.size == was.objects.size and every at, object in was.objects {
+    later = now.objects[at]
+    was_waiting = object.outcome is none
+      and (lodged.status is :pending or promises.is_upheld_for(lodged, object))
+      and object.deadlines.finder is some(last_day)
+      and lodged.lodged_on <= last_day
+    later == Object { ..object, deadlines: later.deadlines }
+      and later.deadlines.finder
+        == if was_waiting { extended(object, on) } else { object.deadlines.finder }
+  }
+}
+
+// The finder's last day, once they have a whole period after both this day and the owner's last.
+internal spec fn extended(object: Object, day: Date) -> Date? {
+  opaque
+  period = object.rule.finder_period else return object.deadlines.finder
+  max(try object.deadlines.finder, try period.last_day_after(max(day, object.deadlines.owner)))
+}
+
+// Whether the calendar has no room for a whole finder's period after this day.
+internal spec fn is_too_late_to_extend(find: Find, day: Date) -> Bool {
+  any object in find.objects {
+    object.rule.finder_period is some(period)
+      and period.outlasts_calendar(max(day, object.deadlines.owner))
   }
 }

@@ -9,6 +9,7 @@ import ./refusal { Refusal }
 import ./rules { Deadlines, Name, Rule, Rules }
 import ./standing { FinderRight, Standing }
 import ./tag { ClaimId, Serial, Tag }
+import ./entries
 
 // How an object came in. There's no finder if staff found it, or if the finder gave no name.
 pub data Intake { on: Date, station: Name, finder: Name? = none }
@@ -113,12 +114,21 @@ internal fn Find.unpack(edit self, tag: Tag, on: Date) {
 }
 
 internal fn Find.transfer(edit self, tag: Tag, to: Place, on: Date) {
+  claim if fails Refusal.past_end_of_calendar { entries.is_too_late_to_extend(old self, on) }
+  claim if succeeds { entries.transfers(old self, self, tag, to, on) }
+  claim if succeeds { entries.makes_up_for_police(old self, self, tag, to, on) }
+
   @check_date(on)
   if @loose(tag).place() == to { fail Refusal.already_there(tag, to) }
 
   // This works on a copy, so that a failure can't leave a bag apart from its contents.
   var objects = @objects
   for at, edit object in objects {
+    invariant every done in 0..at {
+      objects[done].deadlines.finder
+        == entries.finder_deadline_after_transfer(@objects[done], tag, to, on)
+    }
+
     invariant every done in 0..at {
       was = @objects[done]
       now = objects[done]
@@ -198,6 +208,7 @@ fn Find.decide(edit self, id: ClaimId, status: ClaimStatus, on: Date) {
   proved require status == :upheld(on) or status == :dismissed(on)
 
   claim every at, other in old @claims { at == id.number - 1 or @claims.get(at) == other }
+  claim if succeeds { entries.makes_up_for_claim(old self, self, id, on) }
 
   @check_date(on)
   lodged = @lodged(id)
@@ -214,10 +225,15 @@ fn Find.decide(edit self, id: ClaimId, status: ClaimStatus, on: Date) {
 
 // Makes sure that the finder has a whole period after a hold that ends on this day.
 fn with_full_finder_period(object: Object, hold_ended_on: Date) -> Object {
+  claim if succeeds {
+    result.deadlines.finder == entries.extended(object, hold_ended_on)
+  }
+
   period = object.rule.finder_period else return object
+  promised = object.deadlines.finder else return object
   last_day = period.last_day_after(max(hold_ended_on, object.deadlines.owner))
     else fail Refusal.past_end_of_calendar
-  Object { ..object, deadlines: Deadlines { ..object.deadlines, finder: last_day } }
+  Object { ..object, deadlines: Deadlines { ..object.deadlines, finder: max(promised, last_day) } }
 }
 
 // Gives an object, and all that's packed in it, their final outcome. Nothing else sets one.

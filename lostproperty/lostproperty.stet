@@ -105,6 +105,10 @@ pub fn Register.log_find(edit self, label: Label, intake: Intake) -> Tag fails R
   spec is_allowed = rule is not none and (old @rules).stations.has(intake.station)
 
   claim if is_allowed { succeeds or fails :past_end_of_calendar } else { fails }
+  claim if fails :past_end_of_calendar {
+    rule is some(given) and given.outlasts_calendar(intake.on)
+  }
+
   claim if succeeds {
     result == Tag { find: @finds.size }
       and @finds[..@finds.size - 1] == old @finds
@@ -138,7 +142,11 @@ pub fn Register.transfer(edit self, tag: Tag, to: Place, on: Date) fails Refusal
 
   claim changes_only(old self, self, at)
   claim if is_allowed { succeeds or fails :past_end_of_calendar } else { fails }
+  claim if fails :past_end_of_calendar { entries.is_too_late_to_extend(old @finds[at], on) }
   claim if succeeds { entries.transfers(old @finds[at], @finds[at], tag, to, on) }
+  claim if succeeds {
+    entries.makes_up_for_police(old @finds[at], @finds[at], tag, to, on)
+  }
 
   @check_place(to)
   @finds[@index_of(tag)].transfer(tag, to, on)
@@ -171,7 +179,11 @@ pub fn Register.uphold_claim(edit self, id: ClaimId, on: Date) fails Refusal {
 
   claim changes_only(old self, self, at)
   claim if is_allowed { succeeds or fails :past_end_of_calendar } else { fails }
+  claim if fails :past_end_of_calendar { entries.is_too_late_to_extend(old @finds[at], on) }
   claim if succeeds { entries.decides(old @finds[at], @finds[at], id, :upheld(on)) }
+  claim if succeeds {
+    entries.makes_up_for_claim(old @finds[at], @finds[at], id, on)
+  }
 
   @finds[@index_of_claim(id)].uphold_claim(id, on)
 }
@@ -183,8 +195,13 @@ pub fn Register.dismiss_claim(edit self, id: ClaimId, on: Date) fails Refusal {
 
   claim changes_only(old self, self, at)
   claim if is_allowed { succeeds or fails :past_end_of_calendar } else { fails }
+  claim if fails :past_end_of_calendar { entries.is_too_late_to_extend(old @finds[at], on) }
   claim if succeeds {
     entries.decides(old @finds[at], @finds[at], id, :dismissed(on))
+  }
+
+  claim if succeeds {
+    entries.makes_up_for_claim(old @finds[at], @finds[at], id, on)
   }
 
   @finds[@index_of_claim(id)].dismiss_claim(id, on)

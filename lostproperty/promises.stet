@@ -7,8 +7,8 @@ import ./object { Object, Outcome, Place }
 import ./owner_claim { OwnerClaim }
 import ./rules { Rule, Rules }
 
-// No object is dropped, turns into another or loses any of its trail, and one that has an outcome
-// never changes again.
+// No object is dropped, turns into another, or loses any of its trail or of its finder's time. One
+// that has an outcome never changes again.
 internal spec fn keeps_records(was: Find, now: Find) -> Bool {
   was.objects.size <= now.objects.size
     and now.intake == was.intake
@@ -30,11 +30,17 @@ spec fn is_same_object(was: Object, now: Object) -> Bool {
     and now.deadlines.owner == was.deadlines.owner
     and now.deadlines.central == was.deadlines.central
     and now.deadlines.police == was.deadlines.police
+    and is_no_earlier(now.deadlines.finder, was.deadlines.finder)
     and now.rule == Rule { ..was.rule, personal_information: now.rule.personal_information }
     and was.trail.size <= now.trail.size
     and now.trail[..was.trail.size] == was.trail
     and (now.is_waived or not was.is_waived)
     and (now.rule.personal_information or not was.rule.personal_information)
+}
+
+spec fn is_no_earlier(deadline: Date?, promised: Date?) -> Bool {
+  first = promised else return deadline is none
+  deadline is some(last_day) and first <= last_day
 }
 
 // No arrival, outcome or decision is dated before an entry that was already there.
@@ -101,9 +107,7 @@ internal spec fn is_rightful(find: Find, object: Object, outcome: Outcome) -> Bo
     and not object.is_waived
     and object.deadlines.finder is some(last_day)
     and outcome.on <= last_day
-  skips_police = object.deadlines.police is not none
-    and every arrival in object.trail { arrival.place is not :police }
-  is_unclaimed = not owner_has_right and not skips_police
+  is_unclaimed = not owner_has_right and not skips_police(object)
 
   match outcome.ending {
     :returned => any lodged in find.claims {
@@ -114,7 +118,13 @@ internal spec fn is_rightful(find: Find, object: Object, outcome: Outcome) -> Bo
   }
 }
 
-spec fn is_upheld_for(lodged: OwnerClaim, object: Object) -> Bool {
+// Whether an object is meant for the police, and its trail doesn't show them.
+internal spec fn skips_police(object: Object) -> Bool {
+  object.deadlines.police is not none
+    and every arrival in object.trail { arrival.place is not :police }
+}
+
+internal spec fn is_upheld_for(lodged: OwnerClaim, object: Object) -> Bool {
   claimed = lodged.tag.position
   lodged.status is :upheld(_)
     and lodged.lodged_on <= object.deadlines.owner
@@ -175,9 +185,7 @@ spec fn has_pending_claim(find: Find) -> Bool {
 }
 
 spec fn is_due_at_police(object: Object, today: Date) -> Bool {
-  object.deadlines.police is some(due_on)
-    and due_on <= today
-    and every arrival in object.trail { arrival.place is not :police }
+  object.deadlines.police is some(due_on) and due_on <= today and skips_police(object)
 }
 
 spec fn is_due_at_central(object: Object, today: Date) -> Bool {

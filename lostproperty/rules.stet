@@ -62,7 +62,7 @@ spec fn is_end_of(period: Period?, event: Date, deadline: Date?) -> Bool {
   deadline is some(last_day) and given.ends_on(event, last_day)
 }
 
-spec fn Rule.outlasts_calendar(self, found_on: Date) -> Bool {
+internal spec fn Rule.outlasts_calendar(self, found_on: Date) -> Bool {
   owner = @owner_period.last_day_after(found_on) else return true
   (@to_central_within is some(central) and central.outlasts_calendar(found_on))
     or (@to_police_within is some(police) and police.outlasts_calendar(found_on))
