@@ -3,7 +3,7 @@
 // the code.
 import time { Date }
 import ./find { Find, Intake }
-import ./object { Arrival, Label, Object, Place }
+import ./object { Arrival, Ending, Label, Object, Outcome, Place }
 import ./owner_claim { ClaimStatus, OwnerClaim }
 import ./promises
 import ./rules { Name, Rule, Rules }
@@ -15,6 +15,10 @@ spec fn is_held(find: Find, tag: Tag) -> Bool {
 
 spec fn is_loose(find: Find, tag: Tag) -> Bool {
   is_held(find, tag) and find.objects[tag.position].carrier == tag.position
+}
+
+spec fn is_within(object: Object, tag: Tag) -> Bool {
+  object.tag.position == tag.position or object.found_in.has(tag.position)
 }
 
 // A new find is one loose object at its station, with the deadlines that its rule sets.
@@ -34,6 +38,19 @@ internal spec fn is_new_find(find: Find, label: Label, intake: Intake, rule: Rul
     }
 }
 
+internal spec fn may_unpack(find: Find, tag: Tag, on: Date) -> Bool {
+  find.last_entry_on <= on and is_held(find, tag) and not is_loose(find, tag)
+}
+
+// The object becomes the bag of whatever was found in it and is still packed with it.
+internal spec fn unpacks(was: Find, now: Find, tag: Tag) -> Bool {
+  taken = was.objects.get(tag.position) else return false
+  now.objects.size == was.objects.size and every at, object in was.objects {
+    comes_out = is_within(object, tag) and object.carrier == taken.carrier
+    now.objects[at] == if comes_out { Object { ..object, carrier: tag.position } } else { object }
+  }
+}
+
 internal spec fn may_transfer(find: Find, rules: Rules, tag: Tag, to: Place, on: Date) -> Bool {
   find.last_entry_on <= on
     and is_loose(find, tag)
@@ -51,6 +68,18 @@ internal spec fn transfers(was: Find, now: Find, tag: Tag, to: Place, on: Date) 
     } else {
       moved == object
     }
+  }
+}
+
+internal spec fn may_waive(find: Find, tag: Tag, on: Date) -> Bool {
+  find.last_entry_on <= on and is_held(find, tag) and find.intake.finder is not none
+}
+
+// A waiver reaches all that was found in the object and is still held, and nothing else.
+internal spec fn waives(was: Find, now: Find, tag: Tag) -> Bool {
+  now.objects.size == was.objects.size and every at, object in was.objects {
+    is_reached = is_within(object, tag) and object.outcome is none
+    now.objects[at] == if is_reached { Object { ..object, is_waived: true } } else { object }
   }
 }
 
@@ -141,5 +170,28 @@ internal spec fn is_too_late_to_extend(find: Find, day: Date) -> Bool {
   any object in find.objects {
     object.rule.finder_period is some(period)
       and period.outlasts_calendar(max(day, object.deadlines.owner))
+  }
+}
+
+// The object and all that's packed in it have to stand alike, in a way that allows this ending.
+// `Find.standing` and `Standing.recipient` have their own claims.
+internal spec fn may_end(find: Find, tag: Tag, ending: Ending, on: Date) -> Bool {
+  find.last_entry_on <= on
+    and is_loose(find, tag)
+    and find.standing(find.objects[tag.position], on).recipient(ending) is some(to)
+    and every object in find.objects {
+      if object.carrier == tag.position { find.standing(object, on).recipient(ending) == to }
+    }
+}
+
+// The object and what's packed in it end as staff said, on that day. Nothing else does.
+internal spec fn ends(was: Find, now: Find, tag: Tag, ending: Ending, on: Date) -> Bool {
+  now.objects.size == was.objects.size and every at, object in was.objects {
+    if object.carrier == tag.position {
+      now.objects[at].outcome is some(outcome)
+        and now.objects[at] == Object { ..object, outcome: Outcome { ending, to: outcome.to, on } }
+    } else {
+      now.objects[at] == object
+    }
   }
 }

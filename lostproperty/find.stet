@@ -26,6 +26,11 @@ pub type Find {
     object.tag.find == @number and object.tag.position == at and object.carrier <= at
   }
 
+  // What's inside an object was logged after it.
+  claim every object in @objects {
+    every outer in object.found_in { outer < object.tag.position }
+  }
+
   // **One location.** What's packed is where its bag is, and leaves when that does.
   claim every object in @objects {
     bag = @objects[object.carrier]
@@ -264,6 +269,8 @@ internal fn Find.obstacle(self, bag: Tag, outcome: Outcome) -> read Object? {
 
 // Says who has the right to one of this find's objects, if nothing more is logged before `today`.
 pub fn Find.standing(self, object: Object, today: Date) -> Standing {
+  claim promises.is_true_standing(self, object, today, result)
+
   if object.outcome is some(outcome) { return :ended(outcome) }
   if @claims.first_where(lodged => lodged.status is :pending) is some(pending) {
     return :claim_pending(pending.id)

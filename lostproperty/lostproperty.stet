@@ -131,6 +131,12 @@ pub fn Register.log_content(edit self, bag: Tag, label: Label, on: Date) -> Tag 
 
 // Takes an object out of its bag. What's packed in the object itself stays there.
 pub fn Register.unpack(edit self, tag: Tag, on: Date) fails Refusal {
+  spec at = tag.find - 1
+
+  claim changes_only(old self, self, at)
+  claim succeeds == (at < @finds.size and entries.may_unpack(old @finds[at], tag, on))
+  claim if succeeds { entries.unpacks(old @finds[at], @finds[at], tag) }
+
   @finds[@index_of(tag)].unpack(tag, on)
 }
 
@@ -154,6 +160,12 @@ pub fn Register.transfer(edit self, tag: Tag, to: Place, on: Date) fails Refusal
 
 // Records that the finder gives up their right to an object, and to all that was found in it.
 pub fn Register.waive(edit self, tag: Tag, on: Date) fails Refusal {
+  spec at = tag.find - 1
+
+  claim changes_only(old self, self, at)
+  claim succeeds == (at < @finds.size and entries.may_waive(old @finds[at], tag, on))
+  claim if succeeds { entries.waives(old @finds[at], @finds[at], tag) }
+
   @finds[@index_of(tag)].waive(tag, on)
 }
 
@@ -210,11 +222,23 @@ pub fn Register.dismiss_claim(edit self, id: ClaimId, on: Date) fails Refusal {
 // Returns an object to its owner, releases it to its finder or disposes of it, with all that's
 // packed in it. The standing of each of them has to allow that.
 pub fn Register.end(edit self, tag: Tag, ending: Ending, on: Date) fails Refusal {
+  spec at = tag.find - 1
+
+  claim changes_only(old self, self, at)
+  claim succeeds == (at < @finds.size and entries.may_end(old @finds[at], tag, ending, on))
+  claim if succeeds { entries.ends(old @finds[at], @finds[at], tag, ending, on) }
+
   @finds[@index_of(tag)].end(tag, ending, on)
 }
 
 // Says who may collect an object, if nothing more is logged before `today`.
 pub fn Register.standing(self, tag: Tag, today: Date) -> Standing fails Refusal {
+  claim succeeds == (tag.find <= @finds.size and tag.position < @finds[tag.find - 1].objects.size)
+  claim if succeeds {
+    find = @finds[tag.find - 1]
+    promises.is_true_standing(find, find.objects[tag.position], today, result)
+  }
+
   @find_of(tag).standing(@object(tag), today)
 }
 

@@ -5,7 +5,8 @@ import ./duty { Duty, Task }
 import ./find { Find }
 import ./object { Object, Outcome, Place }
 import ./owner_claim { OwnerClaim }
-import ./rules { Rule, Rules }
+import ./rules { Name, Rule, Rules }
+import ./standing { Standing }
 
 // No object is dropped, turns into another, or loses any of its trail or of its finder's time. One
 // that has an outcome never changes again.
@@ -110,11 +111,43 @@ internal spec fn is_rightful(find: Find, object: Object, outcome: Outcome) -> Bo
   is_unclaimed = not owner_has_right and not skips_police(object)
 
   match outcome.ending {
-    :returned => any lodged in find.claims {
-      is_upheld_for(lodged, object) and lodged.claimant == outcome.to
-    }
+    :returned => is_owner(find, object, outcome.to)
     :released => is_unclaimed and finder_has_right and find.intake.finder == outcome.to
     :disposed => is_unclaimed and not finder_has_right and outcome.to == object.rule.disposal_route
+  }
+}
+
+// What staff are told about an object is so. No two of these cases can hold at once.
+internal spec fn is_true_standing(
+  find: Find,
+  object: Object,
+  on: Date,
+  standing: Standing,
+) -> Bool {
+  is_free = object.outcome is none and not has_pending_claim(find)
+  is_unclaimed = is_free and every lodged in find.claims { not is_upheld_for(lodged, object) }
+
+  match standing {
+    :ended(outcome) => object.outcome == outcome
+    :claim_pending(id) => object.outcome is none
+      and any lodged in find.claims { lodged.id == id and lodged.status is :pending }
+    :awaiting_owner(until) => is_unclaimed and until == object.deadlines.owner and on <= until
+    :awaiting_police => is_unclaimed and object.deadlines.owner < on and skips_police(object)
+    :owner_may_collect(owner) => is_free and is_owner(find, object, owner)
+    :finder_may_collect(to, until) => is_free
+      and object.deadlines.finder == until
+      and is_rightful(find, object, Outcome { ending: :released, to, on })
+    :disposable(to) => is_free and is_rightful(find, object, Outcome { ending: :disposed, to, on })
+  }
+}
+
+// Of the upheld claims that cover an object, the innermost names its owner. What's inside a bag has
+// a later position than the bag.
+spec fn is_owner(find: Find, object: Object, name: Name) -> Bool {
+  any lodged in find.claims {
+    is_upheld_for(lodged, object) and lodged.claimant == name and every other in find.claims {
+      if is_upheld_for(other, object) { other.tag.position <= lodged.tag.position }
+    }
   }
 }
 

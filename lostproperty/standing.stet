@@ -29,6 +29,12 @@ pub Standing is Shown {
 
 // Returns who or what would get the object, or none if it may not end that way now.
 pub fn Standing.recipient(self, ending: Ending) -> Name? {
+  claim (result is not none) == match ending {
+    :returned => self is :owner_may_collect(_)
+    :released => self is :finder_may_collect(_, _)
+    :disposed => self is :disposable(_)
+  }
+
   match self {
     :owner_may_collect(owner) if ending is :returned => owner
     :finder_may_collect(finder, _) if ending is :released => finder
