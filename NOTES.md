@@ -25,7 +25,8 @@ Periods
 Bags
 - An object stays packed only if every part of its rule is the same as its bag's. Nothing can be packed again.
 - A packed object moves and ends with its bag. If it may not end the same way, the bag waits until it's unpacked, and isn't listed for disposal.
-- Contents may be logged late. Their periods still run from the find.
+- Contents may be logged late. Their periods still run from the find, but the finder doesn't lose by earlier holds. What stays packed has its bag's deadlines. For what's taken out, the finder has a whole period from the find's latest decision on a claim, unless their time was over before all of its claims.
+- What's taken out of a bag that the police hold counts as arriving there on that day.
 - A waiver covers all that was found in the object, packed or not, and can't be taken back.
 
 Claims

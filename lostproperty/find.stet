@@ -81,7 +81,7 @@ internal fn Find.new(number: Serial, intake: Intake, label: Label, rule: Rule) -
 }
 
 // An object stays in its bag only if the two have the same rule. Its periods run from the day of
-// the find, however much later it's noticed.
+// the find, however much later it's noticed, but its finder doesn't lose by earlier holds.
 internal fn Find.log_content(edit self, bag_tag: Tag, label: Label, rule: Rule, on: Date) -> Tag {
   @check_date(on)
   bag = @held(bag_tag)
@@ -89,19 +89,34 @@ internal fn Find.log_content(edit self, bag_tag: Tag, label: Label, rule: Rule, 
   tag = Tag { find: @number, position: @objects.size }
   stays_packed = rule == bag.rule
 
-  @objects.push(Object {
+  var content = Object {
     tag,
     label,
     rule,
-    deadlines,
+    deadlines: if stays_packed { bag.deadlines } else { deadlines },
     trail: if stays_packed { bag.trail } else { [Arrival { on, place: bag.place() }] },
     is_waived: bag.is_waived,
     found_in: bag.found_in + [bag_tag.position],
     carrier: if stays_packed { bag.carrier } else { tag.position },
-  })
+  }
 
+  if not stays_packed and @end_of_last_hold(content, on) is some(day) {
+    content = with_full_finder_period(content, day)
+  }
+
+  @objects.push(content)
   @last_entry_on = on
   tag
+}
+
+// Returns the last day on which the police or a claim would have kept the finder waiting, for
+// content that has only now been noticed and taken out.
+fn Find.end_of_last_hold(self, content: Object, on: Date) -> Date? {
+  if content.deadlines.police is not none and content.place() is :police { return on }
+
+  last_day = try content.deadlines.finder
+  if not @claims.any(lodged => lodged.lodged_on <= last_day) { return none }
+  @claims.filter_map(lodged => lodged.decided_on()).max()
 }
 
 internal fn Find.unpack(edit self, tag: Tag, on: Date) {

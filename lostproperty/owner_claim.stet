@@ -22,3 +22,10 @@ internal fn OwnerClaim.holds(self, object: Object) -> Bool {
     :dismissed(_) => false
   }
 }
+
+internal fn OwnerClaim.decided_on(self) -> Date? {
+  match @status {
+    :pending => none
+    :upheld(on) | :dismissed(on) => on
+  }
+}

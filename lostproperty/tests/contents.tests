@@ -43,3 +43,25 @@ test "what's noticed later is where its bag is, with periods that run from the f
   expect register.object(wallet).place() == :central
   expect register.object(wallet).deadlines.police == day(4)
 }
+
+test "what's noticed after a claim has the finder's whole period too" {
+  var register = empty_register()
+  bag = hand_in(edit register, each("bag", "wallet"))  // The book stays packed only in the first.
+  id = register.lodge_claim(bag, "Suzuki", day(1))
+  register.dismiss_claim(id, day(40))
+  book = register.log_content(bag, label("book"), day(41))
+
+  expect register.standing(book, day(41)) == :finder_may_collect(finder: "Sato", until: day(45))
+  expect register.duties(day(45)).all(duty => duty.task is :forward(_, _))
+}
+
+test "what's noticed at the police has the finder's whole period from its arrival" {
+  var register = empty_register()
+  (category, last_day) = each(("wallet", 25), ("bag", 26))
+  outer = hand_in(edit register, category)
+  register.transfer(outer, :police, day(20))
+  wallet = register.log_content(outer, label("wallet"), day(21))
+
+  expect register.standing(wallet, day(21))
+    == :finder_may_collect(finder: "Sato", until: day(last_day))
+}

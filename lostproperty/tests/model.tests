@@ -40,7 +40,14 @@ data Item {
 
 type Verdict = open | upheld | dismissed
 data Request { item: Size, made_on: Int, verdict: Verdict = :open }
-data Model { has_finder: Bool, items: List<Item>, requests: List<Request> = [], today: Int = 0 }
+
+data Model {
+  has_finder: Bool,
+  items: List<Item>,
+  requests: List<Request> = [],
+  today: Int = 0,
+  last_decision: Int = 0,
+}
 
 // Lists an item, what it was found in, what that was found in, and so on.
 fn Model.origins(self, item: Size) -> List<Size> {
@@ -130,7 +137,11 @@ fn Model.apply(edit self, step: Step) {
       @items.push(Item {
         category,
         place: outer.place,
-        finder_until: category.owner + finder_days,
+        finder_until: if stays {
+          outer.finder_until
+        } else {
+          @held_until(category, outer.place) + finder_days
+        },
         found_in: bag,
         packed_in: if stays { bag } else { none },
         has_seen_police: outer.place is :police or (stays and outer.has_seen_police),
@@ -162,6 +173,17 @@ fn Model.apply(edit self, step: Step) {
   }
 }
 
+// The day after which the finder's period begins, for something that's taken out of a bag today.
+fn Model.held_until(self, category: Category, place: Place) -> Int {
+  var until = category.owner
+  if @requests.any(request => request.made_on <= category.owner + finder_days) {
+    until = max(until, @last_decision)
+  }
+
+  if place is :police and category.police is not none { until = max(until, @today) }
+  until
+}
+
 fn Model.arrive(edit self, index: Size, place: Place) {
   edit item = @items[index]
   item.place = place
@@ -180,6 +202,7 @@ fn Model.decide(edit self, at: Size, verdict: Verdict) {
   }
 
   @requests[at].verdict = verdict
+  @last_decision = @today
 }
 
 fn tag(position: Size) -> Tag { Tag { find: 1, position } }
