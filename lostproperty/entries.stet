@@ -6,7 +6,7 @@ import ./find { Find, Intake }
 import ./object { Arrival, Ending, Label, Object, Outcome, Place }
 import ./owner_claim { ClaimStatus, OwnerClaim }
 import ./promises
-import ./rules { Name, Rule, Rules }
+import ./rules { Deadlines, Name, Rule, Rules }
 import ./tag { ClaimId, Tag }
 
 spec fn is_held(find: Find, tag: Tag) -> Bool {
@@ -36,6 +36,62 @@ internal spec fn is_new_find(find: Find, label: Label, intake: Intake, rule: Rul
       trail: [Arrival { on: intake.on, place: :station(intake.station) }],
       carrier: 0,
     }
+}
+
+internal spec fn may_log_content(find: Find, bag: Tag, on: Date) -> Bool {
+  find.last_entry_on <= on and is_held(find, bag)
+}
+
+// One object is added where its bag is, and it stays packed exactly if the two have the same rule.
+internal spec fn logs_content(
+  was: Find,
+  now: Find,
+  bag_tag: Tag,
+  label: Label,
+  rule: Rule,
+  on: Date,
+) -> Bool {
+  position = was.objects.size
+  bag = was.objects.get(bag_tag.position) else return false
+  content = now.objects.get(position) else return false
+
+  now.objects == was.objects + [content]
+    and content.label == label
+    and content.rule == rule
+    and content.is_waived == bag.is_waived
+    and content.found_in == bag.found_in + [bag_tag.position]
+    and if rule == bag.rule {
+      content.carrier == bag.carrier and content.deadlines == bag.deadlines
+    } else {
+      content.carrier == position
+        and content.trail == [Arrival { on, place: promises.place_of(bag) }]
+        and has_own_deadlines(was, content, on)
+    }
+}
+
+// What's taken out has the deadlines that its rule sets, but its finder's is after every hold.
+spec fn has_own_deadlines(find: Find, content: Object, on: Date) -> Bool {
+  plain = content.rule.deadlines(find.intake.on) else return false
+  last_day = plain.finder else return content.deadlines == plain
+  until = content.deadlines.finder else return false
+  unheld = Object { ..content, deadlines: plain }
+
+  content.deadlines == Deadlines { ..plain, finder: until }
+    and if plain.police is not none and promises.place_of(content) is :police {
+      extended(unheld, on) == until
+    } else if latest_decision(find) is some(day)
+        and any lodged in find.claims { lodged.lodged_on <= last_day } {
+          extended(unheld, day) == until
+        } else {
+          until == last_day
+        }
+}
+
+spec fn latest_decision(find: Find) -> Date? {
+  find.claims
+    .filter(lodged => lodged.status is not :pending)
+    .map(lodged => promises.last_changed_on(lodged))
+    .max()
 }
 
 internal spec fn may_unpack(find: Find, tag: Tag, on: Date) -> Bool {

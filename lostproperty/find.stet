@@ -39,6 +39,9 @@ pub type Find {
       and bag.outcome == object.outcome
   }
 
+  // The day's list names only the bag, so what's packed has to be due wherever that is.
+  claim every object in @objects { promises.travels_alike(object, @objects[object.carrier]) }
+
   // **Personal information** never goes to a finder.
   claim every object in @objects {
     if object.rule.personal_information { object.outcome?.ending != Ending.released }

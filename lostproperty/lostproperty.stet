@@ -125,6 +125,19 @@ pub fn Register.log_find(edit self, label: Label, intake: Intake) -> Tag fails R
 // Records an object that's inside another, and returns its tag. If their rules differ, it's tracked
 // separately from now on, and staff have to take it out. Its `packed_in` says which.
 pub fn Register.log_content(edit self, bag: Tag, label: Label, on: Date) -> Tag fails Refusal {
+  spec at = bag.find - 1
+  spec known = (old @rules).categories.get(label.category)
+  spec is_allowed =
+    known is not none and at < old @finds.size and entries.may_log_content(old @finds[at], bag, on)
+
+  claim changes_only(old self, self, at)
+  claim if is_allowed { succeeds or fails :past_end_of_calendar } else { fails }
+  claim if succeeds {
+    result == Tag { find: bag.find, position: old @finds[at].objects.size }
+      and known is some(given)
+      and entries.logs_content(old @finds[at], @finds[at], bag, label, given, on)
+  }
+
   rule = @rule_for(label.category)
   @finds[@index_of(bag)].log_content(bag, label, rule, on)
 }
@@ -249,6 +262,21 @@ pub fn Register.duties(self, today: Date) -> List<Duty> {
     every object in find.objects {
       if promises.must_leave(find, object, today) {
         any listed in result { listed.tag == object.tag }
+      }
+    }
+  }
+
+  // What's due at the police is sent there from where it is, even if it's inside a bag.
+  claim every find in @finds {
+    every object in find.objects {
+      bag = find.objects[object.carrier]
+      is_unclaimed = every lodged in find.claims { not promises.is_upheld_for(lodged, bag) }
+      if object.outcome is none and is_unclaimed and promises.is_due_at_police(object, today) {
+        any listed in result {
+          listed.tag == bag.tag
+            and listed.place == promises.place_of(object)
+            and listed.task is :forward(:police, _)
+        }
       }
     }
   }

@@ -172,6 +172,13 @@ internal spec fn marks_personal(find: Find, rules: Rules) -> Bool {
   }
 }
 
+internal spec fn travels_alike(object: Object, bag: Object) -> Bool {
+  object.trail == bag.trail
+    and object.deadlines.central == bag.deadlines.central
+    and object.deadlines.police == bag.deadlines.police
+    and object.deadlines.owner == bag.deadlines.owner
+}
+
 // Whether an object should have left where it is by today, with no owner coming for it.
 internal spec fn must_leave(find: Find, object: Object, today: Date) -> Bool {
   object.outcome is none
@@ -217,7 +224,7 @@ spec fn has_pending_claim(find: Find) -> Bool {
   any lodged in find.claims { lodged.status is :pending }
 }
 
-spec fn is_due_at_police(object: Object, today: Date) -> Bool {
+internal spec fn is_due_at_police(object: Object, today: Date) -> Bool {
   object.deadlines.police is some(due_on) and due_on <= today and skips_police(object)
 }
 
