@@ -72,26 +72,20 @@ internal spec fn logs_content(
 // What's taken out has the deadlines that its rule sets, but its finder's is after every hold.
 spec fn has_own_deadlines(find: Find, content: Object, on: Date) -> Bool {
   plain = content.rule.deadlines(find.intake.on) else return false
-  last_day = plain.finder else return content.deadlines == plain
-  until = content.deadlines.finder else return false
-  unheld = Object { ..content, deadlines: plain }
-
-  content.deadlines == Deadlines { ..plain, finder: until }
-    and if plain.police is not none and promises.place_of(content) is :police {
-      extended(unheld, on) == until
-    } else if latest_decision(find) is some(day)
-        and any lodged in find.claims { lodged.lodged_on <= last_day } {
-          extended(unheld, day) == until
-        } else {
-          until == last_day
-        }
+  day = held_until(find, plain, promises.place_of(content), on)
+    else return content.deadlines == plain
+  content.deadlines
+    == Deadlines { ..plain, finder: extended(Object { ..content, deadlines: plain }, day) }
 }
 
-spec fn latest_decision(find: Find) -> Date? {
-  find.claims
-    .filter(lodged => lodged.status is not :pending)
-    .map(lodged => promises.last_changed_on(lodged))
-    .max()
+// The day that the last hold ended, for content that's noticed at this place.
+internal spec fn held_until(find: Find, plain: Deadlines, place: Place, on: Date) -> Date? {
+  opaque
+  if plain.police is not none and place is :police { return on }
+  last_day = try plain.finder
+  if every lodged in find.claims { last_day < lodged.lodged_on } { return none }
+  decided = find.claims.filter(lodged => lodged.status is not :pending)
+  decided.map(lodged => promises.last_changed_on(lodged)).max()
 }
 
 internal spec fn may_unpack(find: Find, tag: Tag, on: Date) -> Bool {
@@ -250,4 +244,23 @@ internal spec fn ends(was: Find, now: Find, tag: Tag, ending: Ending, on: Date) 
       now.objects[at] == object
     }
   }
+}
+
+// New rules only mark what's held in a category that they call personal.
+internal spec fn adopts(was: Find, now: Find, rules: Rules) -> Bool {
+  now.last_entry_on == was.last_entry_on
+    and now.objects.size == was.objects.size
+    and every at, object in was.objects {
+      is_marked = object.outcome is none
+        and rules.categories.get(object.label.category) is some(rule)
+        and rule.personal_information
+      personal = Rule { ..object.rule, personal_information: true }
+      now.objects[at] == if is_marked { Object { ..object, rule: personal } } else { object }
+    }
+}
+
+internal spec fn is_stranded(object: Object, rules: Rules) -> Bool {
+  object.outcome is none
+    and promises.place_of(object) is :station(name)
+    and not rules.stations.has(name)
 }

@@ -86,6 +86,10 @@ internal fn Find.new(number: Serial, intake: Intake, label: Label, rule: Rule) -
 // An object stays in its bag only if the two have the same rule. Its periods run from the day of
 // the find, however much later it's noticed, but its finder doesn't lose by earlier holds.
 internal fn Find.log_content(edit self, bag_tag: Tag, label: Label, rule: Rule, on: Date) -> Tag {
+  claim if succeeds {
+    entries.logs_content(old self, self, bag_tag, label, rule, on)
+  }
+
   @check_date(on)
   bag = @held(bag_tag)
   deadlines = rule.deadlines(@intake.on) else fail Refusal.past_end_of_calendar
@@ -115,6 +119,8 @@ internal fn Find.log_content(edit self, bag_tag: Tag, label: Label, rule: Rule, 
 // Returns the last day on which the police or a claim would have kept the finder waiting, for
 // content that has only now been noticed and taken out.
 fn Find.end_of_last_hold(self, content: Object, on: Date) -> Date? {
+  claim result == entries.held_until(self, content.deadlines, promises.place_of(content), on)
+
   if content.deadlines.police is not none and content.place() is :police { return on }
 
   last_day = try content.deadlines.finder
@@ -184,6 +190,7 @@ internal fn Find.waive(edit self, tag: Tag, on: Date) {
 // Marks the held objects whose category is one of personal information under new rules.
 internal fn Find.mark_personal(edit self, rules: Rules) {
   claim promises.marks_personal(self, rules)
+  claim entries.adopts(old self, self, rules)
 
   for edit object in @objects {
     if object.outcome is none and rules.is_personal(object.label.category) {

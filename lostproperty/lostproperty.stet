@@ -82,6 +82,17 @@ pub fn Register.new(take rules: Rules) -> Register { Register { rules, finds: []
 // Uses new rules for what's logged from now on. What's already held keeps its periods and its
 // route, but is kept from finders if its category has become one of personal information.
 pub fn Register.adopt_rules(edit self, take rules: Rules) fails Refusal {
+  // They're refused just if they leave out a station that still holds something.
+  claim fails == any find in old @finds {
+    any object in find.objects { entries.is_stranded(object, old rules) }
+  }
+
+  claim if succeeds {
+    identical(@rules, old rules)
+      and @finds.size == old @finds.size
+      and every at, was in old @finds { entries.adopts(was, @finds[at], @rules) }
+  }
+
   for find in @finds {
     for object in find.objects {
       if object.location() is :loose(:station(name)) and not rules.stations.has(name) {
@@ -130,7 +141,7 @@ pub fn Register.log_content(edit self, bag: Tag, label: Label, on: Date) -> Tag 
   spec is_allowed =
     known is not none and at < old @finds.size and entries.may_log_content(old @finds[at], bag, on)
 
-  claim changes_only(old self, self, at)
+  claim if succeeds { changes_only(old self, self, at, on) }
   claim if is_allowed { succeeds or fails :past_end_of_calendar } else { fails }
   claim if succeeds {
     result == Tag { find: bag.find, position: old @finds[at].objects.size }
@@ -146,7 +157,7 @@ pub fn Register.log_content(edit self, bag: Tag, label: Label, on: Date) -> Tag 
 pub fn Register.unpack(edit self, tag: Tag, on: Date) fails Refusal {
   spec at = tag.find - 1
 
-  claim changes_only(old self, self, at)
+  claim if succeeds { changes_only(old self, self, at, on) }
   claim succeeds == (at < @finds.size and entries.may_unpack(old @finds[at], tag, on))
   claim if succeeds { entries.unpacks(old @finds[at], @finds[at], tag) }
 
@@ -159,7 +170,7 @@ pub fn Register.transfer(edit self, tag: Tag, to: Place, on: Date) fails Refusal
   spec is_allowed =
     at < old @finds.size and entries.may_transfer(old @finds[at], old @rules, tag, to, on)
 
-  claim changes_only(old self, self, at)
+  claim if succeeds { changes_only(old self, self, at, on) }
   claim if is_allowed { succeeds or fails :past_end_of_calendar } else { fails }
   claim if fails :past_end_of_calendar { entries.is_too_late_to_extend(old @finds[at], on) }
   claim if succeeds { entries.transfers(old @finds[at], @finds[at], tag, to, on) }
@@ -175,7 +186,7 @@ pub fn Register.transfer(edit self, tag: Tag, to: Place, on: Date) fails Refusal
 pub fn Register.waive(edit self, tag: Tag, on: Date) fails Refusal {
   spec at = tag.find - 1
 
-  claim changes_only(old self, self, at)
+  claim if succeeds { changes_only(old self, self, at, on) }
   claim succeeds == (at < @finds.size and entries.may_waive(old @finds[at], tag, on))
   claim if succeeds { entries.waives(old @finds[at], @finds[at], tag) }
 
@@ -188,7 +199,7 @@ pub fn Register.lodge_claim(edit self, tag: Tag, claimant: Name, on: Date) -> Cl
     fails Refusal {
   spec at = tag.find - 1
 
-  claim changes_only(old self, self, at)
+  claim if succeeds { changes_only(old self, self, at, on) }
   claim succeeds == (at < @finds.size and entries.may_lodge(old @finds[at], tag, on))
   claim if succeeds {
     entries.lodges(old @finds[at], @finds[at], result, tag, claimant, on)
@@ -202,7 +213,7 @@ pub fn Register.uphold_claim(edit self, id: ClaimId, on: Date) fails Refusal {
   spec at = id.find - 1
   spec is_allowed = at < old @finds.size and entries.may_uphold(old @finds[at], id, on)
 
-  claim changes_only(old self, self, at)
+  claim if succeeds { changes_only(old self, self, at, on) }
   claim if is_allowed { succeeds or fails :past_end_of_calendar } else { fails }
   claim if fails :past_end_of_calendar { entries.is_too_late_to_extend(old @finds[at], on) }
   claim if succeeds { entries.decides(old @finds[at], @finds[at], id, :upheld(on)) }
@@ -218,7 +229,7 @@ pub fn Register.dismiss_claim(edit self, id: ClaimId, on: Date) fails Refusal {
   spec at = id.find - 1
   spec is_allowed = at < old @finds.size and entries.may_dismiss(old @finds[at], id, on)
 
-  claim changes_only(old self, self, at)
+  claim if succeeds { changes_only(old self, self, at, on) }
   claim if is_allowed { succeeds or fails :past_end_of_calendar } else { fails }
   claim if fails :past_end_of_calendar { entries.is_too_late_to_extend(old @finds[at], on) }
   claim if succeeds {
@@ -237,7 +248,7 @@ pub fn Register.dismiss_claim(edit self, id: ClaimId, on: Date) fails Refusal {
 pub fn Register.end(edit self, tag: Tag, ending: Ending, on: Date) fails Refusal {
   spec at = tag.find - 1
 
-  claim changes_only(old self, self, at)
+  claim if succeeds { changes_only(old self, self, at, on) }
   claim succeeds == (at < @finds.size and entries.may_end(old @finds[at], tag, ending, on))
   claim if succeeds { entries.ends(old @finds[at], @finds[at], tag, ending, on) }
 
@@ -295,9 +306,18 @@ pub fn Register.duties(self, today: Date) -> List<Duty> {
       and promises.duty_of(find, object, today) == listed
   }
 
+  // No object is listed twice.
+  claim every at in 1..result.size { promises.precedes(result[at - 1].tag, result[at].tag) }
+
   var duties = List<Duty>()
-  for find in @finds {
-    for object in find.objects {
+  for done, find in @finds {
+    invariant every listed in duties { listed.tag.find <= done }
+
+    for position, object in find.objects {
+      invariant every listed in duties {
+        promises.precedes(listed.tag, Tag { find: find.number, position })
+      }
+
       task = duty.task_for(find, object, today) else continue
       duties.push(Duty { tag: object.tag, place: object.place(), task })
     }
@@ -332,8 +352,13 @@ fn Register.index_of_claim(self, id: ClaimId) -> Size {
   id.find - 1
 }
 
-// Every find is as it was, except the one at this index.
-spec fn changes_only(was: Register, now: Register, index: Int) -> Bool {
-  now.finds.size == was.finds.size
-    and every at, find in was.finds { at == index or identical(now.finds[at], find) }
+// Only the find at this index changes, and its last entry is now on this day, unless it was later.
+spec fn changes_only(was: Register, now: Register, index: Int, on: Date) -> Bool {
+  now.finds.size == was.finds.size and every at, find in was.finds {
+    if at == index {
+      now.finds[at].last_entry_on == max(find.last_entry_on, on)
+    } else {
+      identical(now.finds[at], find)
+    }
+  }
 }

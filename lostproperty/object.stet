@@ -69,13 +69,28 @@ pub data Object {
 }
 
 pub fn Object.location(self) -> Location {
+  spec is_loose = @carrier == @tag.position
+
+  claim match result {
+    :gone(outcome) => @outcome == outcome
+    :loose(place) => @outcome is none and is_loose and place == @place()
+    :packed(place, outer) => @outcome is none
+      and not is_loose
+      and place == @place()
+      and outer == Tag { find: @tag.find, position: @carrier }
+  }
+
   if @outcome is some(outcome) { return :gone(outcome) }
   bag = @packed_in() else return :loose(@place())
   :packed(place: @place(), bag)
 }
 
 // Returns the last place that the object was brought to, even if it has since gone.
-pub fn Object.place(self) -> Place { @trail[@trail.size - 1].place }
+pub fn Object.place(self) -> Place {
+  claim @trail.last()?.place == result
+
+  @trail[@trail.size - 1].place
+}
 
 // Returns the bag that this travels in, or none if it's tracked separately.
 pub fn Object.packed_in(self) -> Tag? {

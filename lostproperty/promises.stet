@@ -7,6 +7,7 @@ import ./object { Object, Outcome, Place }
 import ./owner_claim { OwnerClaim }
 import ./rules { Name, Rule, Rules }
 import ./standing { Standing }
+import ./tag { Tag }
 
 // No object is dropped, turns into another, or loses any of its trail or of its finder's time. One
 // that has an outcome never changes again.
@@ -233,3 +234,7 @@ spec fn is_due_at_central(object: Object, today: Date) -> Bool {
 }
 
 internal spec fn place_of(object: Object) -> Place { object.trail[object.trail.size - 1].place }
+
+internal spec fn precedes(first: Tag, second: Tag) -> Bool {
+  first.find < second.find or (first.find == second.find and first.position < second.position)
+}
