@@ -1,8 +1,11 @@
 // Compares the register with a plain model of one find, which is written from NOTES.md and uses
 // none of the library's logic. It counts days as numbers, and keeps what's packed as a tree.
+import json
 import random
-import ../helpers { day, empty_register, label }
-import ../lostproperty { ClaimId, Ending, Intake, Outcome, Place, Register, Standing, Tag, Task }
+import ../helpers { day, empty_register, label, sample_rules }
+import ../lostproperty {
+  Arrival, ClaimId, Duty, Ending, Intake, Outcome, Place, Register, Standing, Tag, Task,
+}
 
 // The sample rules again. Categories with the same rule have the same `group`.
 table Category | group: Int | central: Int? | police: Int? | owner: Int | finder_may: Bool
@@ -26,10 +29,12 @@ type Step =
   | lodge(item: Size)
   | uphold(request: Size)
   | dismiss(request: Size)
+  | make_books_personal
 
 data Item {
   category: Category,
   place: Place,
+  trail: List<Arrival>,
   finder_until: Int,
   found_in: Size? = none,
   packed_in: Size? = none,
@@ -47,6 +52,8 @@ data Model {
   requests: List<Request> = [],
   today: Int = 0,
   last_decision: Int = 0,
+  last_entry: Int = 0,
+  are_books_personal: Bool = false,
 }
 
 // Lists an item, what it was found in, what that was found in, and so on.
@@ -56,6 +63,14 @@ fn Model.origins(self, item: Size) -> List<Size> {
 }
 
 fn Model.outermost(self, item: Size) -> Size { @outermost(@items[item].packed_in else return item) }
+
+fn Model.is_made_personal(self, category: Category) -> Bool {
+  category is :book and @are_books_personal
+}
+
+fn Model.have_same_rule(self, a: Category, b: Category) -> Bool {
+  a.group == b.group and @is_made_personal(a) == @is_made_personal(b)
+}
 
 fn Model.is_for(self, request: Request, item: Size) -> Bool {
   @origins(item).has(request.item) and request.made_on <= @items[item].category.owner
@@ -78,7 +93,10 @@ fn Model.standing(self, index: Size) -> Standing {
 
   if @today <= item.category.owner { return :awaiting_owner(day(item.category.owner)) }
   if item.category.police is not none and not item.has_seen_police { return :awaiting_police }
-  has_right = @has_finder and item.category.finder_may and not item.is_waived
+  has_right = @has_finder
+    and item.category.finder_may
+    and not @is_made_personal(item.category)
+    and not item.is_waived
   if has_right and @today <= item.finder_until {
     return :finder_may_collect("Sato", day(item.finder_until))
   }
@@ -109,11 +127,13 @@ fn Model.task(self, index: Size) -> Task? {
 
 fn Model.allows(self, step: Step) -> Bool {
   match step {
+    :make_books_personal => true
+    :lodge(item) => @is_held(item) and 0 <= @today <= @items[item].category.owner
+    _ if @today < @last_entry => false
     :put_in(item, _) => @is_held(item)
     :unpack(item) => @is_held(item) and not @is_loose(item)
     :transfer(item, to) => @is_loose(item) and @items[item].place != to
     :waive(item) => @is_held(item) and @has_finder
-    :lodge(item) => @is_held(item) and @today <= @items[item].category.owner
     :end(item, ending) => @is_loose(item) and @is_uniform(item) and match ending {
       :returned => @standing(item) is :owner_may_collect(_)
       :released => @standing(item) is :finder_may_collect(_, _)
@@ -130,13 +150,17 @@ fn Model.is_held(self, item: Size) -> Bool { @items[item].outcome is none }
 fn Model.is_loose(self, item: Size) -> Bool { @is_held(item) and @items[item].packed_in is none }
 
 fn Model.apply(edit self, step: Step) {
+  if step is not :make_books_personal { @last_entry = max(@last_entry, @today) }
+
   match step {
+    :make_books_personal => @are_books_personal = true
     :put_in(bag, category) => {
       outer = @items[bag]
-      stays = category.group == outer.category.group
+      stays = @have_same_rule(category, outer.category)
       @items.push(Item {
         category,
         place: outer.place,
+        trail: if stays { outer.trail } else { [Arrival { on: day(@today), place: outer.place }] },
         finder_until: if stays {
           outer.finder_until
         } else {
@@ -187,6 +211,7 @@ fn Model.held_until(self, category: Category, place: Place) -> Int {
 fn Model.arrive(edit self, index: Size, place: Place) {
   edit item = @items[index]
   item.place = place
+  item.trail.push(Arrival { on: day(@today), place })
   if place is :police and item.category.police is not none and not item.has_seen_police {
     item.has_seen_police = true
     item.finder_until = max(item.finder_until, @today + finder_days)
@@ -218,12 +243,19 @@ fn enter(edit register: Register, step: Step, model: Model) {
     :lodge(item) => _ = register.lodge_claim(tag(item), "owner {model.requests.size}", on)
     :uphold(at) => register.uphold_claim(ClaimId { find: 1, number: at + 1 }, on)
     :dismiss(at) => register.dismiss_claim(ClaimId { find: 1, number: at + 1 }, on)
+    :make_books_personal => {
+      var rules = sample_rules()
+      if edit rules.categories.get("book") is some(rule) { rule.personal_information = true }
+      register.adopt_rules(rules)
+    }
   }
 }
 
 // Claims are decided more often than they're lodged, or a run would be on hold for most of its
 // time.
 fn random_step(edit rng: random.Rng, model: Model) -> Step {
+  if rng.below(150) == 0 { return :make_books_personal }
+
   item = rng.below(model.items.size)
   request = rng.below(model.requests.size + 1)
   match rng.below(16) {
@@ -244,7 +276,9 @@ fn expect_agreement(register: Register, model: Model) {
   expect register.finds[0].objects.size == model.items.size
   for index, item in model.items {
     expect register.standing(tag(index), today) == model.standing(index)
-    expect duties.first_where(duty => duty.tag == tag(index))?.task == model.task(index)
+    expect duties.first_where(duty => duty.tag == tag(index))
+      == model.task(index).map(task => Duty { tag: tag(index), place: item.place, task })
+    expect register.object(tag(index)).trail == item.trail
     expect register.object(tag(index)).location() == match (item.outcome, item.packed_in) {
       (some(outcome), _) => :gone(outcome)
       (none, none) => :loose(item.place)
@@ -261,11 +295,20 @@ test "the register accepts, refuses and reports as the model does" (
   var rng = random.new(seed), register = empty_register()
   intake = Intake { on: day(0), station: "Shibuya", finder: if has_finder { "Sato" } else { none } }
   _ = register.log_find(label(category.name), intake)
-  first = Item { category, place: places[0], finder_until: category.owner + finder_days }
+  first = Item {
+    category,
+    place: places[0],
+    trail: [Arrival { on: day(0), place: places[0] }],
+    finder_until: category.owner + finder_days,
+  }
+
   var model = Model { has_finder, items: [first] }
 
-  for _ in 0..80 {
-    if rng.below(4) == 0 { model.today += 1 }
+  var calendar = 0
+  for _ in 0..90 {
+    if rng.below(4) == 0 { calendar += 1 }
+    days_backdated = if rng.below(9) == 0 { 1 + rng.below(6) } else { 0 }
+    model.today = calendar - days_backdated
     step = random_step(edit rng, model)
     var is_accepted = true
     enter(edit register, step, model) catch _ { is_accepted = false }
@@ -273,4 +316,6 @@ test "the register accepts, refuses and reports as the model does" (
     if is_accepted { model.apply(step) }
     expect_agreement(register, model)
   }
+
+  expect json.decode_saved<Register>(json.encode(register)) == register
 }
