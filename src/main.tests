@@ -6,6 +6,7 @@ import server/scenarios {
 import tasks
 
 const example_rules: [u8] = embed "../example-rules.json"
+const first_version: [u8] = embed "first-version.json"
 
 // Runs a test on April 1, 2027, with a register whose find 1 is a school bag.
 fn with_register(scene: fn()) {
@@ -156,6 +157,18 @@ test "a register is never started afresh by mistake" with scenarios {
     result = run_command("found bag red --at Meguro")
     expect result.exit_code == 2 and result.stderr.starts_with("lost: the register can't be read")
     expect read_file("lost-property.json") == "damaged"
+  })
+}
+
+// A find's claims are checked as it's read, so a new one could lock staff out of their register.
+test "a register that the first version saved reads as it did" with scenarios {
+  with_register(() => {
+    write_file("lost-property.json", first_version)
+    expect output("list --on 2026-12-03") == """
+      1    bag      school bag  at central        its finder (Sato) may collect it until 2027-02-01
+      1.3  id-card  pass        at police         it's due for disposal (shredding)
+      1.4  book     comic       at central, in 1  it's due for disposal (donation)
+      """
   })
 }
 
