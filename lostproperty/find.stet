@@ -166,8 +166,13 @@ internal fn Find.transfer(edit self, tag: Tag, to: Place, on: Date) {
         and now.place() == if was.carrier == tag.position { to } else { was.place() }
     }
 
+    prove object == @objects[at]
     if object.carrier != tag.position { continue }
     if to is :police and object.is_owed_to_police() { object = with_full_finder_period(object, on) }
+
+    // Without this step, the first invariant needs a long search.
+    prove object.deadlines.finder
+      == entries.finder_deadline_after_transfer(@objects[at], tag, to, on)
     object.trail.push(Arrival { on, place: to })
   }
 
