@@ -78,6 +78,15 @@ spec fn has_own_deadlines(find: Find, content: Object, on: Date) -> Bool {
     == Deadlines { ..plain, finder: extended(Object { ..content, deadlines: plain }, day) }
 }
 
+// Whether one of a new content's periods would end after the calendar does.
+internal spec fn is_too_late_to_log(find: Find, bag_tag: Tag, rule: Rule, on: Date) -> Bool {
+  plain = rule.deadlines(find.intake.on) else return true
+  find.objects.get(bag_tag.position) is some(bag)
+    and held_until(find, plain, promises.place_of(bag), on) is some(day)
+    and rule.finder_period is some(period)
+    and period.outlasts_calendar(max(day, plain.owner))
+}
+
 // The day that the last hold ended, for content that's noticed at this place.
 internal spec fn held_until(find: Find, plain: Deadlines, place: Place, on: Date) -> Date? {
   opaque

@@ -143,6 +143,10 @@ pub fn Register.log_content(edit self, bag: Tag, label: Label, on: Date) -> Tag 
 
   claim if succeeds { changes_only(old self, self, at, on) }
   claim if is_allowed { succeeds or fails :past_end_of_calendar } else { fails }
+  claim if fails :past_end_of_calendar {
+    known is some(given) and entries.is_too_late_to_log(old @finds[at], bag, given, on)
+  }
+
   claim if succeeds {
     result == Tag { find: bag.find, position: old @finds[at].objects.size }
       and known is some(given)
