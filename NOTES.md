@@ -7,14 +7,16 @@
 - **May an owner claim after the holding period?** Here the claim is refused, even if the object is still on the shelf, since the right has passed to the finder or the railway.
 - **What if a finder claims to be the owner?** Staff check that claim like any other. Names aren't compared, since many people share one.
 - **How are mistakes corrected?** The spec has no corrections, so no entry can be edited or undone.
+- **Does a finder get more time for contents that are logged after a hold?** Here they do, since a disposal can't be undone. Contents that the first version logged keep the shorter deadline that it saved.
 
 ## Rules that must always hold
 1. Every recorded object is in exactly one place, even after its bag is unpacked. What's packed is where its bag is.
 2. An object has at most one final outcome, and nothing happens to it afterwards.
-3. Nothing is disposed of, or handed to anyone, while an owner's claim on it is pending.
+3. Nothing is disposed of, or handed to anyone, while an owner's claim on it is pending. Nor can that be backdated to before a claim was decided.
 4. An object in a personal information category is never released to a finder, alone or inside a bag.
 5. Nothing is disposed of or given to a finder while its owner still has time, and nothing is disposed of while its finder may collect it.
-6. Whatever must be forwarded is on the day's list, however late it is.
+6. Whatever must be forwarded is on the day's list, however late it is, with the place where it is and the one where it's due.
+7. No entry shortens an owner's or a finder's time, or removes any of an object's trail.
 
 ## Other rules
 Periods
@@ -38,7 +40,7 @@ Claims
 Forwarding
 - An object whose rule sends it to the police can't be released or disposed of until it has been there. The finder has at least a whole period from its arrival.
 - An object has one task at a time: the police come first, then disposal, then central storage.
-- Nothing is listed for what the police hold, or what a verified owner is coming for. A pending claim doesn't stop forwarding.
+- Nothing is listed for what the police hold, or what a verified owner is coming for. A pending claim doesn't stop forwarding, and while there's one in the find, no owner counts as coming.
 - Staff may log a transfer between any two places, whether or not it's due.
 
 Dates and new rules

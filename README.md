@@ -58,22 +58,46 @@ The library is the package in lostproperty/, and uses no files or clock. Make a 
 
 ## What's proved
 
-For every entry that the library accepts:
-- Each object keeps its one record and tag. What's packed is in the same place as its bag, and has the same outcome.
-- An object's record never changes once it has an outcome.
-- While a claim is pending, nothing from the same find is disposed of or handed over. Only upholding or dismissing changes a claim.
-- An object in a personal information category is never released to a finder, even inside a bag, or if the category became personal while it was held.
-- An object is returned only to a claimant whose claim on it was upheld.
-- It's released or disposed of only after its owner's recorded deadline, with no upheld claim on it, and after any handover to the police that its record calls for.
-- It's released only to its finder, by their recorded deadline and without a waiver. It isn't disposed of while they have that right, and then only by its route.
+The claims are on the library's own calls. [promises.stet](lostproperty/promises.stet) and [entries.stet](lostproperty/entries.stet) define their terms.
 
-A refused entry changes nothing. The library's list for a day has every loose object whose recorded forwarding date has come, unless a verified owner is coming for it.
+For every entry:
+- Each object keeps its one record and tag. What's packed has the same place, trail, forwarding dates and outcome as its bag.
+- An object's trail only grows, its owner's deadline never moves, and its finder's never moves earlier. Its record never changes once it has an outcome.
+- While a claim is pending, nothing from the same find is disposed of or handed over. Nor can that be dated before the decision on any claim that's been logged.
+- Only a claim can be dated before the find's last entry.
+- An object in a personal information category is never released to a finder, even inside a bag, or if the category became personal while it was held.
+- An object is returned only to a claimant whose claim on it was upheld, and the innermost such claim wins.
+- It's released or disposed of only after its owner's deadline, with no upheld claim on it, and after any handover to the police that its rule calls for.
+- It's released only to its finder, by their deadline and without a waiver. It isn't disposed of while they have that right, and then only by its route.
+- A refused entry changes nothing.
+
+For each kind of entry:
+- It's accepted exactly when the rules allow it, unless a period would end after the year 9999. An entry about one find changes no other.
+- A new object gets its category's rule, and deadlines that are counted as NOTES.md says. Contents stay packed exactly if their rule is their bag's.
+- A transfer, an unpacking, a waiver and an outcome each reach just the contents that they should.
+- Upholding a claim upholds that claim, and dismissing it dismisses it. Nothing else changes a claim.
+- A decision on a claim, or the handover that the police are owed, gives the finder the further time that NOTES.md says, also for contents that are logged later.
+- New rules change nothing about what's held, except to mark what's now personal.
+
+For the answers:
+- An object's location and standing agree with its record, and with the rights above.
+- The day's list has each object that's due once, with the right task, due date and place, and nothing else. What's due at the police is sent there, even inside a bag, unless an upheld claim covers that bag.
+- `lost due --at` picks out all of that place's duties, and no others.
+
+## Where the proofs stop
+
+- They're about what staff have logged. A claim that's logged late can't undo an outcome that came first, so the record may then show that outcome after the claim's date.
+- A deadline is proved right when it's set. One that's read from a file is trusted.
+- They take Stet's calendar and other standard code as right, and don't cover running out of memory.
 
 ## What's only tested
 
-- Working out the deadlines from the railway's periods, and extending the finder's.
-- Which contents are tracked separately, and which of them a transfer, an unpacking, a claim or a waiver reaches.
-- That fair entries are accepted, which of two upheld claims wins, and which task the day's list gives. Random histories are compared with a plain model for these, and for the line above.
-- The command: its output, its date, clerks who act at once, and crashes while it saves.
+- Reading the rules, tags and periods from text, and saving a register and reading it back.
+- Which reason a refusal gives, and the finder's dates that `show` prints.
+- The rest of the command: which call each word makes, its output, its date, clerks who act at once, and crashes while it saves.
 
-A saved register is checked as it's read, and refused if it breaks the rules on tags, locations or personal information.
+Random histories are also compared with a plain model of NOTES.md, in case a claim misstates a rule.
+
+## What's checked at run time
+
+A saved register is checked as it's read. It's refused if it breaks the rules on tags, packed contents or personal information, or has an arrival, an outcome or a claim that's dated after its find's last entry.

@@ -132,7 +132,7 @@ internal fn Find.unpack(edit self, tag: Tag, on: Date) {
   @check_date(on)
   bag = @held(tag).packed_in() else fail Refusal.not_packed(tag)
 
-  // What's inside an object was logged after it.
+  // Nothing that was logged earlier can be inside it.
   for edit object in @objects[tag.position..] {
     if object.carrier == bag.position and object.is_part_of(tag.position) {
       object.carrier = tag.position
