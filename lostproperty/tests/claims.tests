@@ -80,6 +80,20 @@ test "a library's book doesn't leave in a pupil's bag" {
   expect register.object(book).outcome is none
 }
 
+test "one Suzuki's book doesn't leave in another Suzuki's bag" {
+  var register = empty_register()
+  bag = hand_in(edit register, "bag")
+  book = put_in(edit register, bag, "book")
+  for tag in [bag, book] {
+    id = register.lodge_claim(tag, "Suzuki", day(1))
+    register.uphold_claim(id, day(1))
+  }
+
+  expect register.end(bag, :returned, day(1)) fails :content_differs(_, _)
+  register.unpack(book, day(1))
+  for tag in [bag, book] { register.end(tag, :returned, day(1)) }
+}
+
 test "a finder has a whole period after a claim is dismissed" {
   var register = empty_register()
   bag = hand_in(edit register, "bag")
