@@ -96,8 +96,16 @@ internal spec fn respects_rights(was: Find, now: Find) -> Bool {
     if object.outcome is none
         and at < now.objects.size
         and now.objects[at].outcome is some(outcome) {
-      is_rightful(was, object, outcome)
+      is_rightful(was, object, outcome) and not is_claimed_apart(was, object)
     }
+  }
+}
+
+// Whether an upheld claim covers an object, but not the bag that it would leave in. Names don't
+// come into it, since two claimants may share one.
+internal spec fn is_claimed_apart(find: Find, object: Object) -> Bool {
+  find.objects.get(object.carrier) is some(bag) and any lodged in find.claims {
+    is_upheld_for(lodged, object) and not is_upheld_for(lodged, bag)
   }
 }
 

@@ -48,6 +48,7 @@ data Request { item: Size, made_on: Int, verdict: Verdict = :open }
 
 data Model {
   has_finder: Bool,
+  has_namesakes: Bool,
   items: List<Item>,
   requests: List<Request> = [],
   today: Int = 0,
@@ -76,6 +77,23 @@ fn Model.is_for(self, request: Request, item: Size) -> Bool {
   @origins(item).has(request.item) and request.made_on <= @items[item].category.owner
 }
 
+fn Model.claimant(self, request: Size) -> Text {
+  if @has_namesakes { "Suzuki" } else { "owner {request}" }
+}
+
+// Returns the innermost request that was upheld for an item.
+fn Model.winning_request(self, item: Size) -> Size? {
+  for origin in @origins(item) {
+    for at, request in @requests {
+      if request.verdict is :upheld and request.item == origin and @is_for(request, item) {
+        return at
+      }
+    }
+  }
+
+  none
+}
+
 fn Model.standing(self, index: Size) -> Standing {
   item = @items[index]
   if item.outcome is some(outcome) { return :ended(outcome) }
@@ -83,14 +101,7 @@ fn Model.standing(self, index: Size) -> Standing {
     if request.verdict is :open { return :claim_pending(ClaimId { find: 1, number: at + 1 }) }
   }
 
-  for origin in @origins(index) {
-    for at, request in @requests {
-      if request.verdict is :upheld and request.item == origin and @is_for(request, index) {
-        return :owner_may_collect("owner {at}")
-      }
-    }
-  }
-
+  if @winning_request(index) is some(at) { return :owner_may_collect(@claimant(at)) }
   if @today <= item.category.owner { return :awaiting_owner(day(item.category.owner)) }
   if item.category.police is not none and not item.has_seen_police { return :awaiting_police }
   has_right = @has_finder
@@ -104,10 +115,11 @@ fn Model.standing(self, index: Size) -> Standing {
   :disposable(item.category.route)
 }
 
-// Whether all that's packed in an item stands as the item does.
+// Whether all that's packed in an item stands as the item does, under the same claim.
 fn Model.is_uniform(self, item: Size) -> Bool {
   every other in 0..@items.size {
-    @outermost(other) != item or @standing(other) == @standing(item)
+    @outermost(other) != item
+      or (@standing(other) == @standing(item) and @winning_request(other) == @winning_request(item))
   }
 }
 
@@ -240,7 +252,7 @@ fn enter(edit register: Register, step: Step, model: Model) {
     :transfer(item, to) => register.transfer(tag(item), to, on)
     :waive(item) => register.waive(tag(item), on)
     :end(item, ending) => register.end(tag(item), ending, on)
-    :lodge(item) => _ = register.lodge_claim(tag(item), "owner {model.requests.size}", on)
+    :lodge(item) => _ = register.lodge_claim(tag(item), model.claimant(model.requests.size), on)
     :uphold(at) => register.uphold_claim(ClaimId { find: 1, number: at + 1 }, on)
     :dismiss(at) => register.dismiss_claim(ClaimId { find: 1, number: at + 1 }, on)
     :make_books_personal => {
@@ -291,6 +303,7 @@ test "the register accepts, refuses and reports as the model does" (
   seed: u64,
   category: Category,
   has_finder: Bool,
+  has_namesakes: Bool,
 ) {
   var rng = random.new(seed), register = empty_register()
   intake = Intake { on: day(0), station: "Shibuya", finder: if has_finder { "Sato" } else { none } }
@@ -302,7 +315,7 @@ test "the register accepts, refuses and reports as the model does" (
     finder_until: category.owner + finder_days,
   }
 
-  var model = Model { has_finder, items: [first] }
+  var model = Model { has_finder, has_namesakes, items: [first] }
 
   var calendar = 0
   for _ in 0..90 {
