@@ -66,7 +66,7 @@ For every entry:
 - While a claim is pending, nothing from the same find is disposed of or handed over. Nor can that be dated before the decision on any claim that's been logged.
 - Only a claim can be dated before the find's last entry.
 - An object in a personal information category is never released to a finder, even inside a bag, or if the category became personal while it was held.
-- An object is returned only to a claimant whose claim on it was upheld, and the innermost such claim wins.
+- An object is returned only to a claimant whose claim on it was upheld, and the innermost such claim wins. It never leaves in a bag that this claim doesn't cover, even if the two claimants share a name.
 - It's released or disposed of only after its owner's deadline, with no upheld claim on it, and after any handover to the police that its rule calls for.
 - It's released only to its finder, by their deadline and without a waiver. It isn't disposed of while they have that right, and then only by its route.
 - A refused entry changes nothing.

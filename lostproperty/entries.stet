@@ -232,14 +232,17 @@ internal spec fn is_too_late_to_extend(find: Find, day: Date) -> Bool {
   }
 }
 
-// The object and all that's packed in it have to stand alike, in a way that allows this ending.
-// `Find.standing` and `Standing.recipient` have their own claims.
+// The object and all that's packed in it have to stand alike, under the same claims, in a way that
+// allows this ending. `Find.standing` and `Standing.recipient` have their own claims.
 internal spec fn may_end(find: Find, tag: Tag, ending: Ending, on: Date) -> Bool {
   find.last_entry_on <= on
     and is_loose(find, tag)
     and find.standing(find.objects[tag.position], on).recipient(ending) is some(to)
     and every object in find.objects {
-      if object.carrier == tag.position { find.standing(object, on).recipient(ending) == to }
+      if object.carrier == tag.position {
+        find.standing(object, on).recipient(ending) == to
+          and not promises.is_claimed_apart(find, object)
+      }
     }
 }
 

@@ -292,9 +292,20 @@ internal fn Find.end(edit self, tag: Tag, ending: Ending, on: Date) {
 // Returns something that's packed in a bag, and may not share its outcome.
 internal fn Find.obstacle(self, bag: Tag, outcome: Outcome) -> read Object? {
   @objects.first_where(object => {
-    object.carrier == bag.position
-      and @standing(object, outcome.on).recipient(outcome.ending) != outcome.to
+    if object.carrier != bag.position { return false }
+    @standing(object, outcome.on).recipient(outcome.ending) != outcome.to or @has_own_owner(object)
   })
+}
+
+// Whether an object is held for a claim that its bag isn't. The claimants' names can't tell, since
+// many people share one.
+fn Find.has_own_owner(self, object: Object) -> Bool {
+  proved require object.carrier < @objects.size
+
+  claim result == promises.is_claimed_apart(self, object)
+
+  bag = @objects[object.carrier]
+  @claims.any(lodged => lodged.holds(object) and not lodged.holds(bag))
 }
 
 // Says who has the right to one of this find's objects, if nothing more is logged before `today`.
