@@ -110,6 +110,39 @@ test "a bag goes back to the claimant who was upheld" with scenarios {
   })
 }
 
+// Returns the lines of an object's record that say when the rights to it begin and end.
+fn rights(tag: Str) -> Text {
+  output("show {tag}").lines().filter(line => line.contains("'s right")).join("\n")
+}
+
+test "a record doesn't end the owner's right or begin the finder's while a claim stands"
+    with scenarios {
+  with_register(() => {
+    _ = output("claim 1 Suzuki")
+    if each(false, true) { _ = output("uphold 1-c1") }
+    wait_until("2027-08-01T09:00:00+09:00")
+    expect rights("1") == """
+      owner's right   from 2027-04-01 until 2027-07-01, and for as long as their claim stands
+      finder's right  none while a claim stands
+      """
+
+    _ = output("dismiss 1-c1")
+    expect rights("1") == """
+      owner's right   from 2027-04-01 until 2027-07-01
+      finder's right  after 2027-07-01 until 2027-10-01
+      """
+  })
+}
+
+test "a record doesn't end the finder's right while the police are owed the object" with scenarios {
+  with_register(() => {
+    _ = output("found wallet brown --at Meguro --finder Sato --on 2026-04-01")
+    expect rights("2").ends_with("after 2026-07-01, once it has been to the police")
+    _ = output("transfer 2 police")
+    expect rights("2").ends_with("after 2026-07-01 until 2027-06-01")
+  })
+}
+
 test "each place has its list for the day, and can look ahead" with scenarios {
   with_register(() => {
     _ = output("inside 1 food lunch")
