@@ -336,6 +336,12 @@ fn Find.verified_owner(self, object: Object) -> Name? {
 // Returns the days on which the finder may collect an object that no owner has claimed, or none if
 // they never may.
 pub fn Find.finder_right(self, object: Object) -> FinderRight? {
+  // The days that staff are given are just those on which a release would be rightful.
+  claim every day: Date {
+    (result is some(right) and right.after < day <= right.until)
+      == promises.is_finders_on(self, object, day)
+  }
+
   if object.rule.personal_information or object.is_waived { return none }
   FinderRight {
     finder: try @intake.finder,

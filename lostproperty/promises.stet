@@ -150,6 +150,13 @@ internal spec fn is_true_standing(
   }
 }
 
+internal spec fn is_finders_on(find: Find, object: Object, on: Date) -> Bool {
+  object.outcome is none
+    and not has_pending_claim(find)
+    and find.intake.finder is some(to)
+    and is_rightful(find, object, Outcome { ending: :released, to, on })
+}
+
 // Of the upheld claims that cover an object, the innermost names its owner. What's inside a bag has
 // a later position than the bag.
 spec fn is_owner(find: Find, object: Object, name: Name) -> Bool {
