@@ -81,6 +81,7 @@ For each kind of entry:
 
 For the answers:
 - An object's location and standing agree with its record, and with the rights above.
+- The dates that are given for a finder's right are exactly the days on which that standing is theirs. An owner's right is reported as kept open exactly if a pending or upheld claim covers the object.
 - The day's list has each object that's due once, with the right task, due date and place, and nothing else. What's due at the police is sent there, even inside a bag, unless an upheld claim covers that bag.
 - `lost due --at` picks out all of that place's duties, and no others.
 
@@ -93,7 +94,7 @@ For the answers:
 ## What's only tested
 
 - Reading the rules, tags and periods from text, and saving a register and reading it back.
-- Which reason a refusal gives, and the finder's dates that `show` prints.
+- Which reason is given for a refusal, or for a finder's having no dates.
 - The rest of the command: which call each word makes, its output, its date, clerks who act at once, and crashes while it saves.
 
 Random histories are also compared with a plain model of NOTES.md, in case a claim misstates a rule.

@@ -320,8 +320,8 @@ pub fn Find.standing(self, object: Object, today: Date) -> Standing {
   if @verified_owner(object) is some(owner) { return :owner_may_collect(owner) }
   if today <= object.deadlines.owner { return :awaiting_owner(until: object.deadlines.owner) }
   if object.is_owed_to_police() { return :awaiting_police }
-  if @finder_right(object) is some(right) and today <= right.until {
-    return :finder_may_collect(finder: right.finder, until: right.until)
+  if @finder_right(object) is some(:runs(finder, _, until)) and today <= until {
+    return :finder_may_collect(finder, until)
   }
 
   :disposable(route: object.rule.disposal_route)
@@ -333,21 +333,33 @@ fn Find.verified_owner(self, object: Object) -> Name? {
   upheld.max_by(lodged => lodged.tag.position)?.claimant
 }
 
-// Returns the days on which the finder may collect an object that no owner has claimed, or none if
-// they never may.
+// Whether a pending or upheld claim keeps the owner's right to an object open past its deadline.
+pub fn Find.is_claimed(self, object: Object) -> Bool {
+  claim result == any lodged in @claims {
+    lodged.status is not :dismissed(_) and promises.is_for(lodged, object)
+  }
+
+  @claims.any(lodged => lodged.holds(object) and lodged.covers(object))
+}
+
+// Says when the finder may collect an object if nothing more is logged, or returns none if they
+// never may.
 pub fn Find.finder_right(self, object: Object) -> FinderRight? {
   // The days that staff are given are just those on which a release would be rightful.
   claim every day: Date {
-    (result is some(right) and right.after < day <= right.until)
+    (result is some(:runs(_, after, until)) and after < day <= until)
       == promises.is_finders_on(self, object, day)
   }
 
+  if object.outcome is not none { return none }
   if object.rule.personal_information or object.is_waived { return none }
-  FinderRight {
-    finder: try @intake.finder,
-    after: object.deadlines.owner,
-    until: try object.deadlines.finder,
-  }
+  finder = try @intake.finder
+  until = try object.deadlines.finder
+  after = object.deadlines.owner
+
+  if @claims.any(lodged => lodged.holds(object)) { return :held_by_claim }
+  if object.is_owed_to_police() { return :awaiting_police(after) }
+  :runs(finder, after, until)
 }
 
 internal fn Find.object(self, tag: Tag) -> read Object {

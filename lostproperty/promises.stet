@@ -174,9 +174,12 @@ internal spec fn skips_police(object: Object) -> Bool {
 }
 
 internal spec fn is_upheld_for(lodged: OwnerClaim, object: Object) -> Bool {
+  lodged.status is :upheld(_) and is_for(lodged, object)
+}
+
+internal spec fn is_for(lodged: OwnerClaim, object: Object) -> Bool {
   claimed = lodged.tag.position
-  lodged.status is :upheld(_)
-    and lodged.lodged_on <= object.deadlines.owner
+  lodged.lodged_on <= object.deadlines.owner
     and (claimed == object.tag.position or object.found_in.has(claimed))
 }
 

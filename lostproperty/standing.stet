@@ -43,5 +43,9 @@ pub fn Standing.recipient(self, ending: Ending) -> Name? {
   }
 }
 
-// A finder may collect an object from the day after `after`, up to and including `until`.
-pub data FinderRight { finder: Name, after: Date, until: Date }
+// When a finder may collect an object. A right that's on hold has no last day yet, since the end of
+// the hold may move that.
+pub type FinderRight =
+  | runs(finder: Name, after: Date, until: Date)  // This includes `until`, but not `after`.
+  | held_by_claim
+  | awaiting_police(after: Date)

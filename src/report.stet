@@ -82,9 +82,8 @@ pub fn record(register: Register, tag: Tag, today: Date) -> Text {
     ["finder", found.intake.finder else "none"],
   ]
   if object.outcome is none {
-    rows.push(["owner's right", "from {found.intake.on} until {object.deadlines.owner}"])
-    right = found.finder_right(object).map(days => "after {days.after} until {days.until}")
-    rows.push(["finder's right", right else "none"])
+    rows.push(["owner's right", owner_right(found, object)])
+    rows.push(["finder's right", finder_right(found, object)])
   }
 
   if object.found_in.last() is some(position) {
@@ -94,6 +93,20 @@ pub fn record(register: Register, tag: Tag, today: Date) -> Text {
   for arrival in object.trail { rows.push(["arrived", "{arrival.on} at {arrival.place}"]) }
   for lodged in found.claims { rows.push(["claim {lodged.id}", describe(lodged)]) }
   lay_out(rows)
+}
+
+fn owner_right(found: Find, object: Object) -> Text {
+  period = "from {found.intake.on} until {object.deadlines.owner}"
+  if found.is_claimed(object) { "{period}, and for as long as their claim stands" } else { period }
+}
+
+fn finder_right(found: Find, object: Object) -> Text {
+  right = found.finder_right(object) else return "none"
+  match right {
+    :runs(_, after, until) => "after {after} until {until}"
+    :held_by_claim => "none while a claim stands"
+    :awaiting_police(after) => "after {after}, once it has been to the police"
+  }
 }
 
 fn describe(lodged: OwnerClaim) -> Text {
