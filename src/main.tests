@@ -110,6 +110,18 @@ test "a bag goes back to the claimant who was upheld" with scenarios {
   })
 }
 
+test "a dismissal leaves the record of who was verified" with scenarios {
+  with_register(() => {
+    _ = output("inside 1 id-card pass")
+    _ = output("claim 1 Suzuki")
+    _ = output("uphold 1-c1")
+    _ = output("return 1")
+    wait_until("2027-10-01T10:00:00+09:00")
+    _ = output("dismiss 1-c1")  // Suzuki never came for the pass.
+    expect output("show 1").ends_with("for 1, upheld on 2027-04-01, dismissed on 2027-10-01")
+  })
+}
+
 // Returns the lines of an object's record that say when the rights to it begin and end.
 fn rights(tag: Str) -> Text {
   output("show {tag}").lines().filter(line => line.contains("'s right")).join("\n")
