@@ -63,6 +63,10 @@ pub type Register { pub readonly rules: Rules, pub readonly finds: List<Find> }
     }
   }
 
+  claim every method {
+    every at, was in old @finds { promises.keeps_verifications(was, @finds[at]) }
+  }
+
   // A claim stays pending until staff decide it.
   claim every method except [lodge_claim, uphold_claim, dismiss_claim] {
     every at, was in old @finds { @finds[at].claims == was.claims }

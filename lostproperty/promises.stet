@@ -45,6 +45,22 @@ spec fn is_no_earlier(deadline: Date?, promised: Date?) -> Bool {
   deadline is some(last_day) and first <= last_day
 }
 
+// A claim that was upheld always shows that, with its day.
+internal spec fn keeps_verifications(was: Find, now: Find) -> Bool {
+  every at, lodged in was.claims {
+    if verified_on(lodged) is some(day) {
+      now.claims.get(at) is some(later) and verified_on(later) == day
+    }
+  }
+}
+
+internal spec fn verified_on(lodged: OwnerClaim) -> Date? {
+  match lodged.status {
+    :pending | :dismissed(_) => none
+    :upheld(on) => on
+  }
+}
+
 // No arrival, outcome or decision is dated before an entry that was already there.
 internal spec fn keeps_date_order(was: Find, now: Find) -> Bool {
   was.last_entry_on <= now.last_entry_on
