@@ -34,7 +34,7 @@ Bags
 Claims
 - A claim covers all that was found in the object, except what was past its owner's period on the claim's date.
 - An object can have several pending claims, but only one upheld. If a bag and something from it have different upheld claims, each goes to its own claimant, so it has to be unpacked even if their names are the same.
-- An upheld claim has no time limit. Staff dismiss it if the owner never comes.
+- An upheld claim has no time limit. Staff dismiss it if the owner never comes, or leaves something behind. The record keeps the day that it was upheld, except in dismissals that earlier versions saved.
 - When a claim stops holding an object, the finder has at least a whole period from that day, unless their time was over before the claim.
 
 Forwarding

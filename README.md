@@ -64,6 +64,7 @@ For every entry:
 - Each object keeps its one record and tag. What's packed has the same place, trail, forwarding dates and outcome as its bag.
 - An object's trail only grows, its owner's deadline never moves, and its finder's never moves earlier. Its record never changes once it has an outcome.
 - While a claim is pending, nothing from the same find is disposed of or handed over. Nor can that be dated before the decision on any claim that's been logged.
+- A claim that was upheld keeps the day of that, even once it's dismissed.
 - Only a claim can be dated before the find's last entry.
 - An object in a personal information category is never released to a finder, even inside a bag, or if the category became personal while it was held.
 - An object is returned only to a claimant whose claim on it was upheld, and the innermost such claim wins. It never leaves in a bag that this claim doesn't cover, even if the two claimants share a name.

@@ -176,10 +176,13 @@ internal spec fn may_dismiss(find: Find, id: ClaimId, on: Date) -> Bool {
     and lodged.status is not :dismissed(_)
 }
 
-// The named claim gets this status, and nothing else about any claim changes.
+// The named claim gets this status, and keeps any day on which it was upheld. Nothing else about
+// any claim changes.
 internal spec fn decides(was: Find, now: Find, id: ClaimId, status: ClaimStatus) -> Bool {
   now.claims.size == was.claims.size and every at, lodged in was.claims {
-    now.claims[at] == if at == id.number - 1 { OwnerClaim { ..lodged, status } } else { lodged }
+    was_upheld_on = promises.verified_on(lodged) else lodged.was_upheld_on
+    decided = OwnerClaim { ..lodged, status, was_upheld_on }
+    now.claims[at] == if at == id.number - 1 { decided } else { lodged }
   }
 }
 

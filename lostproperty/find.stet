@@ -254,7 +254,9 @@ fn Find.decide(edit self, id: ClaimId, status: ClaimStatus, on: Date) {
     if was_kept_waiting { with_full_finder_period(object, on) } else { object }
   })
 
-  @claims[id.number - 1].status = status
+  edit decided = @claims[id.number - 1]
+  if decided.status is :upheld(day) { decided.was_upheld_on = day }
+  decided.status = status
   @last_entry_on = on
 }
 

@@ -6,7 +6,14 @@ import ./tag { ClaimId, Tag }
 
 pub type ClaimStatus = pending | upheld(on: Date) | dismissed(on: Date)
 
-pub data OwnerClaim { id: ClaimId, tag: Tag, claimant: Name, lodged_on: Date, status: ClaimStatus }
+pub data OwnerClaim {
+  id: ClaimId,
+  tag: Tag,
+  claimant: Name,
+  lodged_on: Date,
+  status: ClaimStatus,
+  was_upheld_on: Date? = none,  // This is set if the claim was upheld, and later dismissed.
+}
 
 // A claim on a bag is also one on all that was found in it, whose owner's period was still running.
 internal fn OwnerClaim.covers(self, object: Object) -> Bool {

@@ -56,8 +56,9 @@ internal spec fn keeps_verifications(was: Find, now: Find) -> Bool {
 
 internal spec fn verified_on(lodged: OwnerClaim) -> Date? {
   match lodged.status {
-    :pending | :dismissed(_) => none
+    :pending => none
     :upheld(on) => on
+    :dismissed(_) => lodged.was_upheld_on
   }
 }
 

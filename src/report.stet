@@ -116,7 +116,8 @@ fn describe(lodged: OwnerClaim) -> Text {
     :dismissed(on) => "dismissed on {on}"
   }
 
-  "{lodged.lodged_on} by {lodged.claimant} for {lodged.tag}, {status}"
+  earlier = lodged.was_upheld_on.map(on => "upheld on {on}, ") else ""
+  "{lodged.lodged_on} by {lodged.claimant} for {lodged.tag}, {earlier}{status}"
 }
 
 fn row(found: Find, object: Object, today: Date) -> List<Text> {
