@@ -28,3 +28,9 @@ done
 wait
 test "$(sort -n accepted)" = "$(seq 20)"
 test "$("$PROGRAM" due)" = "Nothing is due."
+
+# A name from a terminal that's set to Shift JIS is refused, since nobody could read it back.
+code=0
+"$PROGRAM" found 傘 umbrella --at 渋谷 --finder "$(printf '\215\262\223\241')" 2> error || code=$?
+test "$code" -eq 2
+grep -q UTF-8 error
