@@ -192,6 +192,23 @@ test "an entry can't be dated after today in Japan" with scenarios {
   })
 }
 
+test "no entry takes words that aren't UTF-8" with scenarios {
+  entry = each(
+    "found bag WORDS --at Meguro",
+    "found bag red --at Meguro --finder WORDS",
+    "inside 1 book WORDS",
+    "claim 1 WORDS",
+  )
+  stray_byte = u8(each(0x80..=0xff))
+  words = system.decode_file_name(concat(["佐藤", [stray_byte]]))
+  with_register(() => {
+    saved = read_file("lost-property.json")
+    result = run_command(entry.replace("WORDS", words))
+    expect result.exit_code == 2 and result.stderr.contains("UTF-8")
+    expect read_file("lost-property.json") == saved
+  })
+}
+
 test "a register is never started afresh by mistake" with scenarios {
   with_register(() => {
     expect run_command("init rules.json").exit_code == 2
