@@ -37,7 +37,7 @@ $ lost return 1 --on 2026-04-09
 
 `lost --help` lists the rest: `list`, `show`, `unpack`, `dismiss`, `waive`, `release` (to a finder) and `adopt` (new rules). Without `--on`, the day is today in Japan. The register is kept in lost-property.json, or the file that `--register` names, and several clerks can use it at once. Each command reads the whole file, which takes about 0.1 s for 50,000 objects.
 
-The exit code is 1 for a refusal, 2 for a bad command line or file, and 3 if the command was carried out but its output was lost.
+The exit code is 1 for a refusal, 2 for a bad command line or file, and 3 if the command was carried out but its output was lost, or 141 if that was to a closed pipe. Names and descriptions have to be in UTF-8.
 
 ## The railway's rules
 

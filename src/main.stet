@@ -17,11 +17,11 @@ data Options {
 type Command =
   | init(rules: cli.File)  // start a register with the railway's rules
   | adopt(rules: cli.File)  // change to new rules
-  | found(category: Name, description: Name, Found)  // log an object that was handed in
-  | inside(bag: Tag, category: Name, description: Name)  // log an object that's inside another
+  | found(category: Name, description: Words, Found)  // log an object that was handed in
+  | inside(bag: Tag, category: Name, description: Words)  // log an object that's inside another
   | unpack(tag: Tag)  // take an object out of its bag
   | transfer(tag: Tag, place: Place)  // log a move to a station, central or police
-  | lodge(tag: Tag, claimant: Name)  // log an owner's claim, which pauses disposal
+  | lodge(tag: Tag, claimant: Words)  // log an owner's claim, which pauses disposal
   | uphold(id: ClaimId)  // accept a claim
   | dismiss(id: ClaimId)  // close a claim that's false or given up
   | waive(tag: Tag)  // log that the finder gives up an object and its contents
@@ -32,9 +32,12 @@ type Command =
   | list(Filter)  // list what's held
   | show(tag: Tag)  // print the record of an object
 
+// What staff type freely. In another encoding it couldn't be read back, and no entry can be edited.
+type Words = Name where system.raw_name_bytes(it).utf8() is not none, "must be in UTF-8"
+
 data Found {
-  station: Name,  // where it was handed in
-  finder: Name?,  // who found it, unless staff did
+  station: Name,   // where it was handed in
+  finder: Words?,  // who found it, unless staff did
 }
 
 data Filter {
