@@ -5,6 +5,9 @@
 
 pub module
 
+// The claims are about calls that return, so without this a crash would satisfy them all.
+must not panic
+
 import json { Json }
 import time { Date }
 import ./duty

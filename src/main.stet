@@ -55,6 +55,9 @@ Filter is cli.Cli { place as "--at PLACE" }
 const japan_offset = 9h           // Japan has no daylight saving time.
 const closed_pipe_code: u8 = 141  // A shell reports this for other tools after `| head`.
 
+// Every entry goes through `Desk.update`, which checks its date and takes turns with other clerks.
+claim never uses files except [Desk.update, io.read, io.save_new]
+
 fn main() -> u8 {
   options = cli.read<Options>("lost") catch e { return cli.report(e) }
   output = run(options) catch e {
@@ -139,6 +142,8 @@ fn Desk.load(self) -> Register { decode(io.read(@path)) }
 // Makes an entry and saves it, while other runs wait their turn. Returns what `enter` did.
 fn Desk.update(self, enter: pure fn(edit Register) -> Text fails Refusal) -> Text {
   // A question may look ahead, but an entry that did could end someone's right early.
+  claim before io.update(_, _, _, _) { @day <= @today }
+
   if @day > @today { fail FutureEntry {} }
 
   var output = ""
