@@ -166,6 +166,13 @@ internal fn Find.transfer(edit self, tag: Tag, to: Place, on: Date) {
         and now.place() == if was.carrier == tag.position { to } else { was.place() }
     }
 
+    // Without this, showing that contents have their bag's trail needs a long search.
+    invariant every done in 0..at {
+      was = @objects[done]
+      longer = was.trail + [Arrival { on, place: to }]
+      objects[done].trail == if was.carrier == tag.position { longer } else { was.trail }
+    }
+
     prove object == @objects[at]
     if object.carrier != tag.position { continue }
     if to is :police and object.is_owed_to_police() { object = with_full_finder_period(object, on) }
