@@ -4,10 +4,15 @@
 - **Is police handover a final outcome?** Here it's a location. Rights go on running there, and staff log the outcome that the police report, or the object's return to the railway.
 - **When does the owner's period begin?** Here it runs from the find. The law counts from the police's public notice, which the register isn't told of, so the railway's periods have to allow for that delay.
 - **Does a claim on a bag pause what was taken out of it?** Here a pending claim on any object pauses everything that was found with it, even food, since one person probably lost it all.
-- **May an owner claim after the holding period?** Here the claim is refused, even if the object is still on the shelf, since the right has passed to the finder or the railway.
-- **What if a finder claims to be the owner?** Staff check that claim like any other. Names aren't compared, since many people share one.
-- **How are mistakes corrected?** The spec has no corrections, so no entry can be edited or undone.
+- **May an owner claim after the holding period?** Here the claim is refused, even if the object is still on the shelf, since the right has passed to the finder or the railway. That's so even if the object never reached the police, which gives the finder more time but not the owner.
+- **What if a finder claims to be the owner?** Staff check that claim like any other. Names aren't compared, since many people share one, so a finder whose claim is upheld gets personal information as its owner.
+- **How are mistakes corrected?** The spec has no corrections, so no entry can be edited or undone. A find that's logged with last year's date may be due for disposal at once.
 - **Does a finder get more time for contents that are logged after a hold?** Here they do, since a disposal can't be undone. Contents that the first version logged keep the shorter deadline that it saved.
+- **If a category becomes personal, does what's held take its new disposal route?** Here it keeps the old one, so a phone that's now to be shredded is still listed for sale.
+- **Which rules apply to contents that are noticed after the rules have changed?** Here the new ones, counted from the find, so a shorter period can make them due for disposal at once. The register would have to keep past rules to use those of the find's day.
+- **Should what has a verified owner ever be forwarded?** Here it's listed while another claim in the find is pending, and it travels in a bag that's listed. The alternative is to leave it where its owner expects it, and miss the forwarding date.
+- **What if a claim is logged late, after something that it covers has gone?** Here it holds what's left, and staff aren't warned that the record shows an outcome after the claim's date.
+- **Must the register's file be safe from edits by hand?** Here whoever can write it is trusted, and can change a deadline unnoticed.
 
 ## Rules that must always hold
 1. Every recorded object is in exactly one place, even after its bag is unpacked. What's packed is where its bag is.
@@ -16,7 +21,7 @@
 4. An object in a personal information category is never released to a finder, alone or inside a bag.
 5. Nothing is disposed of or given to a finder while its owner still has time, and nothing is disposed of while its finder may collect it.
 6. Whatever must be forwarded is on the day's list, however late it is, with the place where it is and the one where it's due.
-7. No entry shortens an owner's or a finder's time, or removes any of an object's trail.
+7. No entry brings an owner's or a finder's deadline forward, removes any of an object's trail, or erases that a claim was upheld.
 
 ## Other rules
 Periods
@@ -41,6 +46,7 @@ Forwarding
 - An object whose rule sends it to the police can't be released or disposed of until it has been there. The finder has at least a whole period from its arrival.
 - An object has one task at a time: the police come first, then disposal, then central storage.
 - Nothing is listed for what the police hold, or what a verified owner is coming for. A pending claim doesn't stop forwarding, and while there's one in the find, no owner counts as coming.
+- What goes back to a station after its day for central storage is listed for central storage again. The police are owed an object only once.
 - Staff may log a transfer between any two places, whether or not it's due.
 
 Dates and new rules

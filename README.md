@@ -94,6 +94,7 @@ For the command:
 ## Where the proofs stop
 
 - They're about what staff have logged. A claim that's logged late can't undo an outcome that came first, so the record may then show that outcome after the claim's date.
+- They take an upheld claimant for the owner, even if that's the finder.
 - A deadline is proved right when it's set. One that's read from a file is trusted.
 - They take Stet's calendar and other standard code as right, and don't cover running out of memory.
 
@@ -107,4 +108,4 @@ Random histories are also compared with a plain model of NOTES.md, in case a cla
 
 ## What's checked at run time
 
-A saved register is checked as it's read. It's refused if it breaks the rules on tags, packed contents or personal information, or has an arrival, an outcome or a claim that's dated after its find's last entry.
+A saved register is checked as it's read. It's refused if it breaks the rules on objects' tags, packed contents or personal information, or has an arrival, an outcome or a claim that's dated after its find's last entry. The rest is trusted, including its deadlines, what was found in what, and which object each claim is for.
