@@ -166,11 +166,15 @@ internal fn Find.transfer(edit self, tag: Tag, to: Place, on: Date) {
         and now.place() == if was.carrier == tag.position { to } else { was.place() }
     }
 
-    // Without this, showing that contents have their bag's trail needs a long search.
+    // Without this, showing that contents travel as their bag does needs a long search.
     invariant every done in 0..at {
       was = @objects[done]
+      now = objects[done]
       longer = was.trail + [Arrival { on, place: to }]
-      objects[done].trail == if was.carrier == tag.position { longer } else { was.trail }
+      now.deadlines.central == was.deadlines.central
+        and now.deadlines.police == was.deadlines.police
+        and now.deadlines.owner == was.deadlines.owner
+        and now.trail == if was.carrier == tag.position { longer } else { was.trail }
     }
 
     prove object == @objects[at]
