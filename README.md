@@ -82,13 +82,13 @@ For each kind of entry:
 
 For the answers:
 - An object's location and standing agree with its record, and with the rights above.
-- The dates that are given for a finder's right are exactly the days on which that standing is theirs. An owner's right is reported as kept open exactly if a pending or upheld claim covers the object.
+- The dates that the library gives for a finder's right are exactly the days on which they have it, if nothing more is logged. An owner's right is reported as kept open exactly if a pending or upheld claim covers the object.
 - The day's list has each object that's due once, with the right task, due date and place, and nothing else. What's due at the police is sent there, even inside a bag, unless an upheld claim covers that bag.
 
 No call of the library panics.
 
 For the command:
-- It never changes a register for a day that's after the one that it takes for today.
+- It never changes a register for a day that's after the one that it takes for today. Working out today, and giving the entry the day that was checked, are only tested.
 - The filter behind `lost due --at` keeps all of that place's duties, and no others. Printing them is only tested.
 
 ## Where the proofs stop
