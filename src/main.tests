@@ -8,11 +8,21 @@ import tasks
 const example_rules: [u8] = embed "../example-rules.json"
 const first_version: [u8] = embed "first-version.json"
 
-// Runs a test on April 1, 2027, with a register whose find 1 is a school bag.
-fn with_register(scene: fn()) {
+// Its finds are from 2026-04-01. Books then became personal, with an owner's period of 14 days.
+const second_version: [u8] = embed "second-version.json"
+
+// Runs a test on April 1, 2027, with a register that has the example rules and no finds.
+fn with_empty_register(scene: fn()) {
   scenarios.run(main, autostart: false, files: [("rules.json", example_rules)], () => {
     wait_until("2027-04-01T10:00:00+09:00")
     expect output("init rules.json") == ""
+    scene()
+  })
+}
+
+// The same, but find 1 is a school bag.
+fn with_register(scene: fn()) {
+  with_empty_register(() => {
     expect output("found bag 'school bag' --at Shibuya --finder Sato") == "Logged as 1."
     scene()
   })
@@ -179,6 +189,68 @@ test "the railway can change its rules" with scenarios {
     write_file("new.json", example_rules.replace("Meguro", "Ebisu"))
     expect output("adopt new.json") == ""
     expect output("found bag red --at Ebisu") == "Logged as 2."
+  })
+}
+
+// Logs a find at Shibuya on 2026-04-01.
+fn hand_in(arguments: Str) { _ = output("found {arguments} --at Shibuya --on 2026-04-01") }
+
+// Adopts the example rules, with some changes.
+fn adopt(change: fn(edit Rules)) {
+  var rules = Rules.from_json(example_rules)
+  change(edit rules)
+  write_file("new.json", json.encode(rules))
+  expect output("adopt new.json") == ""
+}
+
+fn make_books_personal(edit rules: Rules) {
+  edit book = rules.categories.get("book") else panic("the example rules have books")
+  book.personal_information = true
+  book.disposal_route = "shredding"
+}
+
+test "an address book is shredded once books are personal" with scenarios {
+  with_empty_register(() => {
+    hand_in("book addresses")
+    adopt(make_books_personal)
+    expect output("due --on 2026-07-02") == "1  book  addresses  at Shibuya  dispose (shredding)"
+    expect output("dispose 1 --on 2026-07-02").ends_with("disposed of (shredding) on 2026-07-02")
+  })
+}
+
+test "a new route reaches what was already personal, and nothing else" with scenarios {
+  with_empty_register(() => {
+    hand_in("id-card pass")
+    hand_in("book atlas")
+    _ = output("transfer 1 police --on 2026-04-08")
+    _ = output("transfer 1 central --on 2026-04-09")
+    adopt((edit rules) => {
+      for category in ["id-card", "book"] {
+        if edit rules.categories.get(category) is some(rule) {
+          rule.disposal_route = "incineration"
+        }
+      }
+    })
+
+    expect output("due --on 2026-07-02") == """
+      1  id-card  pass   at central  dispose (incineration)
+      2  book     atlas  at Shibuya  dispose (donation)
+      """
+  })
+}
+
+test "what an older register holds takes the personal route too" with scenarios {
+  with_empty_register(() => {
+    write_file("lost-property.json", second_version)
+    if each(true, false) {
+      write_file("same.json", json.encode(decode(second_version).rules))
+      _ = output("adopt same.json")
+    }
+
+    expect run_command("dispose 1")
+      == refused("unpack 1.1 first: it's due for disposal (shredding)")
+    expect output("dispose 2").ends_with("it was disposed of (shredding) on 2027-04-01")
+    expect output("show 3").contains("it was disposed of (donation) on 2026-07-02")
   })
 }
 
