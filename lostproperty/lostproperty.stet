@@ -70,6 +70,11 @@ pub type Register { pub readonly rules: Rules, pub readonly finds: List<Find> }
     every at, was in old @finds { promises.keeps_verifications(was, @finds[at]) }
   }
 
+  // Personal information is disposed of only by today's route for it, even inside a bag.
+  claim every method {
+    every at, was in old @finds { promises.respects_personal_routes(was, @finds[at], @rules) }
+  }
+
   // A claim stays pending until staff decide it.
   claim every method except [lodge_claim, uphold_claim, dismiss_claim] {
     every at, was in old @finds { @finds[at].claims == was.claims }

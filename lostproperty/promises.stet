@@ -118,6 +118,19 @@ internal spec fn respects_rights(was: Find, now: Find) -> Bool {
   }
 }
 
+// Each new disposal in a category that these rules mark personal is by their route for it.
+internal spec fn respects_personal_routes(was: Find, now: Find, rules: Rules) -> Bool {
+  every at, object in was.objects {
+    if object.outcome is none
+        and now.objects.get(at)?.outcome is some(outcome)
+        and rules.categories.get(object.label.category) is some(rule) {
+      if rule.personal_information and outcome.ending is :disposed {
+        outcome.to == rule.disposal_route
+      }
+    }
+  }
+}
+
 // Whether an upheld claim covers an object, but not the bag that it would leave in. Names don't
 // come into it, since two claimants may share one.
 internal spec fn is_claimed_apart(find: Find, object: Object) -> Bool {

@@ -2,22 +2,29 @@
 // none of the library's logic. It counts days as numbers, and keeps what's packed as a tree.
 import json
 import random
-import ../helpers { day, empty_register, label, sample_rules }
+import ../helpers { day, empty_register, label }
 import ../lostproperty {
   Arrival, ClaimId, Duty, Ending, Intake, Outcome, Place, Register, Standing, Tag, Task,
 }
 
-// The sample rules again. Categories with the same rule have the same `group`.
-table Category | group: Int | central: Int? | police: Int? | owner: Int | finder_may: Bool
-    | route: Str {
-  bag    | 1 | 2    | none | 10 | true  | "sale"
-  book   | 1 | 2    | none | 10 | true  | "sale"
-  wallet | 2 | 2    | 4    | 10 | true  | "sale"
-  diary  | 3 | 2    | none | 10 | false | "shredding"
-  food   | 4 | none | none | 1  | false | "waste"
+// The sample rules again. Categories with the same periods have the same `group`.
+table Category | group: Int | central: Int? | police: Int? | owner: Int | has_finder_period: Bool
+    | is_personal: Bool | route: Str {
+  bag    | 1 | 2    | none | 10 | true  | false | "sale"
+  book   | 1 | 2    | none | 10 | true  | false | "sale"
+  wallet | 2 | 2    | 4    | 10 | true  | false | "sale"
+  diary  | 1 | 2    | none | 10 | true  | true  | "shredding"
+  food   | 3 | none | none | 1  | false | false | "waste"
+}
+
+data Treatment { is_personal: Bool, route: Text }
+
+fn first_treatment(category: Category) -> Treatment {
+  Treatment { is_personal: category.is_personal, route: category.route }
 }
 
 const finder_days = 5
+const routes: List<Text> = ["sale", "shredding", "incineration"]
 const places: List<Place> = [:station("Shibuya"), :station("Meguro"), :central, :police]
 
 type Step =
@@ -29,10 +36,11 @@ type Step =
   | lodge(item: Size)
   | uphold(request: Size)
   | dismiss(request: Size)
-  | make_books_personal
+  | revise(category: Category, treatment: Treatment)
 
 data Item {
   category: Category,
+  treatment: Treatment,
   place: Place,
   trail: List<Arrival>,
   finder_until: Int,
@@ -54,7 +62,7 @@ data Model {
   today: Int = 0,
   last_decision: Int = 0,
   last_entry: Int = 0,
-  are_books_personal: Bool = false,
+  revisions: Map<Category, Treatment> = Map(),
 }
 
 // Lists an item, what it was found in, what that was found in, and so on.
@@ -65,12 +73,8 @@ fn Model.origins(self, item: Size) -> List<Size> {
 
 fn Model.outermost(self, item: Size) -> Size { @outermost(@items[item].packed_in else return item) }
 
-fn Model.is_made_personal(self, category: Category) -> Bool {
-  category is :book and @are_books_personal
-}
-
-fn Model.have_same_rule(self, a: Category, b: Category) -> Bool {
-  a.group == b.group and @is_made_personal(a) == @is_made_personal(b)
+fn Model.new_treatment(self, category: Category) -> Treatment {
+  @revisions.get(category) else first_treatment(category)
 }
 
 fn Model.is_for(self, request: Request, item: Size) -> Bool {
@@ -105,14 +109,14 @@ fn Model.standing(self, index: Size) -> Standing {
   if @today <= item.category.owner { return :awaiting_owner(day(item.category.owner)) }
   if item.category.police is not none and not item.has_seen_police { return :awaiting_police }
   has_right = @has_finder
-    and item.category.finder_may
-    and not @is_made_personal(item.category)
+    and item.category.has_finder_period
+    and not item.treatment.is_personal
     and not item.is_waived
   if has_right and @today <= item.finder_until {
     return :finder_may_collect("Sato", day(item.finder_until))
   }
 
-  :disposable(item.category.route)
+  :disposable(item.treatment.route)
 }
 
 // Whether all that's packed in an item stands as the item does, under the same claim.
@@ -139,7 +143,7 @@ fn Model.task(self, index: Size) -> Task? {
 
 fn Model.allows(self, step: Step) -> Bool {
   match step {
-    :make_books_personal => true
+    :revise(_, _) => true
     :lodge(item) => @is_held(item) and 0 <= @today <= @items[item].category.owner
     _ if @today < @last_entry => false
     :put_in(item, _) => @is_held(item)
@@ -162,15 +166,24 @@ fn Model.is_held(self, item: Size) -> Bool { @items[item].outcome is none }
 fn Model.is_loose(self, item: Size) -> Bool { @is_held(item) and @items[item].packed_in is none }
 
 fn Model.apply(edit self, step: Step) {
-  if step is not :make_books_personal { @last_entry = max(@last_entry, @today) }
+  if step is not :revise(_, _) { @last_entry = max(@last_entry, @today) }
 
   match step {
-    :make_books_personal => @are_books_personal = true
+    :revise(category, treatment) => {
+      @revisions[category] = treatment
+      for edit item in @items {
+        if item.category == category and treatment.is_personal and item.outcome is none {
+          item.treatment = treatment
+        }
+      }
+    }
     :put_in(bag, category) => {
       outer = @items[bag]
-      stays = @have_same_rule(category, outer.category)
+      treatment = @new_treatment(category)
+      stays = category.group == outer.category.group and treatment == outer.treatment
       @items.push(Item {
         category,
+        treatment,
         place: outer.place,
         trail: if stays { outer.trail } else { [Arrival { on: day(@today), place: outer.place }] },
         finder_until: if stays {
@@ -255,9 +268,11 @@ fn enter(edit register: Register, step: Step, model: Model) {
     :lodge(item) => _ = register.lodge_claim(tag(item), model.claimant(model.requests.size), on)
     :uphold(at) => register.uphold_claim(ClaimId { find: 1, number: at + 1 }, on)
     :dismiss(at) => register.dismiss_claim(ClaimId { find: 1, number: at + 1 }, on)
-    :make_books_personal => {
-      var rules = sample_rules()
-      if edit rules.categories.get("book") is some(rule) { rule.personal_information = true }
+    :revise(category, treatment) => {
+      var rules = register.rules
+      edit rule = rules.categories.get(category.name) else panic("the sample rules have it")
+      rule.personal_information = treatment.is_personal
+      rule.disposal_route = treatment.route
       register.adopt_rules(rules)
     }
   }
@@ -266,12 +281,16 @@ fn enter(edit register: Register, step: Step, model: Model) {
 // Claims are decided more often than they're lodged, or a run would be on hold for most of its
 // time.
 fn random_step(edit rng: random.Rng, model: Model) -> Step {
-  if rng.below(150) == 0 { return :make_books_personal }
+  category = Category.all[rng.below(Category.all.size)]
+  if rng.below(25) == 0 {
+    route = routes[rng.below(routes.size)]
+    return :revise(category, Treatment { is_personal: rng.below(2) == 0, route })
+  }
 
   item = rng.below(model.items.size)
   request = rng.below(model.requests.size + 1)
   match rng.below(16) {
-    0..=2 => :put_in(item, Category.all[rng.below(Category.all.size)])
+    0..=2 => :put_in(item, category)
     3 => :unpack(item)
     4..=5 => :transfer(item, places[rng.below(places.size)])
     6 => :waive(item)
@@ -310,6 +329,7 @@ test "the register accepts, refuses and reports as the model does" (
   _ = register.log_find(label(category.name), intake)
   first = Item {
     category,
+    treatment: first_treatment(category),
     place: places[0],
     trail: [Arrival { on: day(0), place: places[0] }],
     finder_until: category.owner + finder_days,
