@@ -67,6 +67,7 @@ For every entry:
 - A claim that was upheld keeps the day of that, even once it's dismissed.
 - Only a claim can be dated before the find's last entry.
 - An object in a personal information category is never released to a finder, even inside a bag, or if the category became personal while it was held.
+- What's in a category that today's rules mark personal is disposed of only by today's route for it, even inside a bag.
 - An object is returned only to a claimant whose claim on it was upheld, and the innermost such claim wins. It never leaves in a bag that this claim doesn't cover, even if the two claimants share a name.
 - It's released or disposed of only after its owner's deadline, with no upheld claim on it, and after any handover to the police that its rule calls for.
 - It's released only to its finder, by their deadline and without a waiver. It isn't disposed of while they have that right, and then only by its route.
@@ -78,7 +79,7 @@ For each kind of entry:
 - A transfer, an unpacking, a waiver and an outcome each reach just the contents that they should.
 - Upholding a claim upholds that claim, and dismissing it dismisses it. Nothing else changes a claim.
 - A decision on a claim, or the handover that the police are owed, gives the finder the further time that NOTES.md says, also for contents that are logged later.
-- New rules change nothing about what's held, except to mark what's now personal.
+- New rules change nothing about what's held, except that what's in a category that they call personal gets that mark and their route.
 
 For the answers:
 - An object's location and standing agree with its record, and with the rights above.

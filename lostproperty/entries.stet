@@ -261,17 +261,23 @@ internal spec fn ends(was: Find, now: Find, tag: Tag, ending: Ending, on: Date) 
   }
 }
 
-// New rules only mark what's held in a category that they call personal.
+// New rules change only the mark and the route of what's held in a category that they call
+// personal.
 internal spec fn adopts(was: Find, now: Find, rules: Rules) -> Bool {
   now.last_entry_on == was.last_entry_on
     and now.objects.size == was.objects.size
     and every at, object in was.objects {
-      is_marked = object.outcome is none
-        and rules.categories.get(object.label.category) is some(rule)
-        and rule.personal_information
-      personal = Rule { ..object.rule, personal_information: true }
-      now.objects[at] == if is_marked { Object { ..object, rule: personal } } else { object }
+      rule = as_protected(object.rule, rules.categories.get(object.label.category))
+      now.objects[at] == if object.outcome is none { Object { ..object, rule } } else { object }
     }
+}
+
+spec fn as_protected(earlier: Rule, current: Rule?) -> Rule {
+  if current is some(rule) and rule.personal_information {
+    promises.made_personal(earlier, rule.disposal_route)
+  } else {
+    earlier
+  }
 }
 
 internal spec fn is_stranded(object: Object, rules: Rules) -> Bool {

@@ -203,14 +203,14 @@ internal fn Find.waive(edit self, tag: Tag, on: Date) {
   @last_entry_on = on
 }
 
-// Marks the held objects whose category is one of personal information under new rules.
-internal fn Find.mark_personal(edit self, rules: Rules) {
-  claim promises.marks_personal(self, rules)
+// Protects the held objects whose category is one of personal information under new rules.
+internal fn Find.protect_personal(edit self, rules: Rules) {
+  claim promises.protects_personal(self, rules)
   claim entries.adopts(old self, self, rules)
 
   for edit object in @objects {
-    if object.outcome is none and rules.is_personal(object.label.category) {
-      object.rule.personal_information = true
+    if object.outcome is none {
+      object.rule = rules.protect(object.label.category, object.rule)
     }
   }
 }

@@ -53,8 +53,9 @@ pub type Refusal = refusal.Refusal
 pub type Register { pub readonly rules: Rules, pub readonly finds: List<Find> }
   claim every at, find in @finds { find.number == at + 1 }
 
-  // Whatever is held in a personal information category is marked so, even after the rules change.
-  claim every find in @finds { promises.marks_personal(find, @rules) }
+  // Whatever is held in a personal information category is marked so, and has the category's route,
+  // even after the rules change.
+  claim every find in @finds { promises.protects_personal(find, @rules) }
 
   claim every method {
     old @finds.size <= @finds.size and every at, was in old @finds {
@@ -87,12 +88,27 @@ pub type Register { pub readonly rules: Rules, pub readonly finds: List<Find> }
     if fails { identical(self, old self) }
   }
 
-pub Register is Json { is_saved = true }
+pub Register is Json {
+  is_saved = true
+  version = 2
+
+  fn upgrade(take saved: RegisterV1) -> Register {
+    for edit find in saved.finds { find.protect_personal(saved.rules) }
+    Register { rules: saved.rules, finds: saved.finds }
+  }
+}
+
+// In this version, what was held in a personal information category could have an earlier route.
+type RegisterV1 { rules: Rules, finds: List<Find> }
+  claim every at, find in @finds { find.number == at + 1 }
+  claim every find in @finds { promises.marks_personal(find, @rules) }
+
+pub RegisterV1 is Json
 
 pub fn Register.new(take rules: Rules) -> Register { Register { rules, finds: [] } }
 
-// Uses new rules for what's logged from now on. What's already held keeps its periods and its
-// route, but is kept from finders if its category has become one of personal information.
+// Uses new rules for what's logged from now on. What's already held keeps its periods. If they mark
+// its category as personal, it's kept from finders and takes their route.
 pub fn Register.adopt_rules(edit self, take rules: Rules) fails Refusal {
   // They're refused just if they leave out a station that still holds something.
   claim fails == any find in old @finds {
@@ -114,9 +130,9 @@ pub fn Register.adopt_rules(edit self, take rules: Rules) fails Refusal {
   }
 
   for at, edit find in @finds {
-    invariant every done in 0..at { promises.marks_personal(@finds[done], rules) }
+    invariant every done in 0..at { promises.protects_personal(@finds[done], rules) }
 
-    find.mark_personal(rules)
+    find.protect_personal(rules)
   }
 
   @rules = rules

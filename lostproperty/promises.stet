@@ -33,11 +33,14 @@ spec fn is_same_object(was: Object, now: Object) -> Bool {
     and now.deadlines.central == was.deadlines.central
     and now.deadlines.police == was.deadlines.police
     and is_no_earlier(now.deadlines.finder, was.deadlines.finder)
-    and now.rule == Rule { ..was.rule, personal_information: now.rule.personal_information }
+    and (now.rule == was.rule or now.rule == made_personal(was.rule, now.rule.disposal_route))
     and was.trail.size <= now.trail.size
     and now.trail[..was.trail.size] == was.trail
     and (now.is_waived or not was.is_waived)
-    and (now.rule.personal_information or not was.rule.personal_information)
+}
+
+internal spec fn made_personal(rule: Rule, route: Name) -> Rule {
+  Rule { ..rule, personal_information: true, disposal_route: route }
 }
 
 spec fn is_no_earlier(deadline: Date?, promised: Date?) -> Bool {
@@ -213,10 +216,21 @@ internal spec fn is_for(lodged: OwnerClaim, object: Object) -> Bool {
     and (claimed == object.tag.position or object.found_in.has(claimed))
 }
 
+// This is all that an older register kept to, so it's what one is checked for as it's read.
 internal spec fn marks_personal(find: Find, rules: Rules) -> Bool {
   every object in find.objects {
     if object.outcome is none and rules.categories.get(object.label.category) is some(rule) {
       object.rule.personal_information or not rule.personal_information
+    }
+  }
+}
+
+internal spec fn protects_personal(find: Find, rules: Rules) -> Bool {
+  every object in find.objects {
+    if object.outcome is none and rules.categories.get(object.label.category) is some(rule) {
+      if rule.personal_information {
+        object.rule.personal_information and object.rule.disposal_route == rule.disposal_route
+      }
     }
   }
 }

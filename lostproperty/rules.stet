@@ -28,8 +28,11 @@ pub Rules is Json
 // An unknown name fails, since a misspelled "to_police_within" would keep wallets from the police.
 pub fn Rules.from_json(source: [u8]) -> Rules fails json.Error { json.decode_strict<Rules>(source) }
 
-internal fn Rules.is_personal(self, category: Str) -> Bool {
-  @categories.get(category) is some(rule) and rule.personal_information
+// Gives an earlier rule for a category its mark and its route, if these rules call it personal.
+internal fn Rules.protect(self, category: Str, earlier: Rule) -> Rule {
+  rule = @categories.get(category) else return earlier
+  if not rule.personal_information { return earlier }
+  Rule { ..earlier, personal_information: true, disposal_route: rule.disposal_route }
 }
 
 // The last day of each of a rule's periods, for one object.
