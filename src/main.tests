@@ -209,6 +209,12 @@ fn make_books_personal(edit rules: Rules) {
   book.disposal_route = "shredding"
 }
 
+fn shorten_books(edit rules: Rules) {
+  edit book = rules.categories.get("book") else panic("the example rules have books")
+  book.owner_period = :days(14)
+  book.finder_period = :days(7)
+}
+
 test "an address book is shredded once books are personal" with scenarios {
   with_empty_register(() => {
     hand_in("book addresses")
@@ -251,6 +257,57 @@ test "what an older register holds takes the personal route too" with scenarios 
       == refused("unpack 1.1 first: it's due for disposal (shredding)")
     expect output("dispose 2").ends_with("it was disposed of (shredding) on 2027-04-01")
     expect output("show 3").contains("it was disposed of (donation) on 2026-07-02")
+  })
+}
+
+test "a book that's noticed after its periods were shortened has those of its find" with scenarios {
+  with_empty_register(() => {
+    hand_in("bag red --finder Sato")
+    adopt(shorten_books)
+    expect output("inside 1 book atlas --on 2026-05-02") == "Logged as 1.1. Leave it packed."
+    _ = output("found book comic --at Shibuya --on 2026-05-02")
+    expect output("list --on 2026-05-02") == """
+      1    bag   red    at Shibuya        its owner may claim it until 2026-07-01
+      1.1  book  atlas  at Shibuya, in 1  its owner may claim it until 2026-07-01
+      2    book  comic  at Shibuya        its owner may claim it until 2026-05-16
+      """
+
+    _ = output("claim 1 Suzuki --on 2026-05-02")
+    _ = output("uphold 1-c1 --on 2026-05-02")
+    expect output("return 1 --on 2026-05-02").count("returned to its owner (Suzuki)") == 2
+  })
+}
+
+test "contents take today's protection, and today's rule for a new category" with scenarios {
+  with_empty_register(() => {
+    hand_in("bag red --finder Sato")
+    adopt((edit rules) => {
+      make_books_personal(edit rules)
+      shorten_books(edit rules)
+      rules.categories["toy"] = rules.categories.get("umbrella") else panic("it's in the example")
+    })
+
+    expect output("inside 1 book atlas --on 2026-04-10").contains("Take it out")
+    expect output("inside 1 toy robot --on 2026-04-10").contains("Take it out")
+    expect output("list --on 2026-04-10") == """
+      1    bag   red    at Shibuya  its owner may claim it until 2026-07-01
+      1.1  book  atlas  at Shibuya  its owner may claim it until 2026-07-01
+      1.2  toy   robot  at Shibuya  its owner may claim it until 2026-04-15
+      """
+    expect output("list --on 2026-07-02") == """
+      1    bag   red    at Shibuya  its finder (Sato) may collect it until 2026-09-01
+      1.1  book  atlas  at Shibuya  it's due for disposal (shredding)
+      1.2  toy   robot  at Shibuya  it's due for disposal (sale)
+      """
+  })
+}
+
+test "an older register's finds count as logged under the rules that it has" with scenarios {
+  with_empty_register(() => {
+    write_file("lost-property.json", second_version)
+    expect output("adopt rules.json") == ""
+    expect output("inside 1 book atlas --on 2026-04-02").contains("Take it out")
+    expect output("show 1.2 --on 2026-04-02").contains("its owner may claim it until 2026-04-15")
   })
 }
 
