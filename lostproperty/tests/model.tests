@@ -36,7 +36,7 @@ type Step =
   | lodge(item: Size)
   | uphold(request: Size)
   | dismiss(request: Size)
-  | revise(category: Category, treatment: Treatment)
+  | revise(category: Category, treatment: Treatment, owner_days: Size)
 
 data Item {
   category: Category,
@@ -73,8 +73,10 @@ fn Model.origins(self, item: Size) -> List<Size> {
 
 fn Model.outermost(self, item: Size) -> Size { @outermost(@items[item].packed_in else return item) }
 
+// The find is logged under the sample rules, so a revision only matters if it's personal.
 fn Model.new_treatment(self, category: Category) -> Treatment {
-  @revisions.get(category) else first_treatment(category)
+  if @revisions.get(category) is some(revised) and revised.is_personal { return revised }
+  first_treatment(category)
 }
 
 fn Model.is_for(self, request: Request, item: Size) -> Bool {
@@ -143,7 +145,7 @@ fn Model.task(self, index: Size) -> Task? {
 
 fn Model.allows(self, step: Step) -> Bool {
   match step {
-    :revise(_, _) => true
+    :revise(_, _, _) => true
     :lodge(item) => @is_held(item) and 0 <= @today <= @items[item].category.owner
     _ if @today < @last_entry => false
     :put_in(item, _) => @is_held(item)
@@ -166,10 +168,10 @@ fn Model.is_held(self, item: Size) -> Bool { @items[item].outcome is none }
 fn Model.is_loose(self, item: Size) -> Bool { @is_held(item) and @items[item].packed_in is none }
 
 fn Model.apply(edit self, step: Step) {
-  if step is not :revise(_, _) { @last_entry = max(@last_entry, @today) }
+  if step is not :revise(_, _, _) { @last_entry = max(@last_entry, @today) }
 
   match step {
-    :revise(category, treatment) => {
+    :revise(category, treatment, _) => {
       @revisions[category] = treatment
       for edit item in @items {
         if item.category == category and treatment.is_personal and item.outcome is none {
@@ -268,11 +270,12 @@ fn enter(edit register: Register, step: Step, model: Model) {
     :lodge(item) => _ = register.lodge_claim(tag(item), model.claimant(model.requests.size), on)
     :uphold(at) => register.uphold_claim(ClaimId { find: 1, number: at + 1 }, on)
     :dismiss(at) => register.dismiss_claim(ClaimId { find: 1, number: at + 1 }, on)
-    :revise(category, treatment) => {
+    :revise(category, treatment, owner_days) => {
       var rules = register.rules
       edit rule = rules.categories.get(category.name) else panic("the sample rules have it")
       rule.personal_information = treatment.is_personal
       rule.disposal_route = treatment.route
+      rule.owner_period = :days(owner_days)
       register.adopt_rules(rules)
     }
   }
@@ -284,7 +287,7 @@ fn random_step(edit rng: random.Rng, model: Model) -> Step {
   category = Category.all[rng.below(Category.all.size)]
   if rng.below(25) == 0 {
     route = routes[rng.below(routes.size)]
-    return :revise(category, Treatment { is_personal: rng.below(2) == 0, route })
+    return :revise(category, Treatment { is_personal: rng.below(2) == 0, route }, rng.below(20))
   }
 
   item = rng.below(model.items.size)

@@ -1,4 +1,5 @@
-import ../helpers { day, empty_register, hand_in, put_in, sample_rules }
+import ../helpers { day, empty_register, hand_in, label, put_in, sample_rules }
+import ../lostproperty { Rule, Tag }
 
 test "a shorter period doesn't cut a right that has begun" {
   var register = empty_register(), rules = sample_rules()
@@ -32,4 +33,57 @@ test "a station can't close until it's empty" {
   expect register.adopt_rules(rules) fails :station_in_use("Shibuya")
   register.transfer(bag, :central, day(1))
   register.adopt_rules(rules)
+}
+
+type Days = Int where 1 <= it <= 20
+
+// What one edition of the rules says about books, unless it leaves them out.
+type BookRule = missing | like_bags | own(Terms)
+
+data Terms { central: Days?, police: Days?, owner: Days, finder: Days?, is_personal: Bool }
+
+fn BookRule.rule(self, edition: Size) -> Rule? {
+  match self {
+    :missing => none
+    :like_bags => sample_rules().categories.get("bag")
+    :own(terms) => Rule {
+      personal_information: terms.is_personal,
+      to_central_within: terms.central.map(days => :days(days)),
+      to_police_within: terms.police.map(days => :days(days)),
+      owner_period: :days(terms.owner),
+      finder_period: terms.finder.map(days => :days(days)),
+      disposal_route: "route {edition}",
+    }
+  }
+}
+
+// A bag is found under each edition, and a book is then noticed in every bag so far.
+test "contents have the periods that their find was logged under" (editions: List<BookRule>) {
+  var register = empty_register()
+  for latest, edition in editions.first_items(8) {
+    var rules = sample_rules()
+    _ = rules.categories.swap_remove("book")
+    if edition.rule(latest) is some(rule) { rules.categories["book"] = rule }
+    register.adopt_rules(rules)
+    _ = hand_in(edit register, "bag")
+
+    for at in 0..=latest {
+      bag = Tag { find: at + 1 }
+      current = edition.rule(latest) else {
+        expect put_in(edit register, bag, "book") fails :unknown_category("book")
+        continue
+      }
+
+      var expected = editions[at].rule(at) else copy current
+      if current.personal_information {
+        expected.personal_information = true
+        expected.disposal_route = current.disposal_route
+      }
+
+      book = register.object(register.log_content(bag, label("book"), day(latest)))
+      expect book.rule == expected
+      expect book.deadlines == expected.deadlines(day(0))
+      expect (book.packed_in() == bag) == (expected == register.object(bag).rule)
+    }
+  }
 }
