@@ -8,7 +8,6 @@
 - **What if a finder claims to be the owner?** Staff check that claim like any other. Names aren't compared, since many people share one, so a finder whose claim is upheld gets personal information as its owner.
 - **How are mistakes corrected?** The spec has no corrections, so no entry can be edited or undone. A find that's logged with last year's date may be due for disposal at once.
 - **Does a finder get more time for contents that are logged after a hold?** Here they do, since a disposal can't be undone. Contents that the first version logged keep the shorter deadline that it saved.
-- **Which rules apply to contents that are noticed after the rules have changed?** Here the new ones, counted from the find, so a shorter period can make them due for disposal at once. The register would have to keep past rules to use those of the find's day.
 - **Should what has a verified owner ever be forwarded?** Here it's listed while another claim in the find is pending, and it travels in a bag that's listed. The alternative is to leave it where its owner expects it, and miss the forwarding date.
 - **What if a claim is logged late, after something that it covers has gone?** Here it holds what's left, and staff aren't warned that the record shows an outcome after the claim's date.
 - **Must the register's file be safe from edits by hand?** Here whoever can write it is trusted, and can change a deadline unnoticed.
@@ -22,6 +21,7 @@
 6. Whatever must be forwarded is on the day's list, however late it is, with the place where it is and the one where it's due.
 7. No entry brings an owner's or a finder's deadline forward, removes any of an object's trail, or erases that a claim was upheld.
 8. Whatever is held in a category that today's rules mark personal is disposed of only by today's route for it, even inside a bag.
+9. Adopting rules never changes the periods of a find's contents in a category that existed when the find was logged, however late they're logged.
 
 ## Other rules
 Periods
@@ -52,6 +52,8 @@ Forwarding
 Dates and new rules
 - A find's entries go in date order, except that a claim may be logged late with its true date.
 - The command refuses an entry that's dated after today in Japan. A question about another day uses all that has been logged so far, so it doesn't show the past as it was.
-- New rules apply to objects that are logged afterwards. But whenever they're adopted, all that's held in a category that they mark personal is protected and takes their route, packed or not, even if it was already personal. Its deadlines stay, and it never loses that protection. Other categories keep their routes, and what has gone keeps its record.
+- New rules apply to finds that are logged afterwards. But whenever they're adopted, all that's held in a category that they mark personal is protected and takes their route, packed or not, even if it was already personal. Its deadlines stay, and it never loses that protection. Other categories keep their routes, and what has gone keeps its record.
 - What an older register holds in a personal category takes that route as the register is read, so rule 8 doesn't wait for the rules to be adopted again.
+- Contents get the rule that their category had when their find was logged, whether today's periods are shorter or longer. If those rules lacked the category, they get today's. If it's personal today, they're also protected and take today's route. The resulting rule decides whether they stay packed.
+- A category that today's rules lack is refused, even for contents. Finds in an older register count as logged under the rules that it was saved with.
 - New rules can't leave out a station that still holds something.

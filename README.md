@@ -75,7 +75,8 @@ For every entry:
 
 For each kind of entry:
 - It's accepted exactly when the rules allow it, unless a period would end after the year 9999. An entry about one find changes no other.
-- A new object gets its category's rule, and deadlines that are counted as NOTES.md says. Contents stay packed exactly if their rule is their bag's.
+- A new find gets its category's rule. Contents get the one that their category had when their find was logged, whatever has been adopted since, or today's if it had none. If it's personal today, they get that mark and today's route.
+- A new object's deadlines are counted as NOTES.md says. Contents stay packed exactly if their rule is their bag's.
 - A transfer, an unpacking, a waiver and an outcome each reach just the contents that they should.
 - Upholding a claim upholds that claim, and dismissing it dismisses it. Nothing else changes a claim.
 - A decision on a claim, or the handover that the police are owed, gives the finder the further time that NOTES.md says, also for contents that are logged later.

@@ -42,6 +42,12 @@ internal spec fn may_log_content(find: Find, bag: Tag, on: Date) -> Bool {
   find.last_entry_on <= on and is_held(find, bag)
 }
 
+// The rule for contents of a find that was logged under `first`, or none if they're to be refused.
+internal spec fn rule_of_content(first: Rules, today: Rules, category: Name) -> Rule? {
+  current = try today.categories.get(category)
+  as_protected(first.categories.get(category) else current, current)
+}
+
 // One object is added where its bag is, and it stays packed exactly if the two have the same rule.
 internal spec fn logs_content(
   was: Find,

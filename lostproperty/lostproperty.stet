@@ -50,8 +50,16 @@ pub type Intake = finds.Intake
 pub type Find = finds.Find
 pub type Refusal = refusal.Refusal
 
-pub type Register { pub readonly rules: Rules, pub readonly finds: List<Find> }
+// Rules that have been replaced, and how many finds the register had by then.
+data PastRules { rules: Rules, find_count: Size }
+
+pub type Register {
+  pub readonly rules: Rules,
+  pub readonly finds: List<Find>,
+  past_rules: List<PastRules> = [],  // The oldest are first.
+}
   claim every at, find in @finds { find.number == at + 1 }
+  claim every past in @past_rules { past.find_count <= @finds.size }
 
   // Whatever is held in a personal information category is marked so, and has the category's route,
   // even after the rules change.
@@ -83,6 +91,11 @@ pub type Register { pub readonly rules: Rules, pub readonly finds: List<Find> }
 
   claim every method except [adopt_rules] { identical(@rules, old @rules) }
 
+  // A find stays under the rules that it was logged under, whatever is adopted later.
+  claim every method {
+    every at in 0..old @finds.size { identical(@rules_of_find(at), (old self).rules_of_find(at)) }
+  }
+
   // A refused entry changes nothing.
   claim every method {
     if fails { identical(self, old self) }
@@ -107,8 +120,8 @@ pub RegisterV1 is Json
 
 pub fn Register.new(take rules: Rules) -> Register { Register { rules, finds: [] } }
 
-// Uses new rules for what's logged from now on. What's already held keeps its periods. If they mark
-// its category as personal, it's kept from finders and takes their route.
+// Uses new rules for the finds that are logged from now on. What's already held keeps its periods.
+// If they mark its category as personal, it's kept from finders and takes their route.
 pub fn Register.adopt_rules(edit self, take rules: Rules) fails Refusal {
   // They're refused just if they leave out a station that still holds something.
   claim fails == any find in old @finds {
@@ -135,6 +148,7 @@ pub fn Register.adopt_rules(edit self, take rules: Rules) fails Refusal {
     find.protect_personal(rules)
   }
 
+  @past_rules.push(PastRules { rules: @rules, find_count: @finds.size })
   @rules = rules
 }
 
@@ -155,17 +169,22 @@ pub fn Register.log_find(edit self, label: Label, intake: Intake) -> Tag fails R
       and entries.is_new_find(@finds[@finds.size - 1], label, intake, given)
   }
 
+  claim if succeeds { identical(@rules_of_find(@finds.size - 1), @rules) }
+
   @check_place(:station(intake.station))
   number = @finds.size + 1
   @finds.push(Find.new(number, intake, label, @rule_for(label.category)))
   Tag { find: number }
 }
 
-// Records an object that's inside another, and returns its tag. If their rules differ, it's tracked
-// separately from now on, and staff have to take it out. Its `packed_in` says which.
+// Records an object that's inside another, and returns its tag. It gets the rule that its category
+// had when the find was logged, or else today's, and is protected if it's personal today. If that
+// differs from the bag's rule, it's tracked separately from now on, and staff have to take it out.
+// Its `packed_in` says which.
 pub fn Register.log_content(edit self, bag: Tag, label: Label, on: Date) -> Tag fails Refusal {
   spec at = bag.find - 1
-  spec known = (old @rules).categories.get(label.category)
+  spec first_rules = (old self).rules_of_find(at)
+  spec known = entries.rule_of_content(first_rules, old @rules, label.category)
   spec is_allowed =
     known is not none and at < old @finds.size and entries.may_log_content(old @finds[at], bag, on)
 
@@ -181,8 +200,10 @@ pub fn Register.log_content(edit self, bag: Tag, label: Label, on: Date) -> Tag 
       and entries.logs_content(old @finds[at], @finds[at], bag, label, given, on)
   }
 
-  rule = @rule_for(label.category)
-  @finds[@index_of(bag)].log_content(bag, label, rule, on)
+  current = @rule_for(label.category)
+  index = @index_of(bag)
+  rule = @rules_of_find(index).categories.get(label.category) else current
+  @finds[index].log_content(bag, label, @rules.protect(label.category, rule), on)
 }
 
 // Takes an object out of its bag. What's packed in the object itself stays there.
@@ -370,6 +391,12 @@ pub fn Register.check_place(self, place: Place) fails Refusal {
 
 fn Register.rule_for(self, category: Str) -> Rule {
   @rules.categories.get(category) else fail Refusal.unknown_category(category)
+}
+
+// Returns the rules that were in force when the find at this index was logged.
+fn Register.rules_of_find(self, index: Size) -> read Rules {
+  past = @past_rules.first_where(past => index < past.find_count) else return @rules
+  past.rules
 }
 
 fn Register.index_of(self, tag: Tag) -> Size {
