@@ -165,6 +165,63 @@ test "a record doesn't end the finder's right while the police are owed the obje
   })
 }
 
+test "an owner may claim a wallet that never went to the police" with scenarios {
+  with_empty_register(() => {
+    hand_in("wallet brown --finder Sato")
+    expect output("list --on 2026-07-02").ends_with("it has to go to the police first")
+    expect output("claim 1 Suzuki --on 2026-07-10") == "Logged as claim 1-c1."
+    _ = output("uphold 1-c1 --on 2026-07-10")
+    expect output("return 1 --on 2026-07-10")
+      .ends_with("it was returned to its owner (Suzuki) on 2026-07-10")
+  })
+}
+
+test "a late handover to the police is the owner's last day" with scenarios {
+  with_empty_register(() => {
+    hand_in("wallet brown --finder Sato")
+    expect rights("1").starts_with(
+      "owner's right   from 2026-04-01, open until the handover to the police, "
+        + "and at least until 2026-07-01\n"
+    )
+
+    _ = output("transfer 1 police --on 2026-07-20")
+    expect rights("1") == """
+      owner's right   from 2026-04-01 until 2026-07-20
+      finder's right  after 2026-07-20 until 2026-09-20
+      """
+    expect run_command("release 1 --on 2026-07-20")
+      == refused("1 can't be released to its finder: its owner may claim it until 2026-07-20")
+    expect output("list --on 2026-07-21")
+      .ends_with("its finder (Sato) may collect it until 2026-09-20")
+    expect run_command("claim 1 Suzuki --on 2026-07-21")
+      == refused("1 can only be claimed from 2026-04-01 to 2026-07-20")
+    expect output("claim 1 Suzuki --on 2026-07-15") == "Logged as claim 1-c1."
+  })
+}
+
+test "a wallet that's owed to the police may be claimed when its bag may not" with scenarios {
+  with_empty_register(() => {
+    hand_in("bag red")
+    _ = output("transfer 1 central --on 2026-04-04")
+    _ = output("inside 1 wallet brown --on 2026-07-02")
+    expect run_command("claim 1 Suzuki --on 2026-07-03")
+      == refused("1 can only be claimed from 2026-04-01 to 2026-07-01")
+    expect run_command("claim 1.1 Suzuki --on 2026-03-31")
+      == refused("1.1 can only be claimed from 2026-04-01")
+    expect output("claim 1.1 Suzuki --on 2026-07-03") == "Logged as claim 1-c1."
+  })
+}
+
+test "a handover in an older register keeps its saved deadline" with scenarios {
+  with_empty_register(() => {
+    write_file("lost-property.json", second_version)  // The police got wallet 4 on 2026-07-20.
+    _ = output("transfer 4 central")
+    _ = output("transfer 4 police")
+    expect run_command("claim 4 Suzuki --on 2026-07-15")
+      == refused("4 can only be claimed from 2026-04-01 to 2026-07-01")
+  })
+}
+
 test "each place has its list for the day, and can look ahead" with scenarios {
   with_register(() => {
     _ = output("inside 1 food lunch")

@@ -115,3 +115,17 @@ test "a disposal can't be backdated to when a claim was pending" {
   expect register.end(diary, :disposed, day(19)) fails :before_last_entry(_)
   register.end(diary, :disposed, day(20))
 }
+
+test "a late claim covers the contents that the police are owed, even after the handover" {
+  var register = empty_register()
+  outer = hand_in(edit register, "wallet")
+  inner = put_in(edit register, outer, "wallet")
+  book = put_in(edit register, outer, "book")
+  register.unpack(inner, day(0))
+  id = register.lodge_claim(outer, "Suzuki", day(20))
+  register.uphold_claim(id, day(20))
+  if each(false, true) { register.transfer(inner, :police, day(21)) }
+
+  expect register.standing(inner, day(99)) == :owner_may_collect(owner: "Suzuki")
+  expect register.standing(book, day(20)) is :disposable(_)
+}

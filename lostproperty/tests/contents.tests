@@ -65,3 +65,14 @@ test "what's noticed at the police has the finder's whole period from its arriva
   expect register.standing(wallet, day(21))
     == :finder_may_collect(finder: "Sato", until: day(last_day))
 }
+
+test "what's noticed at the police after its owner's deadline may be claimed on that day" {
+  var register = empty_register()
+  bag = hand_in(edit register, "bag")
+  register.transfer(bag, :police, day(20))
+  wallet = register.log_content(bag, label("wallet"), day(21))
+  diary = register.log_content(bag, label("diary"), day(21))
+
+  expect register.standing(wallet, day(21)) == :awaiting_owner(until: day(21))
+  expect register.object(each(bag, diary)).deadlines.owner == day(10)  // They were never owed.
+}
