@@ -84,6 +84,11 @@ pub type Register {
     every at, was in old @finds { promises.respects_personal_routes(was, @finds[at], @rules) }
   }
 
+  // An owner's time isn't over on the day that the police get what they were owed.
+  claim every method {
+    every at, was in old @finds { promises.waits_for_police(was, @finds[at]) }
+  }
+
   // A claim stays pending until staff decide it.
   claim every method except [lodge_claim, uphold_claim, dismiss_claim] {
     every at, was in old @finds { @finds[at].claims == was.claims }
@@ -256,6 +261,13 @@ pub fn Register.lodge_claim(edit self, tag: Tag, claimant: Name, on: Date) -> Cl
   claim succeeds == (at < @finds.size and entries.may_lodge(old @finds[at], tag, on))
   claim if succeeds {
     entries.lodges(old @finds[at], @finds[at], result, tag, claimant, on)
+  }
+
+  // No claim is refused as too late while its object is still owed to the police.
+  claim if (old @finds).get(at) is some(find) and find.objects.get(tag.position) is some(object) {
+    if object.outcome is none and promises.skips_police(object) and find.intake.on <= on {
+      succeeds
+    }
   }
 
   @finds[@index_of(tag)].lodge_claim(tag, claimant, on)

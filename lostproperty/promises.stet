@@ -110,6 +110,22 @@ spec fn is_decided_by(lodged: OwnerClaim, day: Date) -> Bool {
   lodged.status is not :pending and last_changed_on(lodged) <= day
 }
 
+// Whatever an entry first brings to the police, under a rule that sends it there, may be claimed on
+// the day that it arrives. That goes for new contents too, unless they're packed.
+internal spec fn waits_for_police(was: Find, now: Find) -> Bool {
+  every at, object in now.objects {
+    was_owed = if at < was.objects.size {
+      skips_police(was.objects[at])
+    } else {
+      object.deadlines.police is not none and object.carrier == at
+    }
+
+    if was_owed and not skips_police(object) { arrived_on(object) <= object.deadlines.owner }
+  }
+}
+
+spec fn arrived_on(object: Object) -> Date { object.trail[object.trail.size - 1].on }
+
 // Each new outcome is one that the object's owner and finder can't complain of.
 internal spec fn respects_rights(was: Find, now: Find) -> Bool {
   every at, object in was.objects {
