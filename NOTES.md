@@ -4,7 +4,7 @@
 - **Is police handover a final outcome?** Here it's a location. Rights go on running there, and staff log the outcome that the police report, or the object's return to the railway.
 - **When does the owner's period begin?** Here it runs from the find. The law counts from the police's public notice, which the register isn't told of, so the railway's periods have to allow for that delay.
 - **Does a claim on a bag pause what was taken out of it?** Here a pending claim on any object pauses everything that was found with it, even food, since one person probably lost it all.
-- **May an owner claim after the holding period?** Here the claim is refused, even if the object is still on the shelf, since the right has passed to the finder or the railway. That's so even if the object never reached the police, which gives the finder more time but not the owner.
+- **May an owner claim after the holding period?** Here the claim is refused, even if the object is still on the shelf, since the right has passed to the finder or the railway. The exception is an object that's still owed to the police.
 - **What if a finder claims to be the owner?** Staff check that claim like any other. Names aren't compared, since many people share one, so a finder whose claim is upheld gets personal information as its owner.
 - **How are mistakes corrected?** The spec has no corrections, so no entry can be edited or undone. A find that's logged with last year's date may be due for disposal at once.
 - **Does a finder get more time for contents that are logged after a hold?** Here they do, since a disposal can't be undone. Contents that the first version logged keep the shorter deadline that it saved.
@@ -22,6 +22,7 @@
 7. No entry brings an owner's or a finder's deadline forward, removes any of an object's trail, or erases that a claim was upheld.
 8. Whatever is held in a category that today's rules mark personal is disposed of only by today's route for it, even inside a bag.
 9. Adopting rules never changes the periods of a find's contents in a category that existed when the find was logged, however late they're logged.
+10. No claim is refused as too late while its object is still owed to the police.
 
 ## Other rules
 Periods
@@ -33,17 +34,19 @@ Bags
 - An object stays packed only if every part of its rule is the same as its bag's. Nothing can be packed again.
 - A packed object moves and ends with its bag. If it may not end the same way, the bag waits until it's unpacked, and isn't listed for disposal.
 - Contents may be logged late. Their periods still run from the find, but the finder doesn't lose by earlier holds. What stays packed has its bag's deadlines. For what's taken out, the finder has a whole period from the find's latest decision on a claim, unless their time was over before all of its claims.
-- What's taken out of a bag that the police hold counts as arriving there on that day.
+- What's taken out as it's logged, from a bag that the police hold, counts as arriving there on that day, for its owner's deadline as well as its finder's.
 - A waiver covers all that was found in the object, packed or not, and can't be taken back.
 
 Claims
-- A claim covers all that was found in the object, except what was past its owner's period on the claim's date.
+- An object that's still owed to the police may be claimed however late. That doesn't extend the time to claim the bag that it was found in.
+- A claim covers all that was found in the object, except what was past its owner's deadline on the claim's date and isn't owed to the police.
 - An object can have several pending claims, but only one upheld. If a bag and something from it have different upheld claims, each goes to its own claimant, so it has to be unpacked even if their names are the same.
 - An upheld claim has no time limit. Staff dismiss it if the owner never comes, or leaves something behind. The record keeps the day that it was upheld, except in dismissals that earlier versions saved.
 - When a claim stops holding an object, the finder has at least a whole period from that day, unless their time was over before the claim.
 
 Forwarding
 - An object whose rule sends it to the police can't be released or disposed of until it has been there. The finder has at least a whole period from its arrival.
+- If it first reaches the police after its owner's deadline, that day becomes the deadline, so the finder's right, or disposal, begins the next day. Nothing else moves an owner's deadline. Handovers in an older register keep their saved deadlines.
 - An object has one task at a time: the police come first, then disposal, then central storage.
 - Nothing is listed for what the police hold, or what a verified owner is coming for. A pending claim doesn't stop forwarding, and while there's one in the find, no owner counts as coming.
 - What goes back to a station after its day for central storage is listed for central storage again. The police are owed an object only once.

@@ -62,9 +62,10 @@ The claims are on the library's own calls. [promises.stet](lostproperty/promises
 
 For every entry:
 - Each object keeps its one record and tag. What's packed has the same place, trail, forwarding dates and outcome as its bag.
-- An object's trail only grows, its owner's deadline never moves, and its finder's never moves earlier. Its record never changes once it has an outcome.
+- An object's trail only grows, and its finder's deadline never moves earlier. Its owner's moves only if the police get it late, and then to that day. Its record never changes once it has an outcome.
 - While a claim is pending, nothing from the same find is disposed of or handed over. Nor can that be dated before the decision on any claim that's been logged.
 - A claim that was upheld keeps the day of that, even once it's dismissed.
+- A claim never stops covering an object because the object has reached the police.
 - Only a claim can be dated before the find's last entry.
 - An object in a personal information category is never released to a finder, even inside a bag, or if the category became personal while it was held.
 - What's in a category that today's rules mark personal is disposed of only by today's route for it, even inside a bag.
@@ -78,13 +79,14 @@ For each kind of entry:
 - A new find gets its category's rule. Contents get the one that their category had when their find was logged, whatever has been adopted since, or today's if it had none. If it's personal today, they get that mark and today's route.
 - A new object's deadlines are counted as NOTES.md says. Contents stay packed exactly if their rule is their bag's.
 - A transfer, an unpacking, a waiver and an outcome each reach just the contents that they should.
+- No claim is refused as too late while its object is still owed to the police.
 - Upholding a claim upholds that claim, and dismissing it dismisses it. Nothing else changes a claim.
 - A decision on a claim, or the handover that the police are owed, gives the finder the further time that NOTES.md says, also for contents that are logged later.
 - New rules change nothing about what's held, except that what's in a category that they call personal gets that mark and their route.
 
 For the answers:
 - An object's location and standing agree with its record, and with the rights above.
-- The dates that the library gives for a finder's right are exactly the days on which they have it, if nothing more is logged. An owner's right is reported as kept open exactly if a pending or upheld claim covers the object.
+- The dates that the library gives for a finder's right are exactly the days on which they have it, if nothing more is logged. An owner's right is reported as kept open by a claim exactly if a pending or upheld one covers the object, and as having no last day exactly if the police are owed it.
 - The day's list has each object that's due once, with the right task, due date and place, and nothing else. What's due at the police is sent there, even inside a bag, unless an upheld claim covers that bag.
 
 No call of the library panics.

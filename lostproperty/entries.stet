@@ -75,13 +75,21 @@ internal spec fn logs_content(
     }
 }
 
-// What's taken out has the deadlines that its rule sets, but its finder's is after every hold.
+// What's taken out has the deadlines that its rule sets, but its finder's is after every hold. If
+// it counts as handed over to the police, its owner's is no earlier than that.
 spec fn has_own_deadlines(find: Find, content: Object, on: Date) -> Bool {
   plain = content.rule.deadlines(find.intake.on) else return false
-  day = held_until(find, plain, promises.place_of(content), on)
-    else return content.deadlines == plain
+  place = promises.place_of(content)
+  owner = if plain.police is not none and place is :police {
+    max(plain.owner, on)
+  } else {
+    plain.owner
+  }
+
+  day = held_until(find, plain, place, on)
+    else return content.deadlines == Deadlines { ..plain, owner }
   content.deadlines
-    == Deadlines { ..plain, finder: extended(Object { ..content, deadlines: plain }, day) }
+    == Deadlines { ..plain, owner, finder: extended(Object { ..content, deadlines: plain }, day) }
 }
 
 // Whether one of a new content's periods would end after the calendar does.
@@ -149,7 +157,10 @@ internal spec fn waives(was: Find, now: Find, tag: Tag) -> Bool {
 }
 
 internal spec fn may_lodge(find: Find, tag: Tag, on: Date) -> Bool {
-  is_held(find, tag) and find.intake.on <= on <= find.objects[tag.position].deadlines.owner
+  object = find.objects.get(tag.position) else return false
+  object.outcome is none
+    and find.intake.on <= on
+    and (on <= object.deadlines.owner or promises.skips_police(object))
 }
 
 // A pending claim is added under the next number, and no object changes.
@@ -192,12 +203,28 @@ internal spec fn decides(was: Find, now: Find, id: ClaimId, status: ClaimStatus)
   }
 }
 
-// A finder is given more time for just what first reaches the police, if its rule sends it there.
+// An owner and a finder are given more time for just what first reaches the police, if its rule
+// sends it there.
 internal spec fn makes_up_for_police(was: Find, now: Find, tag: Tag, to: Place, on: Date) -> Bool {
   every at, object in was.objects {
     now.objects.get(at) is some(later)
+      and later.deadlines.owner == owner_deadline_after_transfer(object, tag, to, on)
       and later.deadlines.finder == finder_deadline_after_transfer(object, tag, to, on)
   }
+}
+
+spec fn is_handed_over(object: Object, tag: Tag, to: Place) -> Bool {
+  object.carrier == tag.position and to is :police and promises.skips_police(object)
+}
+
+internal spec fn owner_deadline_after_transfer(
+  object: Object,
+  tag: Tag,
+  to: Place,
+  on: Date,
+) -> Date {
+  last_day = object.deadlines.owner
+  if is_handed_over(object, tag, to) { max(last_day, on) } else { last_day }
 }
 
 internal spec fn finder_deadline_after_transfer(
@@ -206,8 +233,7 @@ internal spec fn finder_deadline_after_transfer(
   to: Place,
   on: Date,
 ) -> Date? {
-  was_waiting = object.carrier == tag.position and to is :police and promises.skips_police(object)
-  if was_waiting { extended(object, on) } else { object.deadlines.finder }
+  if is_handed_over(object, tag, to) { extended(object, on) } else { object.deadlines.finder }
 }
 
 // A finder is given more time for just what the claim held, unless their time was over before it.

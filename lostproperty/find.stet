@@ -111,6 +111,11 @@ internal fn Find.log_content(edit self, bag_tag: Tag, label: Label, rule: Rule, 
     content = with_full_finder_period(content, day)
   }
 
+  // What's taken out at the police counts as being handed over today.
+  if not stays_packed and deadlines.police is not none and bag.place() is :police {
+    content.deadlines.owner = max(deadlines.owner, on)
+  }
+
   @objects.push(content)
   @last_entry_on = on
   tag
@@ -173,13 +178,16 @@ internal fn Find.transfer(edit self, tag: Tag, to: Place, on: Date) {
       longer = was.trail + [Arrival { on, place: to }]
       now.deadlines.central == was.deadlines.central
         and now.deadlines.police == was.deadlines.police
-        and now.deadlines.owner == was.deadlines.owner
+        and now.deadlines.owner == entries.owner_deadline_after_transfer(was, tag, to, on)
         and now.trail == if was.carrier == tag.position { longer } else { was.trail }
     }
 
     prove object == @objects[at]
     if object.carrier != tag.position { continue }
-    if to is :police and object.is_owed_to_police() { object = with_full_finder_period(object, on) }
+    if to is :police and object.is_owed_to_police() {
+      object = with_full_finder_period(object, on)
+      object.deadlines.owner = max(object.deadlines.owner, on)
+    }
 
     // Without this step, the first invariant needs a long search.
     prove object.deadlines.finder
@@ -223,8 +231,8 @@ internal fn Find.lodge_claim(edit self, tag: Tag, claimant: Name, on: Date) -> C
       == old @claims + [OwnerClaim { id: result, tag, claimant, lodged_on: on, status: :pending }]
   }
 
-  last_day = @held(tag).deadlines.owner
-  if not @intake.on <= on <= last_day {
+  last_day = @held(tag).last_day_to_claim()
+  if on < @intake.on or (last_day is some(day) and day < on) {
     fail Refusal.outside_owner_period(tag, first_day: @intake.on, last_day)
   }
 

@@ -89,6 +89,10 @@ pub type Register {
     every at, was in old @finds { promises.waits_for_police(was, @finds[at]) }
   }
 
+  claim every method {
+    every at, was in old @finds { promises.keeps_cover(was, @finds[at]) }
+  }
+
   // A claim stays pending until staff decide it.
   claim every method except [lodge_claim, uphold_claim, dismiss_claim] {
     every at, was in old @finds { @finds[at].claims == was.claims }

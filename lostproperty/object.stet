@@ -1,6 +1,7 @@
 // The record of one object.
 import json { Json }
 import time { Date }
+import ./promises
 import ./rules { Deadlines, Name, Rule }
 import ./tag { Tag }
 
@@ -105,4 +106,12 @@ internal fn Object.is_part_of(self, position: Size) -> Bool {
 // Whether the object's rule sends it to the police, and it hasn't been there yet.
 internal fn Object.is_owed_to_police(self) -> Bool {
   @deadlines.police is not none and not @trail.any(arrival => arrival.place is :police)
+}
+
+// Returns the last day on which an owner may claim the object. There's none while the police are
+// owed it, since nobody else has a right to it before they've had it.
+pub fn Object.last_day_to_claim(self) -> Date? {
+  claim result == if promises.skips_police(self) { none } else { @deadlines.owner }
+
+  if @is_owed_to_police() { none } else { @deadlines.owner }
 }

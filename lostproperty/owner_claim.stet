@@ -15,9 +15,10 @@ pub data OwnerClaim {
   was_upheld_on: Date? = none,  // This is set if the claim was upheld, and later dismissed.
 }
 
-// A claim on a bag is also one on all that was found in it, whose owner's period was still running.
+// A claim on a bag is also one on all that was found in it, and could still be claimed that day.
 internal fn OwnerClaim.covers(self, object: Object) -> Bool {
-  object.is_part_of(@tag.position) and @lodged_on <= object.deadlines.owner
+  object.is_part_of(@tag.position)
+    and (@lodged_on <= object.deadlines.owner or object.is_owed_to_police())
 }
 
 // Whether this claim keeps an object of the same find from its finder and from disposal. Things

@@ -9,8 +9,8 @@ import ./rules { Name, Rule, Rules }
 import ./standing { Standing }
 import ./tag { Tag }
 
-// No object is dropped, turns into another, or loses any of its trail or of its finder's time. One
-// that has an outcome never changes again.
+// No object is dropped, turns into another, or loses any of its trail or of its finder's time. Only
+// a late handover to the police moves its owner's deadline. One that has an outcome never changes.
 internal spec fn keeps_records(was: Find, now: Find) -> Bool {
   was.objects.size <= now.objects.size
     and now.intake == was.intake
@@ -26,10 +26,14 @@ internal spec fn keeps_records(was: Find, now: Find) -> Bool {
 
 spec fn is_same_object(was: Object, now: Object) -> Bool {
   if was.outcome is not none { return now == was }
+  is_handed_over = skips_police(was) and not skips_police(now)
+  owner_deadline = was.deadlines.owner
+
   now.tag == was.tag
     and now.label == was.label
     and now.found_in == was.found_in
-    and now.deadlines.owner == was.deadlines.owner
+    and now.deadlines.owner
+      == if is_handed_over { max(owner_deadline, arrived_on(now)) } else { owner_deadline }
     and now.deadlines.central == was.deadlines.central
     and now.deadlines.police == was.deadlines.police
     and is_no_earlier(now.deadlines.finder, was.deadlines.finder)
@@ -46,6 +50,16 @@ internal spec fn made_personal(rule: Rule, route: Name) -> Rule {
 spec fn is_no_earlier(deadline: Date?, promised: Date?) -> Bool {
   first = promised else return deadline is none
   deadline is some(last_day) and first <= last_day
+}
+
+// A claim goes on covering what it did, even if it was only in time because the police were owed
+// it.
+internal spec fn keeps_cover(was: Find, now: Find) -> Bool {
+  every at, object in was.objects {
+    every lodged in was.claims {
+      if is_for(lodged, object) { now.objects.get(at) is some(later) and is_for(lodged, later) }
+    }
+  }
 }
 
 // A claim that was upheld always shows that, with its day.
@@ -228,7 +242,7 @@ internal spec fn is_upheld_for(lodged: OwnerClaim, object: Object) -> Bool {
 
 internal spec fn is_for(lodged: OwnerClaim, object: Object) -> Bool {
   claimed = lodged.tag.position
-  lodged.lodged_on <= object.deadlines.owner
+  (lodged.lodged_on <= object.deadlines.owner or skips_police(object))
     and (claimed == object.tag.position or object.found_in.has(claimed))
 }
 

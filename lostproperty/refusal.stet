@@ -19,7 +19,7 @@ pub type Refusal =
   | not_allowed(Tag, Ending, Standing)
   | content_differs(Tag, Standing)
   | unknown_claim(ClaimId)
-  | outside_owner_period(tag: Tag, first_day: Date, last_day: Date)
+  | outside_owner_period(tag: Tag, first_day: Date, last_day: Date?)
   | already_decided(ClaimId)
   | rival_upheld(ClaimId)
 
@@ -40,7 +40,9 @@ pub Refusal is Shown {
       :not_allowed(tag, ending, standing) => "{tag} can't be {ending.verb}: {standing}"
       :content_differs(tag, standing) => "unpack {tag} first: {standing}"
       :unknown_claim(id) => "there's no claim {id}"
-      :outside_owner_period(tag, first, last) => "{tag} can only be claimed from {first} to {last}"
+      :outside_owner_period(tag, first, none) => "{tag} can only be claimed from {first}"
+      :outside_owner_period(tag, first, some(last)) =>
+        "{tag} can only be claimed from {first} to {last}"
       :already_decided(id) => "claim {id} has already been decided"
       :rival_upheld(id) => "claim {id} on the same object was upheld, so dismiss that first"
     }

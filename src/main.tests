@@ -161,7 +161,7 @@ test "a record doesn't end the finder's right while the police are owed the obje
     _ = output("found wallet brown --at Meguro --finder Sato --on 2026-04-01")
     expect rights("2").ends_with("after 2026-07-01, once it has been to the police")
     _ = output("transfer 2 police")
-    expect rights("2").ends_with("after 2026-07-01 until 2027-06-01")
+    expect rights("2").ends_with("after 2027-04-01 until 2027-06-01")
   })
 }
 

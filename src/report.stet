@@ -96,7 +96,11 @@ pub fn record(register: Register, tag: Tag, today: Date) -> Text {
 }
 
 fn owner_right(found: Find, object: Object) -> Text {
-  period = "from {found.intake.on} until {object.deadlines.owner}"
+  period = "from {found.intake.on}" + match object.last_day_to_claim() {
+    some(last_day) => " until {last_day}"
+    none => ", open until the handover to the police, and at least until {object.deadlines.owner}"
+  }
+
   if found.is_claimed(object) { "{period}, and for as long as their claim stands" } else { period }
 }
 

@@ -62,7 +62,7 @@ test "what's noticed at the police has the finder's whole period from its arriva
   register.transfer(outer, :police, day(20))
   wallet = register.log_content(outer, label("wallet"), day(21))
 
-  expect register.standing(wallet, day(21))
+  expect register.standing(wallet, day(22))
     == :finder_may_collect(finder: "Sato", until: day(last_day))
 }
 

@@ -43,6 +43,7 @@ data Item {
   treatment: Treatment,
   place: Place,
   trail: List<Arrival>,
+  owner_until: Int,
   finder_until: Int,
   found_in: Size? = none,
   packed_in: Size? = none,
@@ -50,6 +51,9 @@ data Item {
   is_waived: Bool = false,
   outcome: Outcome? = none,
 }
+
+fn Item.is_owed(self) -> Bool { @category.police is not none and not @has_seen_police }
+fn Item.may_be_claimed(self, on: Int) -> Bool { on <= @owner_until or @is_owed() }
 
 type Verdict = open | upheld | dismissed
 data Request { item: Size, made_on: Int, verdict: Verdict = :open }
@@ -80,7 +84,7 @@ fn Model.new_treatment(self, category: Category) -> Treatment {
 }
 
 fn Model.is_for(self, request: Request, item: Size) -> Bool {
-  @origins(item).has(request.item) and request.made_on <= @items[item].category.owner
+  @origins(item).has(request.item) and @items[item].may_be_claimed(request.made_on)
 }
 
 fn Model.claimant(self, request: Size) -> Text {
@@ -108,8 +112,8 @@ fn Model.standing(self, index: Size) -> Standing {
   }
 
   if @winning_request(index) is some(at) { return :owner_may_collect(@claimant(at)) }
-  if @today <= item.category.owner { return :awaiting_owner(day(item.category.owner)) }
-  if item.category.police is not none and not item.has_seen_police { return :awaiting_police }
+  if @today <= item.owner_until { return :awaiting_owner(day(item.owner_until)) }
+  if item.is_owed() { return :awaiting_police }
   has_right = @has_finder
     and item.category.has_finder_period
     and not item.treatment.is_personal
@@ -146,7 +150,7 @@ fn Model.task(self, index: Size) -> Task? {
 fn Model.allows(self, step: Step) -> Bool {
   match step {
     :revise(_, _, _) => true
-    :lodge(item) => @is_held(item) and 0 <= @today <= @items[item].category.owner
+    :lodge(item) => @is_held(item) and 0 <= @today and @items[item].may_be_claimed(@today)
     _ if @today < @last_entry => false
     :put_in(item, _) => @is_held(item)
     :unpack(item) => @is_held(item) and not @is_loose(item)
@@ -188,6 +192,13 @@ fn Model.apply(edit self, step: Step) {
         treatment,
         place: outer.place,
         trail: if stays { outer.trail } else { [Arrival { on: day(@today), place: outer.place }] },
+        owner_until: if stays {
+          outer.owner_until
+        } else if outer.place is :police and category.police is not none {
+          max(category.owner, @today)
+        } else {
+          category.owner
+        },
         finder_until: if stays {
           outer.finder_until
         } else {
@@ -239,8 +250,9 @@ fn Model.arrive(edit self, index: Size, place: Place) {
   edit item = @items[index]
   item.place = place
   item.trail.push(Arrival { on: day(@today), place })
-  if place is :police and item.category.police is not none and not item.has_seen_police {
+  if place is :police and item.is_owed() {
     item.has_seen_police = true
+    item.owner_until = max(item.owner_until, @today)
     item.finder_until = max(item.finder_until, @today + finder_days)
   }
 }
@@ -335,6 +347,7 @@ test "the register accepts, refuses and reports as the model does" (
     treatment: first_treatment(category),
     place: places[0],
     trail: [Arrival { on: day(0), place: places[0] }],
+    owner_until: category.owner,
     finder_until: category.owner + finder_days,
   }
 

@@ -84,5 +84,6 @@ test "a finder doesn't lose by a late handover to the police" {
   wallet = hand_in(edit register, "wallet")
   register.transfer(wallet, :police, day(20))
 
-  expect register.standing(wallet, day(20)) == :finder_may_collect(finder: "Sato", until: day(25))
+  expect register.standing(wallet, day(20)) == :awaiting_owner(until: day(20))
+  expect register.standing(wallet, day(21)) == :finder_may_collect(finder: "Sato", until: day(25))
 }
