@@ -237,6 +237,24 @@ test "each place has its list for the day, and can look ahead" with scenarios {
   })
 }
 
+test "a bag that holds an owner's book is listed for unpacking, unless the police have it"
+    with scenarios {
+  with_empty_register(() => {
+    hand_in("bag red")
+    _ = output("inside 1 book atlas --on 2026-04-01")
+    _ = output("claim 1.1 Suzuki --on 2026-04-02")
+    _ = output("uphold 1-c1 --on 2026-04-02")
+    expect output("due --on 2026-07-01")
+      == "1  bag  red  at Shibuya  forward to central (was due on 2026-04-04)"
+    expect output("due --on 2026-07-02") == "1  bag  red  at Shibuya  unpack before disposal"
+
+    _ = output("transfer 1 central --on 2026-07-02")
+    expect output("due") == "1  bag  red  at central  unpack before disposal"
+    _ = output("transfer 1 police --on 2026-07-02")
+    expect output("due --on 2026-07-02") == "Nothing is due."
+  })
+}
+
 test "the railway can change its rules" with scenarios {
   with_register(() => {
     write_file("bad.json", example_rules.replace("14 days", "2 weeks"))
@@ -278,6 +296,31 @@ test "an address book is shredded once books are personal" with scenarios {
     adopt(make_books_personal)
     expect output("due --on 2026-07-02") == "1  book  addresses  at Shibuya  dispose (shredding)"
     expect output("dispose 1 --on 2026-07-02").ends_with("disposed of (shredding) on 2026-07-02")
+  })
+}
+
+test "a bag is listed for unpacking once its book has another route" with scenarios {
+  with_empty_register(() => {
+    hand_in("bag red")
+    _ = output("inside 1 book diary --on 2026-04-01")
+    hand_in("book atlas")
+    for tag in ["1", "2"] { _ = output("transfer {tag} central --on 2026-04-04") }
+    adopt(make_books_personal)
+
+    expect output("due --on 2026-07-01") == "Nothing is due."
+    expect output("due --on 2026-07-02") == """
+      1  bag   red    at central  unpack before disposal
+      2  book  atlas  at central  dispose (shredding)
+      """
+    expect run_command("dispose 1 --on 2026-07-02")
+      == refused("unpack 1.1 first: it's due for disposal (shredding)")
+
+    _ = output("unpack 1.1 --on 2026-07-02")
+    expect output("due --on 2026-07-02") == """
+      1    bag   red    at central  dispose (donation)
+      1.1  book  diary  at central  dispose (shredding)
+      2    book  atlas  at central  dispose (shredding)
+      """
   })
 }
 
