@@ -16,6 +16,10 @@ internal fn task_for(find: Find, object: Object, today: Date) -> Task? {
   proved require find.objects.has(object)
 
   claim if must_leave(find, object, today) { result is not none }
+  claim if promises.is_left_on_shelf(find, object, today) {
+    result is some(task) and task is not :forward(_, _)
+  }
+
   claim result == promises.task_of(find, object, today)
 
   // Staff are never told to dispose of something that's still someone's.

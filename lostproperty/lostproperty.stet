@@ -346,6 +346,17 @@ pub fn Register.duties(self, today: Date) -> List<Duty> {
     }
   }
 
+  // Nothing loose that's past everyone's time is forgotten on a shelf, whatever is packed in it.
+  claim every find in @finds {
+    every object in find.objects {
+      if promises.is_left_on_shelf(find, object, today) {
+        any listed in result {
+          listed.tag == object.tag and listed.task is not :forward(_, _)
+        }
+      }
+    }
+  }
+
   // What's due at the police is sent there from where it is, even if it's inside a bag.
   claim every find in @finds {
     every object in find.objects {

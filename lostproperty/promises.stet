@@ -280,6 +280,13 @@ internal spec fn must_leave(find: Find, object: Object, today: Date) -> Bool {
     and every lodged in find.claims { not is_upheld_for(lodged, object) }
 }
 
+// Whether the railway holds a loose object to which nobody has a right any more.
+internal spec fn is_left_on_shelf(find: Find, object: Object, today: Date) -> Bool {
+  object.carrier == object.tag.position
+    and place_of(object) is not :police
+    and is_true_standing(find, object, today, :disposable(object.rule.disposal_route))
+}
+
 // The one line that an object should have in the day's list, if any.
 internal spec fn duty_of(find: Find, object: Object, today: Date) -> Duty? {
   Duty { tag: object.tag, place: place_of(object), task: try task_of(find, object, today) }
