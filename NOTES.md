@@ -32,7 +32,7 @@ Periods
 
 Bags
 - An object stays packed only if every part of its rule is the same as its bag's. Nothing can be packed again.
-- A packed object moves and ends with its bag. If it may not end the same way, the bag waits until it's unpacked, and isn't listed for disposal.
+- A packed object moves and ends with its bag. If it may not end the same way, the bag waits until it's unpacked. A bag that would be listed for disposal, but for something packed in it, is listed as `unpack before disposal`.
 - Contents may be logged late. Their periods still run from the find, but the finder doesn't lose by earlier holds. What stays packed has its bag's deadlines. For what's taken out, the finder has a whole period from the find's latest decision on a claim, unless their time was over before all of its claims.
 - What's taken out as it's logged, from a bag that the police hold, counts as arriving there on that day, for its owner's deadline as well as its finder's.
 - A waiver covers all that was found in the object, packed or not, and can't be taken back.
@@ -47,7 +47,7 @@ Claims
 Forwarding
 - An object whose rule sends it to the police can't be released or disposed of until it has been there. The finder has at least a whole period from its arrival.
 - If it first reaches the police after its owner's deadline, that day becomes the deadline, so the finder's right, or disposal, begins the next day. Nothing else moves an owner's deadline. Handovers in an older register keep their saved deadlines.
-- An object has one task at a time: the police come first, then disposal, then central storage.
+- An object has one task at a time: the police come first, then disposal or the unpacking that has to come before it, then central storage.
 - Nothing is listed for what the police hold, or what a verified owner is coming for. A pending claim doesn't stop forwarding, and while there's one in the find, no owner counts as coming.
 - What goes back to a station after its day for central storage is listed for central storage again. The police are owed an object only once.
 - Staff may log a transfer between any two places, whether or not it's due.

@@ -88,6 +88,7 @@ For the answers:
 - An object's location and standing agree with its record, and with the rights above.
 - The dates that the library gives for a finder's right are exactly the days on which they have it, if nothing more is logged. An owner's right is reported as kept open by a claim exactly if a pending or upheld one covers the object, and as having no last day exactly if the police are owed it.
 - The day's list has each object that's due once, with the right task, due date and place, and nothing else. What's due at the police is sent there, even inside a bag, unless an upheld claim covers that bag.
+- A loose object that's due for disposal is on that list, unless the police hold it. It's listed for unpacking if something packed in it can't go the same way.
 
 No call of the library panics.
 

@@ -6,7 +6,10 @@ import ./promises { must_leave }
 import ./rules { Name }
 import ./tag { Tag }
 
-pub type Task = forward(to: Place, due_on: Date) | dispose(route: Name)
+pub type Task =
+  | forward(to: Place, due_on: Date)
+  | dispose(route: Name)
+  | unpack  // The bag is due for disposal, but something that's packed in it can't go with it.
 
 // A task for the staff at `place`. It covers all that's packed in the object too.
 pub data Duty { tag: Tag, place: Place, task: Task }
@@ -16,10 +19,7 @@ internal fn task_for(find: Find, object: Object, today: Date) -> Task? {
   proved require find.objects.has(object)
 
   claim if must_leave(find, object, today) { result is not none }
-  claim if promises.is_left_on_shelf(find, object, today) {
-    result is some(task) and task is not :forward(_, _)
-  }
-
+  claim if promises.is_left_on_shelf(find, object, today) { result is some(:dispose(_) | :unpack) }
   claim result == promises.task_of(find, object, today)
 
   // Staff are never told to dispose of something that's still someone's.
@@ -40,7 +40,7 @@ internal fn task_for(find: Find, object: Object, today: Date) -> Task? {
 
   if standing is :disposable(route) {
     disposal = Outcome { ending: :disposed, to: route, on: today }
-    if find.obstacle(object.tag, disposal) is none { return :dispose(route) }
+    return if find.obstacle(object.tag, disposal) is none { :dispose(route) } else { :unpack }
   }
 
   if place is :station(_) and object.deadlines.central is some(due_on) and due_on <= today {

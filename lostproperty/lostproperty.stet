@@ -335,7 +335,8 @@ pub fn Register.standing(self, tag: Tag, today: Date) -> Standing fails Refusal 
   @find_of(tag).standing(@object(tag), today)
 }
 
-// Lists what has to be forwarded or disposed of today, including what's overdue, in order of tag.
+// Lists what has to be forwarded, unpacked or disposed of today, including what's overdue, in
+// order of tag.
 pub fn Register.duties(self, today: Date) -> List<Duty> {
   // **Nothing that has to be forwarded is left off the list.**
   claim every find in @finds {
@@ -351,7 +352,7 @@ pub fn Register.duties(self, today: Date) -> List<Duty> {
     every object in find.objects {
       if promises.is_left_on_shelf(find, object, today) {
         any listed in result {
-          listed.tag == object.tag and listed.task is not :forward(_, _)
+          listed.tag == object.tag and listed.task is :dispose(_) | :unpack
         }
       }
     }

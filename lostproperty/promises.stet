@@ -306,6 +306,8 @@ internal spec fn task_of(find: Find, object: Object, today: Date) -> Task? {
     :forward(to: :police, due_on: try object.deadlines.police)
   } else if is_rightful_for_bag(find, object.tag.position, disposal) {
     :dispose(route: disposal.to)
+  } else if not has_pending_claim(find) and is_rightful(find, object, disposal) {
+    :unpack
   } else if is_due_at_central(object, today) {
     :forward(to: :central, due_on: try object.deadlines.central)
   } else {

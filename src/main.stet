@@ -28,7 +28,7 @@ type Command =
   | give_back(tag: Tag)  // hand an object to its verified owner
   | release(tag: Tag)  // hand an object to its finder
   | dispose(tag: Tag)  // dispose of an object by its category's route
-  | due(Filter)  // list what has to be forwarded or disposed of
+  | due(Filter)  // list what has to be forwarded, unpacked or disposed of
   | list(Filter)  // list what's held
   | show(tag: Tag)  // print the record of an object
 

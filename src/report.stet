@@ -47,6 +47,7 @@ pub fn duties(register: Register, place: Place?, today: Date) -> Text {
       :forward(to, due_on) if due_on < today => "forward to {to} (was due on {due_on})"
       :forward(to, _) => "forward to {to}"
       :dispose(route) => "dispose ({route})"
+      :unpack => "unpack before disposal"
     }
 
     rows.push(["{duty.tag}", label.category, label.description, "at {duty.place}", task])

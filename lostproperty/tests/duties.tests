@@ -41,16 +41,17 @@ test "a pending claim doesn't stop forwarding, but an upheld one does" {
   expect tasks_on(register, 4).is_empty()
 }
 
-test "a bag isn't listed for disposal while an owner's book is in it" {
+test "a bag is listed for unpacking, and not disposal, while an owner's book is in it" {
   var register = empty_register()
   bag = hand_in(edit register, "bag")
   book = put_in(edit register, bag, "book")
   id = register.lodge_claim(book, "Suzuki", day(1))
   register.uphold_claim(id, day(1))
 
-  expect tasks_on(register, 16) == [:forward(to: :central, due_on: day(2))]
+  expect tasks_on(register, 15) == [:forward(to: :central, due_on: day(2))]
+  expect tasks_on(register, 16) == [:unpack]
   register.transfer(bag, :central, day(16))
-  expect tasks_on(register, 16).is_empty()
+  expect tasks_on(register, 16) == [:unpack]
   register.unpack(book, day(16))
-  expect register.duties(day(16)).map(duty => duty.tag) == [bag]
+  expect register.duties(day(16)) == [Duty { tag: bag, place: :central, task: :dispose("sale") }]
 }

@@ -142,7 +142,10 @@ fn Model.task(self, index: Size) -> Task? {
     return :forward(:police, day(due))
   }
 
-  if standing is :disposable(route) and @is_uniform(index) { return :dispose(route) }
+  if standing is :disposable(route) {
+    return if @is_uniform(index) { :dispose(route) } else { :unpack }
+  }
+
   due = try item.category.central
   if @today >= due and item.place is not :central { :forward(:central, day(due)) } else { none }
 }
