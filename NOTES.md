@@ -1,17 +1,5 @@
 # Notes
 
-## Open questions about the spec
-- **Is police handover a final outcome?** Here it's a location. Rights go on running there, and staff log the outcome that the police report, or the object's return to the railway.
-- **When does the owner's period begin?** Here it runs from the find. The law counts from the police's public notice, which the register isn't told of, so the railway's periods have to allow for that delay.
-- **Does a claim on a bag pause what was taken out of it?** Here a pending claim on any object pauses everything that was found with it, even food, since one person probably lost it all.
-- **May an owner claim after the holding period?** Here the claim is refused, even if the object is still on the shelf, since the right has passed to the finder or the railway. The exception is an object that's still owed to the police.
-- **What if a finder claims to be the owner?** Staff check that claim like any other. Names aren't compared, since many people share one, so a finder whose claim is upheld gets personal information as its owner.
-- **How are mistakes corrected?** The spec has no corrections, so no entry can be edited or undone. A find that's logged with last year's date may be due for disposal at once.
-- **Does a finder get more time for contents that are logged after a hold?** Here they do, since a disposal can't be undone. Contents that the first version logged keep the shorter deadline that it saved.
-- **Should what has a verified owner ever be forwarded?** Here it's listed while another claim in the find is pending, and it travels in a bag that's listed. The alternative is to leave it where its owner expects it, and miss the forwarding date.
-- **What if a claim is logged late, after something that it covers has gone?** Here it holds what's left, and staff aren't warned that the record shows an outcome after the claim's date.
-- **Must the register's file be safe from edits by hand?** Here whoever can write it is trusted, and can change a deadline unnoticed.
-
 ## Rules that must always hold
 1. Every recorded object is in exactly one place, even after its bag is unpacked. What's packed is where its bag is.
 2. An object has at most one final outcome, and nothing happens to it afterwards.
@@ -28,27 +16,32 @@
 Periods
 - The day of the find isn't counted, and a period includes its last day. Holidays make no difference.
 - Months end on the same day of the month, or on the month's last day if it's too short or the period began on the 1st. Three months after February 28, 2027 end on May 31.
+- The owner's period runs from the find, and not from the police's notice.
 - The finder's period begins on the day after the owner's ends. What staff found has no finder.
 
 Bags
 - An object stays packed only if every part of its rule is the same as its bag's. Nothing can be packed again.
 - A packed object moves and ends with its bag. If it may not end the same way, the bag waits until it's unpacked. A bag that would be listed for disposal, but for something packed in it, is listed as `unpack before disposal`.
-- Contents may be logged late. Their periods still run from the find, but the finder doesn't lose by earlier holds. What stays packed has its bag's deadlines. For what's taken out, the finder has a whole period from the find's latest decision on a claim, unless their time was over before all of its claims.
+- Contents may be logged late. Their periods still run from the find, but the finder doesn't lose by earlier holds. What stays packed has its bag's deadlines. For what's taken out, the finder has a whole period from the find's latest decision on a claim, unless their time was over before all of its claims. Contents that the first version logged keep the shorter deadline that it saved.
 - What's taken out as it's logged, from a bag that the police hold, counts as arriving there on that day, for its owner's deadline as well as its finder's.
 - A waiver covers all that was found in the object, packed or not, and can't be taken back.
 
 Claims
-- An object that's still owed to the police may be claimed however late. That doesn't extend the time to claim the bag that it was found in.
+- A claim that's dated after the owner's deadline is refused, even if the object is still on the shelf. But one that's still owed to the police may be claimed however late. That doesn't extend the time to claim the bag that it was found in.
+- A pending claim on any object pauses everything that was found with it, even food.
+- Staff check a finder's claim to be the owner like anyone's. Names aren't compared, so a finder whose claim is upheld gets personal information as its owner.
+- A claim that's logged late holds what's left. Staff aren't warned if something that it covers has gone.
 - A claim covers all that was found in the object, except what was past its owner's deadline on the claim's date and isn't owed to the police.
 - An object can have several pending claims, but only one upheld. If a bag and something from it have different upheld claims, each goes to its own claimant, so it has to be unpacked even if their names are the same.
 - An upheld claim has no time limit. Staff dismiss it if the owner never comes, or leaves something behind. The record keeps the day that it was upheld, except in dismissals that earlier versions saved.
 - When a claim stops holding an object, the finder has at least a whole period from that day, unless their time was over before the claim.
 
 Forwarding
+- The police are a location, and not an outcome. Rights go on running there, and staff log the outcome that the police report, or the object's return to the railway.
 - An object whose rule sends it to the police can't be released or disposed of until it has been there. The finder has at least a whole period from its arrival.
 - If it first reaches the police after its owner's deadline, that day becomes the deadline, so the finder's right, or disposal, begins the next day. Nothing else moves an owner's deadline. Handovers in an older register keep their saved deadlines.
 - An object has one task at a time: the police come first, then disposal or the unpacking that has to come before it, then central storage.
-- Nothing is listed for what the police hold, or what a verified owner is coming for. A pending claim doesn't stop forwarding, and while there's one in the find, no owner counts as coming.
+- Nothing is listed for what the police hold, or what a verified owner is coming for. A pending claim doesn't stop forwarding, and while there's one in the find, no owner counts as coming. What has a verified owner still travels in a bag that's listed.
 - What goes back to a station after its day for central storage is listed for central storage again. The police are owed an object only once.
 - Staff may log a transfer between any two places, whether or not it's due.
 

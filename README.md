@@ -56,6 +56,13 @@ A JSON file lists the stations and gives each category a rule. The periods in [e
 
 The library is the package in lostproperty/, and uses no files or clock. Make a `Register` from the `Rules`, log entries in it, and ask it for an `object`'s `location`, its `standing` or the day's `duties`. A register can be saved as JSON. [lostproperty.stet](lostproperty/lostproperty.stet) has the calls, and [demo/main.stet](demo/main.stet) is a short program to start from.
 
+## Limits
+
+- No entry can be edited or undone, for now. A find that's logged with last year's date may be due for disposal at once.
+- The register isn't told of the police's public notice, from which the law counts. The railway's periods have to allow for that delay.
+- The register's file is trusted. Whoever can write it can change a deadline unnoticed.
+- Older registers still open. But once this version has saved one, an earlier build refuses it.
+
 ## What's proved
 
 The claims are on the library's own calls. [promises.stet](lostproperty/promises.stet) and [entries.stet](lostproperty/entries.stet) define their terms.
