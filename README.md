@@ -107,12 +107,13 @@ For the command:
 
 - They're about what staff have logged. A claim that's logged late can't undo an outcome that came first, so the record may then show that outcome after the claim's date.
 - They take an upheld claimant for the owner, even if that's the finder.
-- A deadline is proved right when it's set. One that's read from a file is trusted.
+- A deadline is proved right when it's set. One that's read from a file is trusted, and so are the rules that a find was logged under.
 - They take Stet's calendar and other standard code as right, and don't cover running out of memory.
 
 ## What's only tested
 
 - Reading the rules, tags and periods from text, and saving a register and reading it back.
+- Reading an older register. What it holds in a personal category is proved to get today's route, but that the rest is kept, and that its finds count as logged under its saved rules, are only tested.
 - Which reason is given for a refusal, or for a finder's having no dates.
 - The rest of the command: which call each word makes, its output, its date, clerks who act at once, and crashes while it saves.
 
@@ -120,4 +121,4 @@ Random histories are also compared with a plain model of NOTES.md, in case a cla
 
 ## What's checked at run time
 
-A saved register is checked as it's read. It's refused if it breaks the rules on objects' tags, packed contents or personal information, or has an arrival, an outcome or a claim that's dated after its find's last entry. The rest is trusted, including its deadlines, what was found in what, and which object each claim is for.
+A saved register is checked as it's read. It's refused if it breaks the rules on objects' tags, packed contents or personal information, or has an arrival, an outcome or a claim that's dated after its find's last entry, or if its past rules count more finds than it has. The rest is trusted, including its deadlines, its past rules, what was found in what, and which object each claim is for.
