@@ -23,8 +23,10 @@ rule = {
     "finder_period": "1 month",
     "disposal_route": "sale",
 }
-with open("rules.json", "w") as file:
-    json.dump({"stations": ["Shibuya"], "categories": {"bag": rule, "book": rule}}, file)
+personal = {**rule, "personal_information": True, "disposal_route": "shredding"}
+for name, book_rule in [("rules.json", rule), ("personal.json", personal)]:
+    with open(name, "w") as file:
+        json.dump({"stations": ["Shibuya"], "categories": {"bag": rule, "book": book_rule}}, file)
 
 lost("init", "rules.json")
 lost("found", "bag", "school bag", "--at", "Shibuya", "--finder", "Sato")
@@ -47,6 +49,8 @@ assert lost("due", on="2020-07-01").count("dispose (sale)") == FINDS
 assert lost("found", "bag", "red", "--at", "Shibuya") == f"Logged as {FINDS + 1}.\n"
 assert lost("inside", "1", "book", "comic") == f"Logged as 1.{BOOKS + 1}. Leave it packed.\n"
 lost("adopt", "rules.json")
+lost("adopt", "personal.json")
+assert lost("due", on="2020-07-01").count("unpack before disposal") == 1
 lost("unpack", "1.1")
 assert lost("transfer", "1", "central").count("at central") == BOOKS + 1
 lost("claim", "1", "Suzuki")
