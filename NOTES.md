@@ -1,5 +1,8 @@
 # Notes
 
+## Open questions
+- Should a handover to the police be refused if it's backdated to before a report, and makes that report too late? A pending claim would refuse it. But forwarding goes on during a match, and a claim of that date wouldn't be in time, so for now the handover is accepted and the match ends unchecked. `show` records that.
+
 ## Rules that must always hold
 1. Every recorded object is in exactly one place, even after its bag is unpacked. What's packed is where its bag is.
 2. An object has at most one final outcome, and nothing happens to it afterwards.
@@ -11,6 +14,9 @@
 8. Whatever is held in a category that today's rules mark personal is disposed of only by today's route for it, even inside a bag.
 9. Adopting rules never changes the periods of a find's contents in a category that existed when the find was logged, however late they're logged.
 10. No claim is refused as too late while its object is still owed to the police.
+11. Nothing is released or disposed of while a report matches anything in its find, nor can that be backdated to before the check.
+12. A match can always be confirmed today, even after the owner's deadline.
+13. A finder never loses their chance to collect by waiting for a check.
 
 ## Other rules
 Periods
@@ -22,7 +28,7 @@ Periods
 Bags
 - An object stays packed only if every part of its rule is the same as its bag's. Nothing can be packed again.
 - A packed object moves and ends with its bag. If it may not end the same way, the bag waits until it's unpacked. A bag that would be listed for disposal, but for something packed in it, is listed as `unpack before disposal`.
-- Contents may be logged late. Their periods still run from the find, but the finder doesn't lose by earlier holds. What stays packed has its bag's deadlines. For what's taken out, the finder has a whole period from the find's latest decision on a claim, unless their time was over before all of its claims. Contents that the first version logged keep the shorter deadline that it saved.
+- Contents may be logged late. Their periods still run from the find, but the finder doesn't lose by earlier holds. What stays packed has its bag's deadlines. For what's taken out, the finder has a whole period from the find's latest decision on a claim, unless their time was over before all of its claims. A match that ended unconfirmed counts as a dismissed claim. Contents that the first version logged keep the shorter deadline that it saved.
 - What's taken out as it's logged, from a bag that the police hold, counts as arriving there on that day, for its owner's deadline as well as its finder's.
 - A waiver covers all that was found in the object, packed or not, and can't be taken back.
 
@@ -36,12 +42,22 @@ Claims
 - An upheld claim has no time limit. Staff dismiss it if the owner never comes, or leaves something behind. The record keeps the day that it was upheld, except in dismissals that earlier versions saved.
 - When a claim stops holding an object, the finder has at least a whole period from that day, unless their time was over before the claim.
 
+Loss reports
+- A held object fits a loss if it has that category, its find is dated from the day of the loss to 14 days after and was at the loss's station, if there's one, and each word occurs somewhere in its description. Where it is now, and whether it's packed, make no difference.
+- Only ordinary and full-width spaces separate words, and only A to Z ignore case. Blank words fit every description.
+- A search or a report is refused for a category or a station that today's rules lack, or a loss that's after its own day. New rules change no report, even if they drop its category or station.
+- An open report matches each object that fits, whichever was logged first, if a claim would be in time and staff haven't checked that pair. That claim's date is the report's, or the find's if that's later.
+- A match pauses release and disposal for its whole find, but not forwarding or a return to a verified owner. What's held is on hold for the find's lowest matching report, unless a pending claim or a verified owner decides its standing. Its finder has no dates meanwhile.
+- Confirming a match logs that claim, pending, in the reporter's name. Ruling it out gives the finder time as if that claim were pending and dismissed that day. Either is an entry in the find on the day of the check, and the pair never matches again.
+- A return or a handover that ends a match gives the finder time in the same way. If it's backdated to before the claim's date of a match that it ends, that time runs from the latest such date.
+- Closing a report rules out all its matches, or is refused whole. Nothing else closes one, and it can't be opened again. No check or closing can be dated before its report.
+
 Forwarding
 - The police are a location, and not an outcome. Rights go on running there, and staff log the outcome that the police report, or the object's return to the railway.
 - An object whose rule sends it to the police can't be released or disposed of until it has been there. The finder has at least a whole period from its arrival.
 - If it first reaches the police after its owner's deadline, that day becomes the deadline, so the finder's right, or disposal, begins the next day. Nothing else moves an owner's deadline. Handovers in an older register keep their saved deadlines.
-- An object has one task at a time: the police come first, then disposal or the unpacking that has to come before it, then central storage.
-- Nothing is listed for what the police hold, or what a verified owner is coming for. A pending claim doesn't stop forwarding, and while there's one in the find, no owner counts as coming. What has a verified owner still travels in a bag that's listed.
+- An object has one task at a time: the police come first, then disposal or the unpacking that has to come before it, then central storage. Checks are extra: every match is listed after all other tasks, by tag and then by report, at its object's place.
+- Nothing but a check is listed for what the police hold, or what a verified owner is coming for. A pending claim doesn't stop forwarding, and while there's one in the find, no owner counts as coming. What has a verified owner still travels in a bag that's listed.
 - What goes back to a station after its day for central storage is listed for central storage again. The police are owed an object only once.
 - Staff may log a transfer between any two places, whether or not it's due.
 
