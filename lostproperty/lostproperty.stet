@@ -13,6 +13,7 @@ import time { Date }
 import ./duty
 import ./entries
 import ./find as finds
+import ./loss_report
 import ./object as objects
 import ./owner_claim
 import ./period
@@ -44,6 +45,7 @@ pub type FinderRight = standings.FinderRight
 pub type ClaimId = tags.ClaimId
 pub type ClaimStatus = owner_claim.ClaimStatus
 pub type OwnerClaim = owner_claim.OwnerClaim
+pub type Loss = loss_report.Loss
 pub type Duty = duty.Duty
 pub type Task = duty.Task
 pub type Intake = finds.Intake
@@ -407,6 +409,20 @@ pub fn Register.duties(self, today: Date) -> List<Duty> {
   duties
 }
 
+// Lists the held objects that fit a loss, in order of tag, even if it's too late to claim them.
+pub fn Register.search(self, loss: Loss, today: Date) -> List<Tag> fails Refusal {
+  @check_loss(loss, today)
+
+  var fitting = List<Tag>()
+  for find in @finds {
+    for object in find.objects {
+      if loss.fits(find.intake, object) { fitting.push(object.tag) }
+    }
+  }
+
+  fitting
+}
+
 pub fn Register.object(self, tag: Tag) -> read Object fails Refusal { @find_of(tag).object(tag) }
 
 // Returns the find that an object belongs to.
@@ -415,6 +431,12 @@ pub fn Register.find_of(self, tag: Tag) -> read Find fails Refusal { @finds[@ind
 // Fails for a station that isn't in the rules.
 pub fn Register.check_place(self, place: Place) fails Refusal {
   if place is :station(name) and not @rules.stations.has(name) { fail :unknown_station(name) }
+}
+
+fn Register.check_loss(self, loss: Loss, today: Date) {
+  _ = @rule_for(loss.category)
+  if loss.station is some(name) { @check_place(:station(name)) }
+  if today < loss.on { fail Refusal.future_loss(today) }
 }
 
 fn Register.rule_for(self, category: Str) -> Rule {

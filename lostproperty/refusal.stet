@@ -22,6 +22,7 @@ pub type Refusal =
   | outside_owner_period(tag: Tag, first_day: Date, last_day: Date?)
   | already_decided(ClaimId)
   | rival_upheld(ClaimId)
+  | future_loss(today: Date)
 
 pub Refusal is Shown {
   fn text(self) -> Text {
@@ -45,6 +46,7 @@ pub Refusal is Shown {
         "{tag} can only be claimed from {first} to {last}"
       :already_decided(id) => "claim {id} has already been decided"
       :rival_upheld(id) => "claim {id} on the same object was upheld, so dismiss that first"
+      :future_loss(today) => "the loss can't be dated after {today}"
     }
   }
 }

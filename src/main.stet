@@ -2,7 +2,7 @@
 import cli
 import io
 import json
-import lostproperty { ClaimId, Intake, Label, Name, Place, Refusal, Register, Rules, Tag }
+import lostproperty { ClaimId, Intake, Label, Loss, Name, Place, Refusal, Register, Rules, Tag }
 import system
 import time { Date }
 import ./report
@@ -28,16 +28,30 @@ type Command =
   | give_back(tag: Tag)  // hand an object to its verified owner
   | release(tag: Tag)  // hand an object to its finder
   | dispose(tag: Tag)  // dispose of an object by its category's route
+  | search(category: Name, Lost)  // list what's held that fits a passenger's loss
   | due(Filter)  // list what has to be forwarded, unpacked or disposed of
   | list(Filter)  // list what's held
   | show(tag: Tag)  // print the record of an object
 
 // What staff type freely. In another encoding it couldn't be read back, and no entry can be edited.
-type Words = Name where system.raw_name_bytes(it).utf8() is not none, "must be in UTF-8"
+type Words = Name where is_utf8(it), "must be in UTF-8"
+type SearchWords = Text where is_utf8(it), "must be in UTF-8"
+
+fn is_utf8(typed: Str) -> Bool { system.raw_name_bytes(typed).utf8() is not none }
 
 data Found {
   station: Name,   // where it was handed in
   finder: Words?,  // who found it, unless staff did
+}
+
+data Lost {
+  day: Date,            // the day of the loss
+  station: Name?,       // only what was found at this station
+  words: SearchWords?,  // only what has each of these words in its description
+}
+
+fn Lost.loss(self, category: Name) -> Loss {
+  Loss { category, on: @day, station: @station, words: @words else "" }
 }
 
 data Filter {
@@ -50,6 +64,11 @@ Options is cli.Cli {
 
 Command is cli.Cli { lodge as "claim", give_back as "return" }
 Found is cli.Cli { station as "--at STATION", finder as "--finder NAME" }
+
+Lost is cli.Cli {
+  day as "--lost DATE", station as "--at STATION", words as "--words TEXT"
+}
+
 Filter is cli.Cli { place as "--at PLACE" }
 
 const japan_offset = 9h           // Japan has no daylight saving time.
@@ -123,6 +142,7 @@ fn run(options: Options) -> Text {
     :give_back(tag) => desk.update_find(tag, (edit register) => register.end(tag, :returned, day))
     :release(tag) => desk.update_find(tag, (edit register) => register.end(tag, :released, day))
     :dispose(tag) => desk.update_find(tag, (edit register) => register.end(tag, :disposed, day))
+    :search(category, lost) => report.search(desk.load(), lost.loss(category), day)
     :due(filter) => report.duties(desk.load(), filter.place, day)
     :list(filter) => report.inventory(desk.load(), filter.place, day)
     :show(tag) => report.record(desk.load(), tag, day)

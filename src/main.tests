@@ -411,6 +411,40 @@ test "an older register's finds count as logged under the rules that it has" wit
   })
 }
 
+test "a search goes by the category, the days, the station and the words" with scenarios {
+  with_empty_register(() => {
+    hand_in("umbrella 'Blue folding umbrella'")
+    _ = output("found umbrella 'blue golf umbrella' --at Meguro --on 2026-04-15")
+    _ = output("found umbrella 'blue umbrella' --at Shibuya --on 2026-04-16")
+    _ = output("found umbrella 青い折りたたみ傘 --at Shibuya --on 2026-04-02")
+    _ = output("transfer 1 central --on 2026-04-03")
+    saved = read_file("lost-property.json")
+
+    search = "search umbrella --on 2026-04-17"
+    expect tags(output("{search} --lost 2026-04-01 --words blue")) == ["1", "2"]
+    expect output("{search} --lost 2026-04-01 --words blue --at Shibuya")
+      == "1  umbrella  Blue folding umbrella  found 2026-04-01 at Shibuya  at central  "
+        + "it's due for disposal (sale)"
+    expect tags(output("{search} --lost 2026-04-01 --words '傘\u{3000}青'")) == ["4"]
+    expect output("{search} --lost 2026-04-17") == "Nothing matches."
+    expect read_file("lost-property.json") == saved
+  })
+}
+
+// Returns the first column of a list.
+fn tags(listed: Str) -> List<Text> { listed.lines().map(line => copy line.cut(' ').0) }
+
+test "a search needs a known category and station, and a loss that has happened" with scenarios {
+  with_empty_register(() => {
+    expect run_command("search hat --lost 2026-04-01")
+      == refused("the rules have no category called hat")
+    expect run_command("search bag --lost 2026-04-01 --at central")
+      == refused("the rules have no station called central")
+    expect run_command("search bag --lost 2026-07-11 --on 2026-07-10")
+      == refused("the loss can't be dated after 2026-07-10")
+  })
+}
+
 test "an entry can't be dated after today in Japan" with scenarios {
   with_register(() => {
     wait_until("2027-04-01T23:59:00+09:00")

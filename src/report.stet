@@ -1,5 +1,5 @@
 // Words what the register says, for staff to read.
-import lostproperty { Duty, Find, Object, OwnerClaim, Place, Register, Tag }
+import lostproperty { Duty, Find, Loss, Object, OwnerClaim, Place, Register, Tag }
 import time { Date }
 import unicode
 
@@ -34,6 +34,23 @@ pub fn inventory(register: Register, place: Place?, today: Date) -> Text {
   }
 
   if rows.is_empty() { "Nothing is held.\n" } else { lay_out(rows) }
+}
+
+pub fn search(register: Register, loss: Loss, today: Date) -> Text {
+  candidates(register, register.search(loss, today), today)
+}
+
+// Lists objects that could be a passenger's, with when and where each was found.
+fn candidates(register: Register, tags: [Tag], today: Date) -> Text {
+  var rows = List<List<Text>>()
+  for tag in tags {
+    found = register.find_of(tag)
+    var cells = row(found, register.object(tag), today)
+    cells.insert(3, "found {found.intake.on} at {found.intake.station}")
+    rows.push(cells)
+  }
+
+  if rows.is_empty() { "Nothing matches.\n" } else { lay_out(rows) }
 }
 
 // Lists the day's work at one place, or everywhere.
