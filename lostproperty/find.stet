@@ -2,6 +2,8 @@
 // module can change one, and a method that fails has changed nothing.
 import json { Json }
 import time { Date }
+import ./loss_report { LossReport }
+import ./matching { Match, new_match }
 import ./object { Arrival, Ending, Label, Object, Outcome, Place }
 import ./owner_claim { ClaimStatus, OwnerClaim }
 import ./promises { keeps_date_order, keeps_records, respects_rights, waits_for_claims }
@@ -19,6 +21,7 @@ pub type Find {
   pub readonly intake: Intake,
   pub readonly objects: List<Object>,
   pub readonly claims: List<OwnerClaim> = [],
+  pub readonly matches: List<Match> = [],  // Those that have ended are kept too.
   pub readonly last_entry_on: Date,
 }
   // Each object has one record, under its own tag.
@@ -68,7 +71,13 @@ pub type Find {
 
 pub Find is Json
 
-internal fn Find.new(number: Serial, intake: Intake, label: Label, rule: Rule) -> Find {
+internal fn Find.new(
+  number: Serial,
+  intake: Intake,
+  label: Label,
+  rule: Rule,
+  reports: [LossReport],
+) -> Find {
   deadlines = rule.deadlines(intake.on) else fail Refusal.past_end_of_calendar
   arrival = Arrival { on: intake.on, place: :station(intake.station) }
   object = Object {
@@ -80,12 +89,20 @@ internal fn Find.new(number: Serial, intake: Intake, label: Label, rule: Rule) -
     carrier: 0,
   }
 
-  Find { number, intake, objects: [object], last_entry_on: intake.on }
+  matches = reports.filter_map(report => new_match(report, intake, object))
+  Find { number, intake, objects: [object], matches, last_entry_on: intake.on }
 }
 
 // An object stays in its bag only if the two have the same rule. Its periods run from the day of
 // the find, however much later it's noticed, but its finder doesn't lose by earlier holds.
-internal fn Find.log_content(edit self, bag_tag: Tag, label: Label, rule: Rule, on: Date) -> Tag {
+internal fn Find.log_content(
+  edit self,
+  bag_tag: Tag,
+  label: Label,
+  rule: Rule,
+  reports: [LossReport],
+  on: Date,
+) -> Tag {
   claim if succeeds {
     entries.logs_content(old self, self, bag_tag, label, rule, on)
   }
@@ -116,6 +133,7 @@ internal fn Find.log_content(edit self, bag_tag: Tag, label: Label, rule: Rule, 
     content.deadlines.owner = max(deadlines.owner, on)
   }
 
+  @matches.append(reports.filter_map(report => new_match(report, @intake, content)))
   @objects.push(content)
   @last_entry_on = on
   tag
@@ -195,6 +213,7 @@ internal fn Find.transfer(edit self, tag: Tag, to: Place, on: Date) {
     object.trail.push(Arrival { on, place: to })
   }
 
+  lapse_matches(edit @matches, objects, on)
   @objects = objects
   @last_entry_on = on
 }
@@ -292,6 +311,17 @@ fn with_full_finder_period(object: Object, hold_ended_on: Date) -> Object {
   Object { ..object, deadlines: Deadlines { ..object.deadlines, finder: max(promised, last_day) } }
 }
 
+// Records a new report's matches. That isn't an entry in the find, so it needn't keep date order.
+internal fn Find.match_report(edit self, report: LossReport) {
+  @matches.append(@objects.filter_map(object => new_match(report, @intake, object)))
+}
+
+fn lapse_matches(edit matches: List<Match>, objects: [Object], on: Date) {
+  for edit pair in matches {
+    if pair.lapses(objects) { pair.status = :lapsed(on) }
+  }
+}
+
 // Gives an object, and all that's packed in it, their final outcome. Nothing else sets one.
 internal fn Find.end(edit self, tag: Tag, ending: Ending, on: Date) {
   @check_date(on)
@@ -307,6 +337,7 @@ internal fn Find.end(edit self, tag: Tag, ending: Ending, on: Date) {
     if leaving.carrier == tag.position { leaving.outcome = outcome }
   }
 
+  lapse_matches(edit @matches, @objects, on)
   @last_entry_on = on
 }
 

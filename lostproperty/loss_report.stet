@@ -3,10 +3,14 @@ import time { Date }
 import ./find { Intake }
 import ./object { Object }
 import ./rules { Name }
+import ./tag { ReportId }
 
 const days_to_turn_up = 14
 
 pub data Loss { category: Name, on: Date, station: Name? = none, words: Text = "" }
+
+pub data Reporter { name: Name, contact: Name }
+pub data LossReport { id: ReportId, loss: Loss, reporter: Reporter, on: Date }
 
 // Whether an object that came in with this intake is still held, and could be what was lost.
 internal fn Loss.fits(self, intake: Intake, object: Object) -> Bool {

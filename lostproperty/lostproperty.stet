@@ -14,6 +14,7 @@ import ./duty
 import ./entries
 import ./find as finds
 import ./loss_report
+import ./matching
 import ./object as objects
 import ./owner_claim
 import ./period
@@ -46,6 +47,11 @@ pub type ClaimId = tags.ClaimId
 pub type ClaimStatus = owner_claim.ClaimStatus
 pub type OwnerClaim = owner_claim.OwnerClaim
 pub type Loss = loss_report.Loss
+pub type Reporter = loss_report.Reporter
+pub type ReportId = tags.ReportId
+pub type LossReport = loss_report.LossReport
+pub type Match = matching.Match
+pub type MatchStatus = matching.MatchStatus
 pub type Duty = duty.Duty
 pub type Task = duty.Task
 pub type Intake = finds.Intake
@@ -58,6 +64,7 @@ data PastRules { rules: Rules, find_count: Size }
 pub type Register {
   pub readonly rules: Rules,
   pub readonly finds: List<Find>,
+  pub readonly reports: List<LossReport> = [],
   past_rules: List<PastRules> = [],  // The oldest are first.
 }
   claim every at, find in @finds { find.number == at + 1 }
@@ -184,7 +191,7 @@ pub fn Register.log_find(edit self, label: Label, intake: Intake) -> Tag fails R
 
   @check_place(:station(intake.station))
   number = @finds.size + 1
-  @finds.push(Find.new(number, intake, label, @rule_for(label.category)))
+  @finds.push(Find.new(number, intake, label, @rule_for(label.category), @reports))
   Tag { find: number }
 }
 
@@ -214,7 +221,7 @@ pub fn Register.log_content(edit self, bag: Tag, label: Label, on: Date) -> Tag 
   current = @rule_for(label.category)
   index = @index_of(bag)
   rule = @rules_of_find(index).categories.get(label.category) else current
-  @finds[index].log_content(bag, label, @rules.protect(label.category, rule), on)
+  @finds[index].log_content(bag, label, @rules.protect(label.category, rule), @reports, on)
 }
 
 // Takes an object out of its bag. What's packed in the object itself stays there.
@@ -326,6 +333,17 @@ pub fn Register.end(edit self, tag: Tag, ending: Ending, on: Date) fails Refusal
   @finds[@index_of(tag)].end(tag, ending, on)
 }
 
+// Records that a passenger has lost something. It matches what's held now, and what's logged later.
+pub fn Register.log_report(edit self, loss: Loss, reporter: Reporter, on: Date) -> ReportId
+    fails Refusal {
+  @check_loss(loss, on)
+  id = ReportId { number: @reports.size + 1 }
+  report = LossReport { id, loss, reporter, on }
+  for edit find in @finds { find.match_report(report) }
+  @reports.push(report)
+  id
+}
+
 // Says who may collect an object, if nothing more is logged before `today`.
 pub fn Register.standing(self, tag: Tag, today: Date) -> Standing fails Refusal {
   claim succeeds == (tag.find <= @finds.size and tag.position < @finds[tag.find - 1].objects.size)
@@ -421,6 +439,13 @@ pub fn Register.search(self, loss: Loss, today: Date) -> List<Tag> fails Refusal
   }
 
   fitting
+}
+
+// Lists the matches that staff have yet to check, by tag and then by report.
+pub fn Register.open_matches(self) -> List<Match> {
+  var open = @finds.flat_map(find => find.matches.filter(pair => pair.status is :open))
+  open.sort_by(pair => (pair.tag.find, pair.tag.position, pair.report.number))
+  open
 }
 
 pub fn Register.object(self, tag: Tag) -> read Object fails Refusal { @find_of(tag).object(tag) }

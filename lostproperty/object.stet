@@ -115,3 +115,8 @@ pub fn Object.last_day_to_claim(self) -> Date? {
 
   if @is_owed_to_police() { none } else { @deadlines.owner }
 }
+
+// Whether the object is still held, and a claim of this date wouldn't be too late.
+internal fn Object.is_claimable_on(self, day: Date) -> Bool {
+  @outcome is none and (day <= @deadlines.owner or @is_owed_to_police())
+}

@@ -41,12 +41,31 @@ pub ClaimId is FromText {
 // Returns the tag of the object that was handed in as this claim's find.
 pub fn ClaimId.find_tag(self) -> Tag { Tag { find: @find } }
 
+// Names a passenger's report of a loss. "r3" is the register's third.
+pub data ReportId { number: Serial }
+
+pub ReportId is Shown {
+  fn text(self) -> Text { "r{@number}" }
+}
+
+pub ReportId is FromText {
+  misfit = "must be a report's number, such as r3"
+
+  fn read(text: Str) -> ReportId? {
+    ReportId { number: try read_serial(try text.strip_prefix("r")) }
+  }
+}
+
 fn read_serial(digits: Str) -> Serial? { Serial.of(try digits.parse_digits(10)) }
 
 test "a tag reads back as it's written" (tag: Tag) { expect Tag.read("{tag}") == tag }
 
 test "a claim's number reads back as it's written" (id: ClaimId) {
   expect ClaimId.read("{id}") == id
+}
+
+test "a report's number reads back as it's written" (id: ReportId) {
+  expect ReportId.read("{id}") == id
 }
 
 test "other text isn't a tag" {

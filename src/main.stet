@@ -2,7 +2,9 @@
 import cli
 import io
 import json
-import lostproperty { ClaimId, Intake, Label, Loss, Name, Place, Refusal, Register, Rules, Tag }
+import lostproperty {
+  ClaimId, Intake, Label, Loss, Name, Place, Refusal, Register, Reporter, Rules, Tag,
+}
 import system
 import time { Date }
 import ./report
@@ -29,6 +31,8 @@ type Command =
   | release(tag: Tag)  // hand an object to its finder
   | dispose(tag: Tag)  // dispose of an object by its category's route
   | search(category: Name, Lost)  // list what's held that fits a passenger's loss
+  | report(category: Name, name: Words, contact: Words, Lost)  // log a passenger's loss
+  | reports  // list the open reports
   | due(Filter)  // list what has to be forwarded, unpacked or disposed of
   | list(Filter)  // list what's held
   | show(tag: Tag)  // print the record of an object
@@ -123,11 +127,12 @@ fn run(options: Options) -> Text {
     }
     :found(category, description, found) => desk.update((edit register) => {
       intake = Intake { on: day, station: found.station, finder: found.finder }
-      report.logged(register.object(register.log_find(Label { category, description }, intake)))
+      tag = register.log_find(Label { category, description }, intake)
+      report.logged(register, tag)
     })
     :inside(bag, category, description) => desk.update((edit register) => {
       tag = register.log_content(bag, Label { category, description }, day)
-      report.logged(register.object(tag))
+      report.logged(register, tag)
     })
     :unpack(tag) => desk.update_find(tag, (edit register) => register.unpack(tag, day))
     :transfer(tag, to) => desk.update_find(tag, (edit register) => register.transfer(tag, to, day))
@@ -143,6 +148,11 @@ fn run(options: Options) -> Text {
     :release(tag) => desk.update_find(tag, (edit register) => register.end(tag, :released, day))
     :dispose(tag) => desk.update_find(tag, (edit register) => register.end(tag, :disposed, day))
     :search(category, lost) => report.search(desk.load(), lost.loss(category), day)
+    :report(category, name, contact, lost) => desk.update((edit register) => {
+      id = register.log_report(lost.loss(category), Reporter { name, contact }, day)
+      report.logged_report(register, id, day)
+    })
+    :reports => report.open_reports(desk.load())
     :due(filter) => report.duties(desk.load(), filter.place, day)
     :list(filter) => report.inventory(desk.load(), filter.place, day)
     :show(tag) => report.record(desk.load(), tag, day)

@@ -445,6 +445,42 @@ test "a search needs a known category and station, and a loss that has happened"
   })
 }
 
+// Logs a report of a loss on 2026-04-01, and returns what's printed.
+fn ring(category: Str, name: Str, on: Str) -> Text {
+  output("report {category} {name} 090-1234 --lost 2026-04-01 --on {on}")
+}
+
+test "a report matches objects whichever was logged first, and under any later rules"
+    with scenarios {
+  with_empty_register(() => {
+    expect output("reports") == "No report is open."
+    hand_in("book atlas")
+    expect ring("book", "Suzuki", "2026-04-02")
+      .starts_with("Logged as report r1.\n1  book  atlas  found 2026-04-01 at Shibuya  at Shibuya")
+    expect output(
+      "report book Tanaka 03-5678 --lost 2026-03-30 --at Meguro --words Comic --on 2026-04-01"
+    ) == "Logged as report r2.\nNothing matches."
+    expect output("found book comic --at Meguro --on 2026-04-03")
+      == "Logged as 2.\nIt matches report r1.\nIt matches report r2."
+    expect output("inside 2 book map --on 2026-04-03")
+      == "Logged as 2.1. Leave it packed.\nIt matches report r1."
+    _ = output("inside 1 book comic --on 2026-04-03")
+    _ = ring("bag", "Ito", "2026-04-03")
+
+    _ = output("transfer 2 central --on 2026-04-03")
+    adopt((edit rules) => {
+      rules.stations = ["Shibuya"]
+      _ = rules.categories.swap_remove("book")
+    })
+
+    expect output("reports") == """
+      r1  2026-04-02 by Suzuki (090-1234)  book  lost 2026-04-01                   matches 1, 1.1, 2, 2.1
+      r2  2026-04-01 by Tanaka (03-5678)   book  lost 2026-03-30 at Meguro  Comic  matches 2
+      r3  2026-04-03 by Ito (090-1234)     bag   lost 2026-04-01                   no matches
+      """
+  })
+}
+
 test "an entry can't be dated after today in Japan" with scenarios {
   with_register(() => {
     wait_until("2027-04-01T23:59:00+09:00")
@@ -461,6 +497,9 @@ test "no entry takes words that aren't UTF-8" with scenarios {
     "found bag red --at Meguro --finder WORDS",
     "inside 1 book WORDS",
     "claim 1 WORDS",
+    "report bag WORDS 090-1234 --lost 2027-04-01",
+    "report bag Suzuki WORDS --lost 2027-04-01",
+    "report bag Suzuki 090-1234 --lost 2027-04-01 --words WORDS",
   )
   stray_byte = u8(each(0x80..=0xff))
   words = system.decode_file_name(concat(["佐藤", [stray_byte]]))

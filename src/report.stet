@@ -1,9 +1,10 @@
 // Words what the register says, for staff to read.
-import lostproperty { Duty, Find, Loss, Object, OwnerClaim, Place, Register, Tag }
+import lostproperty { Duty, Find, Loss, Object, OwnerClaim, Place, Register, ReportId, Tag }
 import time { Date }
 import unicode
 
-pub fn logged(object: Object) -> Text {
+pub fn logged(register: Register, tag: Tag) -> Text {
+  object = register.object(tag)
   advice = if object.found_in.is_empty() {
     ""
   } else if object.packed_in() is none {
@@ -12,7 +13,37 @@ pub fn logged(object: Object) -> Text {
     " Leave it packed."
   }
 
-  "Logged as {object.tag}.{advice}\n"
+  var lines = "Logged as {tag}.{advice}\n"
+  for pair in register.find_of(tag).matches {
+    if pair.tag == tag { lines.add("It matches report {pair.report}.\n") }
+  }
+
+  lines
+}
+
+pub fn logged_report(register: Register, id: ReportId, today: Date) -> Text {
+  tags = register.open_matches().filter(pair => pair.report == id).map(pair => pair.tag)
+  "Logged as report {id}.\n" + candidates(register, tags, today)
+}
+
+pub fn open_reports(register: Register) -> Text {
+  var matched = Map<ReportId, List<Text>>()
+  for pair in register.open_matches() { matched.get_or_insert(pair.report, []).push("{pair.tag}") }
+
+  var rows = List<List<Text>>()
+  for report in register.reports {
+    loss = report.loss
+    rows.push([
+      "{report.id}",
+      "{report.on} by {report.reporter.name} ({report.reporter.contact})",
+      loss.category,
+      "lost {loss.on}" + (loss.station.map(station => " at {station}") else ""),
+      loss.words,
+      matched.get(report.id).map(tags => "matches {tags.join(", ")}") else "no matches",
+    ])
+  }
+
+  if rows.is_empty() { "No report is open.\n" } else { lay_out(rows) }
 }
 
 // Lists all of a find's objects.

@@ -1,0 +1,32 @@
+// A match is a report and an object that could be what was lost. It's recorded when the later of
+// the two is logged, so that no question has to compare every report with every object.
+import time { Date }
+import ./find { Intake }
+import ./loss_report { LossReport }
+import ./object { Object }
+import ./tag { ReportId, Tag }
+
+pub type MatchStatus =
+  | open
+  | lapsed(on: Date)  // A return or a handover to the police ended it before it was checked.
+
+pub data Match {
+  report: ReportId,
+  tag: Tag,
+  claim_on: Date,  // This is the date that the reporter's claim would have.
+  status: MatchStatus,
+}
+
+// Returns the match between a report and an object, one of which has just been logged.
+internal fn new_match(report: LossReport, intake: Intake, object: Object) -> Match? {
+  claim_on = max(report.on, intake.on)
+  if not report.loss.fits(intake, object) or not object.is_claimable_on(claim_on) { return none }
+  Match { report: report.id, tag: object.tag, claim_on, status: :open }
+}
+
+// Whether an entry ends this match by leaving its find with these objects.
+internal fn Match.lapses(self, objects: [Object]) -> Bool {
+  @status is :open
+    and objects.get(@tag.position) is some(object)
+    and not object.is_claimable_on(@claim_on)
+}
