@@ -4,14 +4,15 @@ import ./find { Find }
 import ./object { Object, Outcome, Place }
 import ./promises { must_leave }
 import ./rules { Name }
-import ./tag { Tag }
+import ./tag { ReportId, Tag }
 
 pub type Task =
   | forward(to: Place, due_on: Date)
   | dispose(route: Name)
   | unpack  // The bag is due for disposal, but something that's packed in it can't go with it.
+  | check(ReportId)
 
-// A task for the staff at `place`. It covers all that's packed in the object too.
+// A task for the staff at `place`. Unless it's a check, it covers all that's packed in the object.
 pub data Duty { tag: Tag, place: Place, task: Task }
 
 // Returns what has to be done with one of a find's objects today, or should have been done before.

@@ -10,7 +10,7 @@ import ./promises { keeps_date_order, keeps_records, respects_rights, waits_for_
 import ./refusal { Refusal }
 import ./rules { Deadlines, Name, Rule, Rules }
 import ./standing { FinderRight, Standing }
-import ./tag { ClaimId, Serial, Tag }
+import ./tag { ClaimId, ReportId, Serial, Tag }
 import ./entries
 
 // How an object came in. There's no finder if staff found it, or if the finder gave no name.
@@ -54,6 +54,14 @@ pub type Find {
   claim every object in @objects { promises.is_logged_by(object, @last_entry_on) }
   claim every lodged in @claims {
     lodged.lodged_on <= promises.last_changed_on(lodged) <= @last_entry_on
+  }
+
+  // Each match is for one of these objects. While it's open, its claim would be accepted.
+  claim every pair in @matches {
+    pair.tag.find == @number
+      and @objects.get(pair.tag.position) is some(object)
+      and @intake.on <= pair.claim_on
+      and if pair.status is :open { promises.is_claimable(object, pair.claim_on) }
   }
 
   claim every method { keeps_records(old self, self) }
@@ -370,6 +378,7 @@ pub fn Find.standing(self, object: Object, today: Date) -> Standing {
   }
 
   if @verified_owner(object) is some(owner) { return :owner_may_collect(owner) }
+  if @lowest_matching_report() is some(id) { return :match_pending(id) }
   if today <= object.deadlines.owner { return :awaiting_owner(until: object.deadlines.owner) }
   if object.is_owed_to_police() { return :awaiting_police }
   if @finder_right(object) is some(:runs(finder, _, until)) and today <= until {
@@ -383,6 +392,10 @@ pub fn Find.standing(self, object: Object, today: Date) -> Standing {
 fn Find.verified_owner(self, object: Object) -> Name? {
   upheld = @claims.filter(lodged => lodged.status is :upheld(_) and lodged.covers(object))
   upheld.max_by(lodged => lodged.tag.position)?.claimant
+}
+
+fn Find.lowest_matching_report(self) -> ReportId? {
+  @matches.filter(pair => pair.status is :open).min_by(pair => pair.report.number)?.report
 }
 
 // Whether a pending or upheld claim keeps the owner's right to an object open past its deadline.
@@ -410,6 +423,7 @@ pub fn Find.finder_right(self, object: Object) -> FinderRight? {
   after = object.deadlines.owner
 
   if @claims.any(lodged => lodged.holds(object)) { return :held_by_claim }
+  if @lowest_matching_report() is not none { return :held_by_report }
   if object.is_owed_to_police() { return :awaiting_police(after) }
   :runs(finder, after, until)
 }

@@ -356,7 +356,7 @@ pub fn Register.standing(self, tag: Tag, today: Date) -> Standing fails Refusal 
 }
 
 // Lists what has to be forwarded, unpacked or disposed of today, including what's overdue, in
-// order of tag.
+// order of tag. After those comes a check for each of the `open_matches`.
 pub fn Register.duties(self, today: Date) -> List<Duty> {
   // **Nothing that has to be forwarded is left off the list.**
   claim every find in @finds {
@@ -424,7 +424,14 @@ pub fn Register.duties(self, today: Date) -> List<Duty> {
     }
   }
 
-  duties
+  duties + @checks()
+}
+
+fn Register.checks(self) -> List<Duty> {
+  @open_matches().map(pair => {
+    place = @finds[pair.tag.find - 1].objects[pair.tag.position].place()
+    Duty { tag: pair.tag, place, task: :check(pair.report) }
+  })
 }
 
 // Lists the held objects that fit a loss, in order of tag, even if it's too late to claim them.

@@ -180,7 +180,7 @@ internal spec fn is_rightful(find: Find, object: Object, outcome: Outcome) -> Bo
     and not object.is_waived
     and object.deadlines.finder is some(last_day)
     and outcome.on <= last_day
-  is_unclaimed = not owner_has_right and not skips_police(object)
+  is_unclaimed = not owner_has_right and not skips_police(object) and not has_open_match(find)
 
   match outcome.ending {
     :returned => is_owner(find, object, outcome.to)
@@ -198,13 +198,17 @@ internal spec fn is_true_standing(
 ) -> Bool {
   is_free = object.outcome is none and not has_pending_claim(find)
   is_unclaimed = is_free and every lodged in find.claims { not is_upheld_for(lodged, object) }
+  is_unasked = is_unclaimed and not has_open_match(find)
 
   match standing {
     :ended(outcome) => object.outcome == outcome
     :claim_pending(id) => object.outcome is none
       and any lodged in find.claims { lodged.id == id and lodged.status is :pending }
-    :awaiting_owner(until) => is_unclaimed and until == object.deadlines.owner and on <= until
-    :awaiting_police => is_unclaimed and object.deadlines.owner < on and skips_police(object)
+    :match_pending(id) => is_unclaimed
+      and any pair in find.matches { pair.status is :open and pair.report == id }
+      and every pair in find.matches { pair.status is not :open or id.number <= pair.report.number }
+    :awaiting_owner(until) => is_unasked and until == object.deadlines.owner and on <= until
+    :awaiting_police => is_unasked and object.deadlines.owner < on and skips_police(object)
     :owner_may_collect(owner) => is_free and is_owner(find, object, owner)
     :finder_may_collect(to, until) => is_free
       and object.deadlines.finder == until
@@ -244,6 +248,10 @@ internal spec fn is_for(lodged: OwnerClaim, object: Object) -> Bool {
   claimed = lodged.tag.position
   (lodged.lodged_on <= object.deadlines.owner or skips_police(object))
     and (claimed == object.tag.position or object.found_in.has(claimed))
+}
+
+internal spec fn is_claimable(object: Object, on: Date) -> Bool {
+  object.outcome is none and (on <= object.deadlines.owner or skips_police(object))
 }
 
 // This is all that an older register kept to, so it's what one is checked for as it's read.
@@ -324,6 +332,10 @@ internal spec fn is_rightful_for_bag(find: Find, bag: Size, outcome: Outcome) ->
 
 spec fn has_pending_claim(find: Find) -> Bool {
   any lodged in find.claims { lodged.status is :pending }
+}
+
+internal spec fn has_open_match(find: Find) -> Bool {
+  any pair in find.matches { pair.status is :open }
 }
 
 internal spec fn is_due_at_police(object: Object, today: Date) -> Bool {

@@ -2,12 +2,13 @@
 import time { Date }
 import ./object { Ending, Outcome }
 import ./rules { Name }
-import ./tag { ClaimId }
+import ./tag { ClaimId, ReportId }
 
 pub type Standing =
   | awaiting_owner(until: Date)
   | claim_pending(ClaimId)
   | owner_may_collect(owner: Name)
+  | match_pending(ReportId)
   | awaiting_police  // The owner's time is over, but the police have yet to see the object.
   | finder_may_collect(finder: Name, until: Date)
   | disposable(route: Name)
@@ -19,6 +20,7 @@ pub Standing is Shown {
       :awaiting_owner(until) => "its owner may claim it until {until}"
       :claim_pending(id) => "it's on hold while claim {id} is checked"
       :owner_may_collect(owner) => "its owner ({owner}) may collect it"
+      :match_pending(id) => "it's on hold while report {id} is checked"
       :awaiting_police => "it has to go to the police first"
       :finder_may_collect(finder, until) => "its finder ({finder}) may collect it until {until}"
       :disposable(route) => "it's due for disposal ({route})"
@@ -48,4 +50,5 @@ pub fn Standing.recipient(self, ending: Ending) -> Name? {
 pub type FinderRight =
   | runs(finder: Name, after: Date, until: Date)  // This includes `until`, but not `after`.
   | held_by_claim
+  | held_by_report
   | awaiting_police(after: Date)

@@ -33,7 +33,7 @@ type Command =
   | search(category: Name, Lost)  // list what's held that fits a passenger's loss
   | report(category: Name, name: Words, contact: Words, Lost)  // log a passenger's loss
   | reports  // list the open reports
-  | due(Filter)  // list what has to be forwarded, unpacked or disposed of
+  | due(Filter)  // list what has to be forwarded, unpacked, disposed of or checked
   | list(Filter)  // list what's held
   | show(tag: Tag)  // print the record of an object
 

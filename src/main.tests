@@ -481,6 +481,35 @@ test "a report matches objects whichever was logged first, and under any later r
   })
 }
 
+test "an id-card that's noticed late stops its bag's disposal if it was reported" with scenarios {
+  with_empty_register(() => {
+    hand_in("bag red")
+    _ = output("transfer 1 central --on 2026-04-04")
+    expect ring("id-card", "Suzuki", "2026-04-05") == "Logged as report r1.\nNothing matches."
+    expect output("due --on 2026-07-02") == "1  bag  red  at central  dispose (donation)"
+
+    expect output("inside 1 id-card pass --on 2026-07-02") == """
+      Logged as 1.1. Take it out: its rules differ, so it's tracked separately.
+      It matches report r1.
+      """
+    expect run_command("dispose 1 --on 2026-07-02")
+      == refused("1 can't be disposed of: it's on hold while report r1 is checked")
+    expect output("due --on 2026-07-02") == """
+      1.1  id-card  pass  at central  forward to police (was due on 2026-04-08)
+      1.1  id-card  pass  at central  check against report r1
+      """
+  })
+}
+
+test "a record gives the finder no dates while a report matches" with scenarios {
+  category = each("bag", "wallet")
+  with_empty_register(() => {
+    hand_in("{category} red --finder Sato")
+    _ = ring(category, "Suzuki", "2026-04-02")
+    expect rights("1").ends_with("finder's right  none while a report is checked")
+  })
+}
+
 test "an entry can't be dated after today in Japan" with scenarios {
   with_register(() => {
     wait_until("2027-04-01T23:59:00+09:00")

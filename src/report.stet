@@ -96,6 +96,7 @@ pub fn duties(register: Register, place: Place?, today: Date) -> Text {
       :forward(to, _) => "forward to {to}"
       :dispose(route) => "dispose ({route})"
       :unpack => "unpack before disposal"
+      :check(id) => "check against report {id}"
     }
 
     rows.push(["{duty.tag}", label.category, label.description, "at {duty.place}", task])
@@ -158,6 +159,7 @@ fn finder_right(found: Find, object: Object) -> Text {
   match right {
     :runs(_, after, until) => "after {after} until {until}"
     :held_by_claim => "none while a claim stands"
+    :held_by_report => "none while a report is checked"
     :awaiting_police(after) => "after {after}, once it has been to the police"
   }
 }

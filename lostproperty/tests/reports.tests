@@ -1,5 +1,5 @@
 import ../helpers { day, empty_register, hand_in, put_in }
-import ../lostproperty { Loss, Register, ReportId, Reporter }
+import ../lostproperty { Duty, Loss, Register, ReportId, Reporter }
 
 // Logs Suzuki's report of a loss on day 0.
 fn ring(edit register: Register, category: Str, on: Int) -> ReportId {
@@ -57,4 +57,37 @@ test "a return ends the matches of what's packed in the bag" {
 
   register.end(bag, :returned, day(2))
   expect matching_reports(register) == [for_wallet]
+}
+
+test "a find is held for its lowest matching report, unless a claim decides" {
+  var register = empty_register()
+  bag = hand_in(edit register, "bag")
+  for_wallet = ring(edit register, "wallet", 1)
+  _ = ring(edit register, "bag", 1)
+  wallet = put_in(edit register, bag, "wallet")
+  expect register.standing(bag, day(each(1, 11, 99))) == :match_pending(for_wallet)
+
+  id = register.lodge_claim(wallet, "Tanaka", day(2))
+  expect register.standing(bag, day(2)) == :claim_pending(id)
+  register.uphold_claim(id, day(2))
+  expect register.standing(wallet, day(2)) == :owner_may_collect("Tanaka")
+  expect register.standing(bag, day(2)) == :match_pending(for_wallet)
+}
+
+test "checks come after the other tasks, by tag and then by report" {
+  var register = empty_register()
+  bag = hand_in(edit register, "bag")
+  book = put_in(edit register, bag, "book")
+  food = hand_in(edit register, "food")
+  register.transfer(bag, :police, day(0))
+  first = ring(edit register, "book", 1)
+  second = ring(edit register, "bag", 1)
+  third = ring(edit register, "book", 1)
+
+  expect register.duties(day(99)) == [
+    Duty { tag: food, place: :station("Shibuya"), task: :dispose("waste") },
+    Duty { tag: bag, place: :police, task: :check(second) },
+    Duty { tag: book, place: :police, task: :check(first) },
+    Duty { tag: book, place: :police, task: :check(third) },
+  ]
 }
