@@ -73,7 +73,7 @@ pub type Find {
   }
 
   // A claim stays pending until staff decide it.
-  claim every method except [lodge_claim, uphold_claim, dismiss_claim, decide] {
+  claim every method except [lodge_claim, confirm_match, uphold_claim, dismiss_claim, decide] {
     @claims == old @claims
   }
 
@@ -324,6 +324,46 @@ internal fn Find.match_report(edit self, report: LossReport) {
   @matches.append(@objects.filter_map(object => new_match(report, @intake, object)))
 }
 
+// The claim has the match's date, but the check is an entry on its own day.
+internal fn Find.confirm_match(edit self, report: LossReport, tag: Tag, on: Date) -> ClaimId {
+  claim_on = @open_match(report.id, tag).claim_on
+  @check_date(on)
+
+  id = @lodge_claim(tag, report.reporter.name, claim_on)
+  for edit pair in @matches {
+    if pair.is_open_for(report.id, tag) { pair.status = :confirmed(on) }
+  }
+
+  @last_entry_on = on
+  id
+}
+
+// Rules out a report's match with one object, or all of its matches here if there's no tag.
+internal fn Find.rule_out(edit self, report: ReportId, tag: Tag?, on: Date) {
+  @check_date(on)
+
+  ended = @matches.filter(pair => pair.is_open_for(report, tag))
+  @objects = with_time_for_matches(@objects, ended, on)
+  for edit pair in @matches {
+    if pair.is_open_for(report, tag) { pair.status = :ruled_out(on) }
+  }
+
+  @last_entry_on = on
+}
+
+// Gives the finder further time, as if these matches' claims were dismissed on this day.
+fn with_time_for_matches(objects: [Object], ended: [Match], on: Date) -> List<Object> {
+  first_day = ended.map(pair => pair.claim_on).min() else return objects
+  objects.map(object => {
+    had_time_left = object.deadlines.finder is some(last_day) and first_day <= last_day
+    if object.outcome is none and had_time_left {
+      with_full_finder_period(object, on)
+    } else {
+      object
+    }
+  })
+}
+
 fn lapse_matches(edit matches: List<Match>, objects: [Object], on: Date) {
   for edit pair in matches {
     if pair.lapses(objects) { pair.status = :lapsed(on) }
@@ -448,6 +488,11 @@ fn Find.loose(self, tag: Tag) -> read Object {
 
 fn Find.lodged(self, id: ClaimId) -> read OwnerClaim {
   @claims.get(id.number - 1) else fail Refusal.unknown_claim(id)
+}
+
+internal fn Find.open_match(self, report: ReportId, tag: Tag) -> Match {
+  @matches.first_where(pair => pair.is_open_for(report, tag))
+    else fail Refusal.not_a_match(report, tag)
 }
 
 // Entries go in date order, so that none can be backdated to a time when other facts held.

@@ -103,7 +103,7 @@ pub type Register {
   }
 
   // A claim stays pending until staff decide it.
-  claim every method except [lodge_claim, uphold_claim, dismiss_claim] {
+  claim every method except [lodge_claim, confirm_match, uphold_claim, dismiss_claim] {
     every at, was in old @finds { @finds[at].claims == was.claims }
   }
 
@@ -344,6 +344,22 @@ pub fn Register.log_report(edit self, loss: Loss, reporter: Reporter, on: Date) 
   id
 }
 
+// Turns a match into a pending claim in the reporter's name. However late that is, the claim has
+// the report's date, or the find's if that's later.
+pub fn Register.confirm_match(edit self, id: ReportId, tag: Tag, on: Date) -> ClaimId
+    fails Refusal {
+  report = @open_report(id, on)
+  @finds[@index_of(tag)].confirm_match(report, tag, on)
+}
+
+// Records that a matching object isn't the reporter's. The finder gets further time, as for a
+// claim that's dismissed.
+pub fn Register.rule_out(edit self, id: ReportId, tag: Tag, on: Date) fails Refusal {
+  _ = @open_report(id, on)
+  _ = @find_of(tag).open_match(id, tag)
+  @finds[@index_of(tag)].rule_out(id, tag, on)
+}
+
 // Says who may collect an object, if nothing more is logged before `today`.
 pub fn Register.standing(self, tag: Tag, today: Date) -> Standing fails Refusal {
   claim succeeds == (tag.find <= @finds.size and tag.position < @finds[tag.find - 1].objects.size)
@@ -491,6 +507,13 @@ fn Register.index_of(self, tag: Tag) -> Size {
 fn Register.index_of_claim(self, id: ClaimId) -> Size {
   if id.find > @finds.size { fail Refusal.unknown_claim(id) }
   id.find - 1
+}
+
+// Returns a report that staff may act on with this date.
+fn Register.open_report(self, id: ReportId, on: Date) -> read LossReport {
+  report = @reports.get(id.number - 1) else fail Refusal.unknown_report(id)
+  if on < report.on { fail Refusal.before_report(id, report.on) }
+  report
 }
 
 // Only the find at this index changes, and its last entry is now on this day, unless it was later.

@@ -8,6 +8,8 @@ import ./tag { ReportId, Tag }
 
 pub type MatchStatus =
   | open
+  | confirmed(on: Date)
+  | ruled_out(on: Date)
   | lapsed(on: Date)  // A return or a handover to the police ended it before it was checked.
 
 pub data Match {
@@ -22,6 +24,11 @@ internal fn new_match(report: LossReport, intake: Intake, object: Object) -> Mat
   claim_on = max(report.on, intake.on)
   if not report.loss.fits(intake, object) or not object.is_claimable_on(claim_on) { return none }
   Match { report: report.id, tag: object.tag, claim_on, status: :open }
+}
+
+// Whether this is an open match of a report with one object, or with any if there's no tag.
+internal fn Match.is_open_for(self, report: ReportId, tag: Tag?) -> Bool {
+  @status is :open and @report == report and (tag is none or tag == @tag)
 }
 
 // Whether an entry ends this match by leaving its find with these objects.

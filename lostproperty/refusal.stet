@@ -2,7 +2,7 @@
 import time { Date }
 import ./object { Ending, Outcome, Place }
 import ./standing { Standing }
-import ./tag { ClaimId, Tag }
+import ./tag { ClaimId, ReportId, Tag }
 
 pub type Refusal =
   | unknown_station(Text)
@@ -23,6 +23,9 @@ pub type Refusal =
   | already_decided(ClaimId)
   | rival_upheld(ClaimId)
   | future_loss(today: Date)
+  | unknown_report(ReportId)
+  | before_report(ReportId, Date)
+  | not_a_match(ReportId, Tag)
 
 pub Refusal is Shown {
   fn text(self) -> Text {
@@ -47,6 +50,9 @@ pub Refusal is Shown {
       :already_decided(id) => "claim {id} has already been decided"
       :rival_upheld(id) => "claim {id} on the same object was upheld, so dismiss that first"
       :future_loss(today) => "the loss can't be dated after {today}"
+      :unknown_report(id) => "there's no report {id}"
+      :before_report(id, date) => "report {id} is dated {date}, which is later"
+      :not_a_match(id, tag) => "report {id} doesn't match {tag}"
     }
   }
 }

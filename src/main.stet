@@ -3,7 +3,7 @@ import cli
 import io
 import json
 import lostproperty {
-  ClaimId, Intake, Label, Loss, Name, Place, Refusal, Register, Reporter, Rules, Tag,
+  ClaimId, Intake, Label, Loss, Name, Place, Refusal, Register, ReportId, Reporter, Rules, Tag,
 }
 import system
 import time { Date }
@@ -32,6 +32,8 @@ type Command =
   | dispose(tag: Tag)  // dispose of an object by its category's route
   | search(category: Name, Lost)  // list what's held that fits a passenger's loss
   | report(category: Name, name: Words, contact: Words, Lost)  // log a passenger's loss
+  | confirm(report: ReportId, tag: Tag)  // turn a match into the reporter's claim
+  | rule_out(report: ReportId, tag: Tag)  // log that a match isn't the reporter's
   | reports  // list the open reports
   | due(Filter)  // list what has to be forwarded, unpacked, disposed of or checked
   | list(Filter)  // list what's held
@@ -137,7 +139,7 @@ fn run(options: Options) -> Text {
     :unpack(tag) => desk.update_find(tag, (edit register) => register.unpack(tag, day))
     :transfer(tag, to) => desk.update_find(tag, (edit register) => register.transfer(tag, to, day))
     :lodge(tag, claimant) => desk.update((edit register) => {
-      "Logged as claim {register.lodge_claim(tag, claimant, day)}.\n"
+      report.logged_claim(register.lodge_claim(tag, claimant, day))
     })
     :uphold(id) =>
       desk.update_find(id.find_tag(), (edit register) => register.uphold_claim(id, day))
@@ -152,6 +154,9 @@ fn run(options: Options) -> Text {
       id = register.log_report(lost.loss(category), Reporter { name, contact }, day)
       report.logged_report(register, id, day)
     })
+    :confirm(id, tag) =>
+      desk.update((edit register) => { report.logged_claim(register.confirm_match(id, tag, day)) })
+    :rule_out(id, tag) => desk.update_find(tag, (edit register) => register.rule_out(id, tag, day))
     :reports => report.open_reports(desk.load())
     :due(filter) => report.duties(desk.load(), filter.place, day)
     :list(filter) => report.inventory(desk.load(), filter.place, day)

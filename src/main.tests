@@ -510,6 +510,118 @@ test "a record gives the finder no dates while a report matches" with scenarios 
   })
 }
 
+test "an owner who rang in time gets their umbrella, however late staff check" with scenarios {
+  with_empty_register(() => {
+    expect ring("umbrella --words blue", "Suzuki", "2026-04-01")
+      == "Logged as report r1.\nNothing matches."
+    expect output("found umbrella 'blue umbrella' --at Shibuya --on 2026-04-02")
+      == "Logged as 1.\nIt matches report r1."
+    expect output("due --on 2026-04-20") == """
+      1  umbrella  blue umbrella  at Shibuya  forward to central (was due on 2026-04-04)
+      1  umbrella  blue umbrella  at Shibuya  check against report r1
+      """
+    expect run_command("dispose 1 --on 2026-04-20")
+      == refused("1 can't be disposed of: it's on hold while report r1 is checked")
+    expect run_command("claim 1 Suzuki --on 2026-04-20")
+      == refused("1 can only be claimed from 2026-04-02 to 2026-04-16")
+
+    expect output("confirm r1 1 --on 2026-04-20") == "Logged as claim 1-c1."
+    expect output("show 1").ends_with("""
+      report r1       confirmed on 2026-04-20
+      claim 1-c1      2026-04-02 by Suzuki for 1, pending
+      """)
+    expect run_command("dismiss 1-c1 --on 2026-04-19")
+      == refused("this find already has an entry dated 2026-04-20, which is later")
+    _ = output("uphold 1-c1 --on 2026-04-20")
+    _ = output("return 1 --on 2026-04-20")
+    expect tags(output("reports")) == ["r1"]
+  })
+}
+
+test "a finder has a whole period after a match is ruled out" with scenarios {
+  with_empty_register(() => {
+    hand_in("umbrella red --finder Sato")
+    row = "1  umbrella  red  found 2026-04-01 at Shibuya  at Shibuya  "
+      + "it's on hold while report r1 is checked"
+    expect ring("umbrella", "Suzuki", "2026-04-15") == "Logged as report r1.\n{row}"
+    expect ring("umbrella", "Tanaka", "2026-04-16") == "Logged as report r2.\nNothing matches."
+    expect output("search umbrella --lost 2026-04-01 --on 2026-04-16") == row
+    expect output("show 1").ends_with("report r1       matches, and has yet to be checked")
+    expect run_command("release 1 --on 2026-04-16")
+      == refused("1 can't be released to its finder: it's on hold while report r1 is checked")
+
+    expect output("rule-out r1 1 --on 2026-04-25")
+      == "1  umbrella  red  at Shibuya  its finder (Sato) may collect it until 2026-05-02"
+    expect output("show 1").ends_with("report r1       ruled out on 2026-04-25")
+    expect run_command("release 1 --on 2026-04-24")
+      == refused("this find already has an entry dated 2026-04-25, which is later")
+    expect run_command("confirm r1 1 --on 2026-04-25") == refused("report r1 doesn't match 1")
+    _ = output("release 1 --on 2026-04-25")
+  })
+}
+
+test "a wallet goes to the police and to its owner while another report matches" with scenarios {
+  with_empty_register(() => {
+    hand_in("wallet brown")
+    for name in ["Suzuki", "Tanaka"] { _ = ring("wallet", name, "2026-04-02") }
+    expect output("due --on 2026-04-08") == """
+      1  wallet  brown  at Shibuya  forward to police
+      1  wallet  brown  at Shibuya  check against report r1
+      1  wallet  brown  at Shibuya  check against report r2
+      """
+    _ = output("transfer 1 police --on 2026-04-08")
+    expect output("due --on 2026-04-08") == """
+      1  wallet  brown  at police  check against report r1
+      1  wallet  brown  at police  check against report r2
+      """
+
+    _ = output("confirm r2 1 --on 2026-04-08")
+    _ = output("uphold 1-c1 --on 2026-04-08")
+    expect output("return 1 --on 2026-04-08").ends_with("to its owner (Tanaka) on 2026-04-08")
+    expect output("due --on 2026-04-08") == "Nothing is due."
+    expect output("show 1").contains("report r1    lapsed unchecked on 2026-04-08")
+  })
+}
+
+test "a late report matches a wallet that's still owed to the police" with scenarios {
+  with_empty_register(() => {
+    hand_in("wallet brown")
+    call = "Suzuki 090-1234 --on 2026-07-10"
+    expect run_command("report hat {call} --lost 2026-04-01")
+      == refused("the rules have no category called hat")
+    expect run_command("report wallet {call} --lost 2026-04-01 --at Ueno")
+      == refused("the rules have no station called Ueno")
+    expect run_command("report wallet {call} --lost 2026-07-11")
+      == refused("the loss can't be dated after 2026-07-10")
+    expect ring("wallet", "Suzuki", "2026-07-10").starts_with("Logged as report r1.\n1  wallet")
+
+    _ = output("transfer 1 police --on 2026-07-12")
+    expect output("confirm r1 1 --on 2026-08-01") == "Logged as claim 1-c1."
+    expect output("show 1").ends_with("2026-07-10 by Suzuki for 1, pending")
+  })
+}
+
+test "a check needs a match, and can't come before its report or its find's last entry"
+    with scenarios {
+  check = each("confirm", "rule-out")
+  with_empty_register(() => {
+    hand_in("bag red")
+    hand_in("book atlas")
+    _ = ring("bag", "Suzuki", "2026-04-03")
+    expect run_command("{check} r2 1") == refused("there's no report r2")
+    expect run_command("{check} r1 2") == refused("report r1 doesn't match 2")
+    expect run_command("{check} r1 3") == refused("no object has the tag 3")
+    expect run_command("{check} r1 1 --on 2026-04-02")
+      == refused("report r1 is dated 2026-04-03, which is later")
+
+    _ = output("transfer 1 central --on 2026-04-05")
+    expect run_command("{check} r1 1 --on 2026-04-04")
+      == refused("this find already has an entry dated 2026-04-05, which is later")
+    _ = output("{check} r1 1 --on 2026-04-05")
+    expect run_command("{check} r1 1") == refused("report r1 doesn't match 1")
+  })
+}
+
 test "an entry can't be dated after today in Japan" with scenarios {
   with_register(() => {
     wait_until("2027-04-01T23:59:00+09:00")

@@ -1,5 +1,7 @@
 // Words what the register says, for staff to read.
-import lostproperty { Duty, Find, Loss, Object, OwnerClaim, Place, Register, ReportId, Tag }
+import lostproperty {
+  ClaimId, Duty, Find, Loss, Match, Object, OwnerClaim, Place, Register, ReportId, Tag,
+}
 import time { Date }
 import unicode
 
@@ -20,6 +22,8 @@ pub fn logged(register: Register, tag: Tag) -> Text {
 
   lines
 }
+
+pub fn logged_claim(id: ClaimId) -> Text { "Logged as claim {id}.\n" }
 
 pub fn logged_report(register: Register, id: ReportId, today: Date) -> Text {
   tags = register.open_matches().filter(pair => pair.report == id).map(pair => pair.tag)
@@ -141,6 +145,10 @@ pub fn record(register: Register, tag: Tag, today: Date) -> Text {
   }
 
   for arrival in object.trail { rows.push(["arrived", "{arrival.on} at {arrival.place}"]) }
+  for pair in found.matches {
+    if pair.tag == tag { rows.push(["report {pair.report}", describe_match(pair)]) }
+  }
+
   for lodged in found.claims { rows.push(["claim {lodged.id}", describe(lodged)]) }
   lay_out(rows)
 }
@@ -173,6 +181,15 @@ fn describe(lodged: OwnerClaim) -> Text {
 
   earlier = lodged.was_upheld_on.map(on => "upheld on {on}, ") else ""
   "{lodged.lodged_on} by {lodged.claimant} for {lodged.tag}, {earlier}{status}"
+}
+
+fn describe_match(pair: Match) -> Text {
+  match pair.status {
+    :open => "matches, and has yet to be checked"
+    :confirmed(on) => "confirmed on {on}"
+    :ruled_out(on) => "ruled out on {on}"
+    :lapsed(on) => "lapsed unchecked on {on}"
+  }
 }
 
 fn row(found: Find, object: Object, today: Date) -> List<Text> {
