@@ -147,16 +147,21 @@ internal fn Find.log_content(
   tag
 }
 
-// Returns the last day on which the police or a claim would have kept the finder waiting, for
-// content that has only now been noticed and taken out.
+// Returns the last day on which the police, a claim or a match would have kept the finder waiting,
+// for content that has only now been noticed and taken out.
 fn Find.end_of_last_hold(self, content: Object, on: Date) -> Date? {
   claim result == entries.held_until(self, content.deadlines, promises.place_of(content), on)
 
   if content.deadlines.police is not none and content.place() is :police { return on }
 
   last_day = try content.deadlines.finder
-  if not @claims.any(lodged => lodged.lodged_on <= last_day) { return none }
-  @claims.filter_map(lodged => lodged.decided_on()).max()
+  had_time_left = @claims.any(lodged => lodged.lodged_on <= last_day)
+    or @matches.any(pair => pair.claim_on <= last_day)
+  if not had_time_left { return none }
+
+  decided_on = @claims.filter_map(lodged => lodged.decided_on()).max()
+  dismissed_on = @matches.filter_map(pair => pair.dismissed_on()).max() else return decided_on
+  max(decided_on else dismissed_on, dismissed_on)
 }
 
 internal fn Find.unpack(edit self, tag: Tag, on: Date) {
@@ -182,7 +187,7 @@ internal fn Find.transfer(edit self, tag: Tag, to: Place, on: Date) {
   if @loose(tag).place() == to { fail Refusal.already_there(tag, to) }
 
   // This works on a copy, so that a failure can't leave a bag apart from its contents.
-  var objects = @objects
+  var objects = copy @objects
   for at, edit object in objects {
     invariant every done in 0..at {
       objects[done].deadlines.finder
@@ -221,8 +226,7 @@ internal fn Find.transfer(edit self, tag: Tag, to: Place, on: Date) {
     object.trail.push(Arrival { on, place: to })
   }
 
-  lapse_matches(edit @matches, objects, on)
-  @objects = objects
+  @objects = lapse_matches(edit @matches, objects, on)
   @last_entry_on = on
 }
 
@@ -351,23 +355,28 @@ internal fn Find.rule_out(edit self, report: ReportId, tag: Tag?, on: Date) {
   @last_entry_on = on
 }
 
-// Gives the finder further time, as if these matches' claims were dismissed on this day.
-fn with_time_for_matches(objects: [Object], ended: [Match], on: Date) -> List<Object> {
-  first_day = ended.map(pair => pair.claim_on).min() else return objects
-  objects.map(object => {
-    had_time_left = object.deadlines.finder is some(last_day) and first_day <= last_day
-    if object.outcome is none and had_time_left {
-      with_full_finder_period(object, on)
-    } else {
-      object
-    }
-  })
-}
-
-fn lapse_matches(edit matches: List<Match>, objects: [Object], on: Date) {
+// Ends the matches that an entry undoes by leaving the find with these objects. Returns the objects
+// with the finder's further time.
+fn lapse_matches(edit matches: List<Match>, objects: [Object], on: Date) -> List<Object> {
+  extended = with_time_for_matches(objects, matches.filter(pair => pair.lapses(objects)), on)
   for edit pair in matches {
     if pair.lapses(objects) { pair.status = :lapsed(on) }
   }
+
+  extended
+}
+
+// Gives the finder further time, as if these matches' claims were dismissed on this day. They were
+// still waiting on each claim's date, so an entry that's backdated can't end their wait before
+// that.
+fn with_time_for_matches(objects: [Object], ended: [Match], on: Date) -> List<Object> {
+  days = ended.map(pair => pair.claim_on)
+  (some(first_day), some(latest_day)) = (days.min(), days.max()) else return objects
+  objects.map(object => {
+    had_time_left = object.deadlines.finder is some(last_day) and first_day <= last_day
+    was_kept_waiting = object.outcome is none and had_time_left
+    if was_kept_waiting { with_full_finder_period(object, max(on, latest_day)) } else { object }
+  })
 }
 
 // Gives an object, and all that's packed in it, their final outcome. Nothing else sets one.
@@ -381,11 +390,12 @@ internal fn Find.end(edit self, tag: Tag, ending: Ending, on: Date) {
     fail Refusal.content_differs(content.tag, @standing(content, on))
   }
 
-  for edit leaving in @objects {
+  var objects = copy @objects
+  for edit leaving in objects {
     if leaving.carrier == tag.position { leaving.outcome = outcome }
   }
 
-  lapse_matches(edit @matches, @objects, on)
+  @objects = lapse_matches(edit @matches, objects, on)
   @last_entry_on = on
 }
 

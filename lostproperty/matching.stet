@@ -37,3 +37,12 @@ internal fn Match.lapses(self, objects: [Object]) -> Bool {
     and objects.get(@tag.position) is some(object)
     and not object.is_claimable_on(@claim_on)
 }
+
+// Returns the day on which this match's claim counts as dismissed. A backdated entry may have ended
+// the match, but no claim is dismissed before it's made.
+internal fn Match.dismissed_on(self) -> Date? {
+  match @status {
+    :open | :confirmed(_) => none
+    :ruled_out(on) | :lapsed(on) => max(on, @claim_on)
+  }
+}

@@ -1,4 +1,5 @@
-import ../helpers { day, empty_register, hand_in, put_in }
+import time { Date }
+import ../helpers { day, empty_register, hand_in, label, put_in }
 import ../lostproperty { Duty, Loss, Register, ReportId, Reporter }
 
 // Logs Suzuki's report of a loss on day 0.
@@ -90,4 +91,54 @@ test "checks come after the other tasks, by tag and then by report" {
     Duty { tag: book, place: :police, task: :check(first) },
     Duty { tag: book, place: :police, task: :check(third) },
   ]
+}
+
+test "a return that ends a match gives the finder time for the rest of the find" {
+  var register = empty_register()
+  bag = hand_in(edit register, "bag")
+  wallet = put_in(edit register, bag, "wallet")
+  register.uphold_claim(register.lodge_claim(wallet, "Tanaka", day(1)), day(1))
+  (reported_on, returned_on, last_day) = each(
+    (2, 30, 35),
+    (15, 30, 35),
+    (16, 30, 15),  // The finder's time was over before the report.
+    (14, 2, 19),   // The return is backdated to before the report.
+  )
+  _ = ring(edit register, "wallet", reported_on)
+
+  register.end(wallet, :returned, day(returned_on))
+  expect register.object(bag).deadlines.finder == day(last_day)
+}
+
+test "a backdated handover that ends a match gives the finder time from the report" {
+  var register = empty_register()
+  bag = hand_in(edit register, "bag")
+  wallet = put_in(edit register, bag, "wallet")
+  _ = ring(edit register, "wallet", 15)
+
+  register.transfer(wallet, :police, day(4))
+  expect register.standing(each(bag, wallet), day(16)) == :finder_may_collect("Sato", day(20))
+}
+
+test "a finder doesn't lose what's noticed after a match was ruled out" {
+  var register = empty_register()
+  wallet = hand_in(edit register, "wallet")
+  register.rule_out(ring(edit register, "wallet", 1), wallet, day(30))
+
+  book = register.log_content(wallet, label("book"), day(31))
+  expect register.standing(book, day(31)) == :finder_may_collect("Sato", day(35))
+}
+
+test "an entry changes nothing if the calendar has no room for the finder's further time" {
+  var register = empty_register()
+  bag = hand_in(edit register, "bag")
+  wallet = put_in(edit register, bag, "wallet")
+  id = ring(edit register, "wallet", 1)
+  register.uphold_claim(register.lodge_claim(wallet, "Tanaka", day(1)), day(1))
+  before = register
+
+  last_day = Date { year: 9999, month: 12, day: 31 }
+  expect register.end(wallet, :returned, last_day) fails :past_end_of_calendar
+  expect register.rule_out(id, wallet, last_day) fails :past_end_of_calendar
+  expect register == before
 }
