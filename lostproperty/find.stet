@@ -51,6 +51,10 @@ pub type Find {
   }
 
   // Nothing is dated after the last entry, so an entry that follows that one follows them all.
+  claim @intake.on <= @last_entry_on
+  claim every pair in @matches {
+    pair.status is :open or promises.is_ended_by(pair, @last_entry_on)
+  }
   claim every object in @objects { promises.is_logged_by(object, @last_entry_on) }
   claim every lodged in @claims {
     lodged.lodged_on <= promises.last_changed_on(lodged) <= @last_entry_on
@@ -353,6 +357,14 @@ internal fn Find.rule_out(edit self, report: ReportId, tag: Tag?, on: Date) {
   }
 
   @last_entry_on = on
+}
+
+// A find that the report doesn't match gets no entry.
+internal fn Find.close_report(edit self, report: ReportId, on: Date) {
+  pair = @matches.first_where(pair => pair.is_open_for(report, none)) else return
+  if on < @last_entry_on { fail Refusal.match_has_later_entry(pair.tag, @last_entry_on) }
+
+  @rule_out(report, none, on)
 }
 
 // Ends the matches that an entry undoes by leaving the find with these objects. Returns the objects

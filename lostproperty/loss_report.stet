@@ -10,7 +10,14 @@ const days_to_turn_up = 14
 pub data Loss { category: Name, on: Date, station: Name? = none, words: Text = "" }
 
 pub data Reporter { name: Name, contact: Name }
-pub data LossReport { id: ReportId, loss: Loss, reporter: Reporter, on: Date }
+
+pub data LossReport {
+  id: ReportId,
+  loss: Loss,
+  reporter: Reporter,
+  on: Date,
+  closed_on: Date? = none,
+}
 
 // Whether an object that came in with this intake is still held, and could be what was lost.
 internal fn Loss.fits(self, intake: Intake, object: Object) -> Bool {

@@ -68,7 +68,17 @@ pub type Register {
   past_rules: List<PastRules> = [],  // The oldest are first.
 }
   claim every at, find in @finds { find.number == at + 1 }
+  claim every at, report in @reports { report.id.number == at + 1 }
   claim every past in @past_rules { past.find_count <= @finds.size }
+
+  // Each match has its claim's date, and is only open while its report is.
+  claim every find in @finds {
+    every pair in find.matches {
+      @reports.get(pair.report.number - 1) is some(report)
+        and pair.claim_on == max(report.on, find.intake.on)
+        and if pair.status is :open { report.closed_on is none }
+    }
+  }
 
   // Whatever is held in a personal information category is marked so, and has the category's route,
   // even after the rules change.
@@ -133,6 +143,7 @@ pub Register is Json {
 type RegisterV1 { rules: Rules, finds: List<Find> }
   claim every at, find in @finds { find.number == at + 1 }
   claim every find in @finds { promises.marks_personal(find, @rules) }
+  claim every find in @finds { find.matches.size == 0 }
 
 pub RegisterV1 is Json
 
@@ -360,6 +371,18 @@ pub fn Register.rule_out(edit self, id: ReportId, tag: Tag, on: Date) fails Refu
   @finds[@index_of(tag)].rule_out(id, tag, on)
 }
 
+// Rules out all of a report's remaining matches, and ends it for good.
+pub fn Register.close_report(edit self, id: ReportId, on: Date) fails Refusal {
+  _ = @open_report(id, on)
+
+  // This works on a copy, so that one find's refusal leaves the others as they were.
+  var checked = @finds
+  for edit find in checked { find.close_report(id, on) }
+
+  @finds = checked
+  @reports[id.number - 1].closed_on = on
+}
+
 // Says who may collect an object, if nothing more is logged before `today`.
 pub fn Register.standing(self, tag: Tag, today: Date) -> Standing fails Refusal {
   claim succeeds == (tag.find <= @finds.size and tag.position < @finds[tag.find - 1].objects.size)
@@ -512,6 +535,7 @@ fn Register.index_of_claim(self, id: ClaimId) -> Size {
 // Returns a report that staff may act on with this date.
 fn Register.open_report(self, id: ReportId, on: Date) -> read LossReport {
   report = @reports.get(id.number - 1) else fail Refusal.unknown_report(id)
+  if report.closed_on is some(day) { fail Refusal.already_closed(id, day) }
   if on < report.on { fail Refusal.before_report(id, report.on) }
   report
 }

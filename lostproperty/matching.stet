@@ -21,6 +21,7 @@ pub data Match {
 
 // Returns the match between a report and an object, one of which has just been logged.
 internal fn new_match(report: LossReport, intake: Intake, object: Object) -> Match? {
+  if report.closed_on is not none { return none }
   claim_on = max(report.on, intake.on)
   if not report.loss.fits(intake, object) or not object.is_claimable_on(claim_on) { return none }
   Match { report: report.id, tag: object.tag, claim_on, status: :open }

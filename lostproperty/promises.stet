@@ -3,6 +3,7 @@
 import time { Date }
 import ./duty { Duty, Task }
 import ./find { Find }
+import ./matching { Match }
 import ./object { Object, Outcome, Place }
 import ./owner_claim { OwnerClaim }
 import ./rules { Name, Rule, Rules }
@@ -105,6 +106,13 @@ internal spec fn last_changed_on(lodged: OwnerClaim) -> Date {
   match lodged.status {
     :pending => lodged.lodged_on
     :upheld(on) | :dismissed(on) => on
+  }
+}
+
+internal spec fn is_ended_by(pair: Match, day: Date) -> Bool {
+  match pair.status {
+    :open => false
+    :confirmed(on) | :ruled_out(on) | :lapsed(on) => on <= day
   }
 }
 

@@ -26,6 +26,8 @@ pub type Refusal =
   | unknown_report(ReportId)
   | before_report(ReportId, Date)
   | not_a_match(ReportId, Tag)
+  | already_closed(ReportId, Date)
+  | match_has_later_entry(Tag, Date)
 
 pub Refusal is Shown {
   fn text(self) -> Text {
@@ -53,6 +55,9 @@ pub Refusal is Shown {
       :unknown_report(id) => "there's no report {id}"
       :before_report(id, date) => "report {id} is dated {date}, which is later"
       :not_a_match(id, tag) => "report {id} doesn't match {tag}"
+      :already_closed(id, date) => "report {id} was closed on {date}"
+      :match_has_later_entry(tag, date) =>
+        "{tag} can't be ruled out: its find already has an entry dated {date}, which is later"
     }
   }
 }

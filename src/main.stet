@@ -34,6 +34,7 @@ type Command =
   | report(category: Name, name: Words, contact: Words, Lost)  // log a passenger's loss
   | confirm(report: ReportId, tag: Tag)  // turn a match into the reporter's claim
   | rule_out(report: ReportId, tag: Tag)  // log that a match isn't the reporter's
+  | close(report: ReportId)  // rule out a report's matches, and end it
   | reports  // list the open reports
   | due(Filter)  // list what has to be forwarded, unpacked, disposed of or checked
   | list(Filter)  // list what's held
@@ -157,6 +158,10 @@ fn run(options: Options) -> Text {
     :confirm(id, tag) =>
       desk.update((edit register) => { report.logged_claim(register.confirm_match(id, tag, day)) })
     :rule_out(id, tag) => desk.update_find(tag, (edit register) => register.rule_out(id, tag, day))
+    :close(id) => desk.update((edit register) => {
+      register.close_report(id, day)
+      "Closed report {id}.\n"
+    })
     :reports => report.open_reports(desk.load())
     :due(filter) => report.duties(desk.load(), filter.place, day)
     :list(filter) => report.inventory(desk.load(), filter.place, day)

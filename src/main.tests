@@ -11,6 +11,9 @@ const first_version: [u8] = embed "first-version.json"
 // Its finds are from 2026-04-01. Books then became personal, with an owner's period of 14 days.
 const second_version: [u8] = embed "second-version.json"
 
+// The last build without loss reports saved this one.
+const before_reports: [u8] = embed "before-reports.json"
+
 // Runs a test on April 1, 2027, with a register that has the example rules and no finds.
 fn with_empty_register(scene: fn()) {
   scenarios.run(main, autostart: false, files: [("rules.json", example_rules)], () => {
@@ -535,6 +538,8 @@ test "an owner who rang in time gets their umbrella, however late staff check" w
     _ = output("uphold 1-c1 --on 2026-04-20")
     _ = output("return 1 --on 2026-04-20")
     expect tags(output("reports")) == ["r1"]
+    expect output("close r1") == "Closed report r1."
+    expect output("reports") == "No report is open."
   })
 }
 
@@ -619,6 +624,55 @@ test "a check needs a match, and can't come before its report or its find's last
       == refused("this find already has an entry dated 2026-04-05, which is later")
     _ = output("{check} r1 1 --on 2026-04-05")
     expect run_command("{check} r1 1") == refused("report r1 doesn't match 1")
+  })
+}
+
+test "a packed book's match holds the food that was found with it, until it's closed"
+    with scenarios {
+  with_empty_register(() => {
+    hand_in("bag red")
+    for content in ["book atlas", "food lunch"] { _ = output("inside 1 {content} --on 2026-04-01") }
+    _ = output("transfer 1 central --on 2026-04-02")
+    _ = ring("book", "Suzuki", "2026-04-02")
+
+    expect output("due --on 2026-04-03") == "1.1  book  atlas  at central  check against report r1"
+    expect output("due --at Shibuya --on 2026-04-03") == "Nothing is due."
+    expect run_command("dispose 1.2 --on 2026-04-03")
+      == refused("1.2 can't be disposed of: it's on hold while report r1 is checked")
+    _ = output("close r1 --on 2026-04-03")
+    expect output("due --on 2026-04-03") == "1.2  food  lunch  at Shibuya  dispose (waste)"
+  })
+}
+
+test "a report is closed whole or not at all, and for good" with scenarios {
+  with_empty_register(() => {
+    for color in ["red", "blue"] { hand_in("umbrella {color} --finder Sato") }
+    _ = ring("umbrella", "Suzuki", "2026-04-02")
+    _ = output("transfer 2 central --on 2026-04-20")
+
+    expect run_command("close r2") == refused("there's no report r2")
+    expect run_command("close r1 --on 2026-04-01")
+      == refused("report r1 is dated 2026-04-02, which is later")
+    expect run_command("close r1 --on 2026-04-18") == refused(
+      "2 can't be ruled out: its find already has an entry dated 2026-04-20, which is later"
+    )
+    expect output("reports").ends_with("matches 1, 2")
+
+    expect output("close r1 --on 2026-04-20") == "Closed report r1."
+    expect output("list --on 2026-04-20").count("(Sato) may collect it until 2026-04-27") == 2
+    for command in ["close r1", "confirm r1 1", "rule-out r1 1"] {
+      expect run_command(command) == refused("report r1 was closed on 2026-04-20")
+    }
+
+    expect output("found umbrella green --at Shibuya --on 2026-04-03") == "Logged as 3."
+  })
+}
+
+test "an older register opens with no reports, and what it holds can match one" with scenarios {
+  with_empty_register(() => {
+    write_file("lost-property.json", each(first_version, second_version, before_reports))
+    expect output("reports") == "No report is open."
+    expect ring("bag", "Suzuki", "2026-04-02").starts_with("Logged as report r1.\n1  bag")
   })
 }
 
@@ -711,6 +765,15 @@ test "two commands at once act as if one ran after the other" with scenarios {
   first = each("found bag red --at Meguro", "transfer 1 central")
   second = each("found book blue --at Shibuya", "transfer 1 police", "list")
   with_register(() => check_concurrent(first, second))
+}
+
+test "clerks who act on a report at once act as if one came after the other" with scenarios {
+  first = each("close r1", "report bag Tanaka 03-5678 --lost 2027-04-01")
+  second = each("confirm r1 1", "found bag red --at Meguro")
+  with_register(() => {
+    _ = output("report bag Suzuki 090-1234 --lost 2027-04-01")
+    check_concurrent(first, second)
+  })
 }
 
 test "whatever fails, an entry is saved whole or not at all" with scenarios {

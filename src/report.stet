@@ -36,6 +36,7 @@ pub fn open_reports(register: Register) -> Text {
 
   var rows = List<List<Text>>()
   for report in register.reports {
+    if report.closed_on is not none { continue }
     loss = report.loss
     rows.push([
       "{report.id}",

@@ -140,5 +140,6 @@ test "an entry changes nothing if the calendar has no room for the finder's furt
   last_day = Date { year: 9999, month: 12, day: 31 }
   expect register.end(wallet, :returned, last_day) fails :past_end_of_calendar
   expect register.rule_out(id, wallet, last_day) fails :past_end_of_calendar
+  expect register.close_report(id, last_day) fails :past_end_of_calendar
   expect register == before
 }
