@@ -4,7 +4,8 @@ import json
 import random
 import ../helpers { day, empty_register, label }
 import ../lostproperty {
-  Arrival, ClaimId, Duty, Ending, Intake, Outcome, Place, Register, Standing, Tag, Task,
+  Arrival, ClaimId, Duty, Ending, Intake, Loss, Outcome, Place, Register, ReportId, Reporter,
+  Standing, Tag, Task,
 }
 
 // The sample rules again. Categories with the same periods have the same `group`.
@@ -37,6 +38,10 @@ type Step =
   | uphold(request: Size)
   | dismiss(request: Size)
   | revise(category: Category, treatment: Treatment, owner_days: Size)
+  | report(Call)
+  | confirm(call: Size, item: Size)
+  | rule_out(call: Size, item: Size)
+  | close(call: Size)
 
 data Item {
   category: Category,
@@ -56,13 +61,28 @@ fn Item.is_owed(self) -> Bool { @category.police is not none and not @has_seen_p
 fn Item.may_be_claimed(self, on: Int) -> Bool { on <= @owner_until or @is_owed() }
 
 type Verdict = open | upheld | dismissed
-data Request { item: Size, made_on: Int, verdict: Verdict = :open }
+data Request { item: Size, made_on: Int, verdict: Verdict = :open, is_reported: Bool = false }
+
+// A passenger's report. Every description is "a" and then the category.
+data Call {
+  category: Category,
+  lost_on: Int,
+  station: Text?,
+  word: Category?,
+  made_on: Int,
+  checked: List<Size> = [],
+  is_closed: Bool = false,
+}
+
+fn Call.claim_day(self) -> Int { max(@made_on, 0) }
 
 data Model {
   has_finder: Bool,
   has_namesakes: Bool,
   items: List<Item>,
   requests: List<Request> = [],
+  calls: List<Call> = [],
+  ended_claim_days: List<Int> = [],
   today: Int = 0,
   last_decision: Int = 0,
   last_entry: Int = 0,
@@ -88,7 +108,8 @@ fn Model.is_for(self, request: Request, item: Size) -> Bool {
 }
 
 fn Model.claimant(self, request: Size) -> Text {
-  if @has_namesakes { "Suzuki" } else { "owner {request}" }
+  is_reported = @requests.get(request)?.is_reported else false
+  if @has_namesakes or is_reported { "Suzuki" } else { "owner {request}" }
 }
 
 // Returns the innermost request that was upheld for an item.
@@ -104,6 +125,31 @@ fn Model.winning_request(self, item: Size) -> Size? {
   none
 }
 
+// Unlike the register, this works out each match afresh whenever it's asked.
+fn Model.is_match(self, at: Size, item: Size) -> Bool {
+  call = @calls.get(at) else return false
+  not call.is_closed
+    and @is_held(item)
+    and @items[item].category == call.category
+    and call.lost_on <= 0 <= call.lost_on + 14
+    and (call.station else "Shibuya") == "Shibuya"
+    and (call.word else call.category) == call.category
+    and @items[item].may_be_claimed(call.claim_day())
+    and not call.checked.has(item)
+}
+
+// Lists each matching call and item, by item and then by call.
+fn Model.matches(self) -> List<(Size, Size)> {
+  var pairs = List<(Size, Size)>()
+  for item in 0..@items.size {
+    for call in 0..@calls.size {
+      if @is_match(call, item) { pairs.push((call, item)) }
+    }
+  }
+
+  pairs
+}
+
 fn Model.standing(self, index: Size) -> Standing {
   item = @items[index]
   if item.outcome is some(outcome) { return :ended(outcome) }
@@ -112,6 +158,7 @@ fn Model.standing(self, index: Size) -> Standing {
   }
 
   if @winning_request(index) is some(at) { return :owner_may_collect(@claimant(at)) }
+  if @matches().map(pair => pair.0).min() is some(call) { return :match_pending(report_id(call)) }
   if @today <= item.owner_until { return :awaiting_owner(day(item.owner_until)) }
   if item.is_owed() { return :awaiting_police }
   has_right = @has_finder
@@ -154,7 +201,13 @@ fn Model.allows(self, step: Step) -> Bool {
   match step {
     :revise(_, _, _) => true
     :lodge(item) => @is_held(item) and 0 <= @today and @items[item].may_be_claimed(@today)
+    :report(call) => call.lost_on <= @today
+    :close(at) => @calls.get(at) is some(call)
+      and not call.is_closed
+      and call.made_on <= @today
+      and (@last_entry <= @today or not @matches().any(pair => pair.0 == at))
     _ if @today < @last_entry => false
+    :confirm(at, item) | :rule_out(at, item) => @is_match(at, item) and @calls[at].made_on <= @today
     :put_in(item, _) => @is_held(item)
     :unpack(item) => @is_held(item) and not @is_loose(item)
     :transfer(item, to) => @is_loose(item) and @items[item].place != to
@@ -175,9 +228,37 @@ fn Model.is_held(self, item: Size) -> Bool { @items[item].outcome is none }
 fn Model.is_loose(self, item: Size) -> Bool { @is_held(item) and @items[item].packed_in is none }
 
 fn Model.apply(edit self, step: Step) {
-  if step is not :revise(_, _, _) { @last_entry = max(@last_entry, @today) }
+  before = @matches()
+  @record(step)
+  ended = before.filter(((call, item)) => not @is_match(call, item))
+  if ended.is_empty() or step is :confirm(_, _) { return }
+
+  days = ended.map(pair => @calls[pair.0].claim_day())
+  dismissed_on = max(@today, days.max() else @today)
+  for edit item in @items {
+    if days.any(made_on => made_on <= item.finder_until) {
+      item.finder_until = max(item.finder_until, dismissed_on + finder_days)
+    }
+  }
+
+  @ended_claim_days.append(days)
+  @last_decision = max(@last_decision, dismissed_on)
+  @last_entry = @today
+}
+
+fn Model.record(edit self, step: Step) {
+  if step is not :revise(_, _, _) | :report(_) | :close(_) {
+    @last_entry = max(@last_entry, @today)
+  }
 
   match step {
+    :report(call) => @calls.push(call)
+    :confirm(at, item) => {
+      @calls[at].checked.push(item)
+      @requests.push(Request { item, made_on: @calls[at].claim_day(), is_reported: true })
+    }
+    :rule_out(at, item) => @calls[at].checked.push(item)
+    :close(at) => @calls[at].is_closed = true
     :revise(category, treatment, _) => {
       @revisions[category] = treatment
       for edit item in @items {
@@ -241,7 +322,8 @@ fn Model.apply(edit self, step: Step) {
 // The day after which the finder's period begins, for something that's taken out of a bag today.
 fn Model.held_until(self, category: Category, place: Place) -> Int {
   var until = category.owner
-  if @requests.any(request => request.made_on <= category.owner + finder_days) {
+  days = @requests.map(request => request.made_on) + @ended_claim_days
+  if days.any(made_on => made_on <= category.owner + finder_days) {
     until = max(until, @last_decision)
   }
 
@@ -269,10 +351,11 @@ fn Model.decide(edit self, at: Size, verdict: Verdict) {
   }
 
   @requests[at].verdict = verdict
-  @last_decision = @today
+  @last_decision = max(@last_decision, @today)
 }
 
 fn tag(position: Size) -> Tag { Tag { find: 1, position } }
+fn report_id(call: Size) -> ReportId { ReportId { number: call + 1 } }
 
 fn enter(edit register: Register, step: Step, model: Model) {
   on = day(model.today)
@@ -285,6 +368,20 @@ fn enter(edit register: Register, step: Step, model: Model) {
     :lodge(item) => _ = register.lodge_claim(tag(item), model.claimant(model.requests.size), on)
     :uphold(at) => register.uphold_claim(ClaimId { find: 1, number: at + 1 }, on)
     :dismiss(at) => register.dismiss_claim(ClaimId { find: 1, number: at + 1 }, on)
+    :report(call) => {
+      words = call.word.map(word => "{word.name} A") else ""
+      loss = Loss {
+        category: call.category.name,
+        on: day(call.lost_on),
+        station: call.station,
+        words,
+      }
+
+      _ = register.log_report(loss, Reporter { name: "Suzuki", contact: "090-1234" }, on)
+    }
+    :confirm(at, item) => _ = register.confirm_match(report_id(at), tag(item), on)
+    :rule_out(at, item) => register.rule_out(report_id(at), tag(item), on)
+    :close(at) => register.close_report(report_id(at), on)
     :revise(category, treatment, owner_days) => {
       var rules = register.rules
       edit rule = rules.categories.get(category.name) else panic("the sample rules have it")
@@ -319,14 +416,44 @@ fn random_step(edit rng: random.Rng, model: Model) -> Step {
   }
 }
 
+// Most reports are of something in the find, and most checks are of a match.
+fn random_report_step(edit rng: random.Rng, model: Model) -> Step {
+  any_pair = (rng.below(model.calls.size + 1), rng.below(model.items.size))
+  (call, item) = if rng.below(4) == 0 {
+    any_pair
+  } else {
+    rng.choice(model.matches()) else any_pair
+  }
+
+  category = Category.all[rng.below(Category.all.size)]
+  match rng.below(9) {
+    0 => :confirm(call, item)
+    1..=3 => :rule_out(call, item)
+    4..=5 => :close(call)
+    else => :report(Call {
+      category: if rng.below(3) == 0 { category } else { model.items[item].category },
+      lost_on: 1 - rng.below(17),
+      station: match rng.below(8) {
+        0 => "Meguro"
+        1 => "Shibuya"
+        else => none
+      },
+      word: if rng.below(4) == 0 { category } else { none },
+      made_on: model.today,
+    })
+  }
+}
+
 fn expect_agreement(register: Register, model: Model) {
   today = day(model.today)
-  duties = register.duties(today)
+  var duties = List<Duty>()
   expect register.finds[0].objects.size == model.items.size
   for index, item in model.items {
     expect register.standing(tag(index), today) == model.standing(index)
-    expect duties.first_where(duty => duty.tag == tag(index))
-      == model.task(index).map(task => Duty { tag: tag(index), place: item.place, task })
+    if model.task(index) is some(task) {
+      duties.push(Duty { tag: tag(index), place: item.place, task })
+    }
+
     expect register.object(tag(index)).trail == item.trail
     expect register.object(tag(index)).location() == match (item.outcome, item.packed_in) {
       (some(outcome), _) => :gone(outcome)
@@ -334,6 +461,16 @@ fn expect_agreement(register: Register, model: Model) {
       (none, some(_)) => :packed(item.place, tag(model.outermost(index)))
     }
   }
+
+  for (call, item) in model.matches() {
+    duties.push(Duty {
+      tag: tag(item),
+      place: model.items[item].place,
+      task: :check(report_id(call)),
+    })
+  }
+
+  expect register.duties(today) == duties
 }
 
 test "the register accepts, refuses and reports as the model does" (
@@ -342,6 +479,7 @@ test "the register accepts, refuses and reports as the model does" (
   has_finder: Bool,
   has_namesakes: Bool,
 ) {
+  has_reports = each(false, true)
   var rng = random.new(seed), register = empty_register()
   intake = Intake { on: day(0), station: "Shibuya", finder: if has_finder { "Sato" } else { none } }
   _ = register.log_find(label(category.name), intake)
@@ -361,7 +499,13 @@ test "the register accepts, refuses and reports as the model does" (
     if rng.below(4) == 0 { calendar += 1 }
     days_backdated = if rng.below(9) == 0 { 1 + rng.below(6) } else { 0 }
     model.today = calendar - days_backdated
-    step = random_step(edit rng, model)
+    is_about_report = has_reports and rng.below(4) == 0
+    step = if is_about_report {
+      random_report_step(edit rng, model)
+    } else {
+      random_step(edit rng, model)
+    }
+
     var is_accepted = true
     enter(edit register, step, model) catch _ { is_accepted = false }
     expect is_accepted == model.allows(step)
