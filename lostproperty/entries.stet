@@ -3,11 +3,13 @@
 // the code.
 import time { Date }
 import ./find { Find, Intake }
+import ./loss_report { LossReport }
+import ./matching { Match, MatchStatus }
 import ./object { Arrival, Ending, Label, Object, Outcome, Place }
 import ./owner_claim { ClaimStatus, OwnerClaim }
 import ./promises
 import ./rules { Deadlines, Name, Rule, Rules }
-import ./tag { ClaimId, Tag }
+import ./tag { ClaimId, ReportId, Tag }
 
 spec fn is_held(find: Find, tag: Tag) -> Bool {
   tag.position < find.objects.size and find.objects[tag.position].outcome is none
@@ -106,9 +108,30 @@ internal spec fn held_until(find: Find, plain: Deadlines, place: Place, on: Date
   opaque
   if plain.police is not none and place is :police { return on }
   last_day = try plain.finder
-  if every lodged in find.claims { last_day < lodged.lodged_on } { return none }
-  decided = find.claims.filter(lodged => lodged.status is not :pending)
+  was_over = every lodged in find.claims { last_day < lodged.lodged_on }
+    and every pair in find.matches { last_day < pair.claim_on }
+  if was_over { return none }
+
+  by_claims = last_decided_on(find.claims)
+  by_matches = last_dismissed_on(find.matches)
+  if (by_claims, by_matches) is (some(first), some(second)) { return max(first, second) }
+  by_claims else by_matches
+}
+
+internal spec fn last_decided_on(claims: [OwnerClaim]) -> Date? {
+  opaque
+  decided = claims.filter(lodged => lodged.status is not :pending)
   decided.map(lodged => promises.last_changed_on(lodged)).max()
+}
+
+// A match that ended unconfirmed counts as a claim that was dismissed then, or on its own date.
+internal spec fn last_dismissed_on(matches: [Match]) -> Date? {
+  opaque
+  days = matches.filter_map(pair => {
+    if pair.status is :ruled_out(on) | :lapsed(on) { max(pair.claim_on, on) } else { none }
+  })
+
+  days.max()
 }
 
 internal spec fn may_unpack(find: Find, tag: Tag, on: Date) -> Bool {
@@ -131,16 +154,14 @@ internal spec fn may_transfer(find: Find, rules: Rules, tag: Tag, to: Place, on:
     and if to is :station(name) { rules.stations.has(name) }
 }
 
-// The object and what's packed in it each get one more arrival. All else stays as it is.
+// The object and what's packed in it each get one more arrival. All else stays as it is, apart
+// from the deadlines that `makes_up_for_police` gives.
 internal spec fn transfers(was: Find, now: Find, tag: Tag, to: Place, on: Date) -> Bool {
   now.objects.size == was.objects.size and every at, object in was.objects {
     moved = now.objects[at]
-    if object.carrier == tag.position {
-      moved.trail == object.trail + [Arrival { on, place: to }]
-        and moved == Object { ..object, trail: moved.trail, deadlines: moved.deadlines }
-    } else {
-      moved == object
-    }
+    longer = object.trail + [Arrival { on, place: to }]
+    moved.trail == if object.carrier == tag.position { longer } else { object.trail }
+      and moved == Object { ..object, trail: moved.trail, deadlines: moved.deadlines }
   }
 }
 
@@ -204,35 +225,35 @@ internal spec fn decides(was: Find, now: Find, id: ClaimId, status: ClaimStatus)
 }
 
 // An owner and a finder are given more time for just what first reaches the police, if its rule
-// sends it there.
+// sends it there. The finder is then given time for any matches that this ends.
 internal spec fn makes_up_for_police(was: Find, now: Find, tag: Tag, to: Place, on: Date) -> Bool {
   every at, object in was.objects {
+    moved = with_time_for_police(object, tag, to, on)
     now.objects.get(at) is some(later)
-      and later.deadlines.owner == owner_deadline_after_transfer(object, tag, to, on)
-      and later.deadlines.finder == finder_deadline_after_transfer(object, tag, to, on)
+      and later == after_matches(
+        Object { ..moved, trail: later.trail },
+        lapsing(was.matches, now.objects),
+        on,
+      )
   }
+}
+
+internal spec fn with_time_for_police(object: Object, tag: Tag, to: Place, on: Date) -> Object {
+  owner = owner_deadline_after_transfer(object, tag, to, on)
+  finder = finder_deadline_after_transfer(object, tag, to, on)
+  Object { ..object, deadlines: Deadlines { ..object.deadlines, owner, finder } }
 }
 
 spec fn is_handed_over(object: Object, tag: Tag, to: Place) -> Bool {
   object.carrier == tag.position and to is :police and promises.skips_police(object)
 }
 
-internal spec fn owner_deadline_after_transfer(
-  object: Object,
-  tag: Tag,
-  to: Place,
-  on: Date,
-) -> Date {
+spec fn owner_deadline_after_transfer(object: Object, tag: Tag, to: Place, on: Date) -> Date {
   last_day = object.deadlines.owner
   if is_handed_over(object, tag, to) { max(last_day, on) } else { last_day }
 }
 
-internal spec fn finder_deadline_after_transfer(
-  object: Object,
-  tag: Tag,
-  to: Place,
-  on: Date,
-) -> Date? {
+spec fn finder_deadline_after_transfer(object: Object, tag: Tag, to: Place, on: Date) -> Date? {
   if is_handed_over(object, tag, to) { extended(object, on) } else { object.deadlines.finder }
 }
 
@@ -261,10 +282,12 @@ internal spec fn extended(object: Object, day: Date) -> Date? {
 
 // Whether the calendar has no room for a whole finder's period after this day.
 internal spec fn is_too_late_to_extend(find: Find, day: Date) -> Bool {
-  any object in find.objects {
-    object.rule.finder_period is some(period)
-      and period.outlasts_calendar(max(day, object.deadlines.owner))
-  }
+  any object in find.objects { has_no_room_after(object, day) }
+}
+
+internal spec fn has_no_room_after(object: Object, day: Date) -> Bool {
+  object.rule.finder_period is some(period)
+    and period.outlasts_calendar(max(day, object.deadlines.owner))
 }
 
 // The object and all that's packed in it have to stand alike, under the same claims, in a way that
@@ -281,16 +304,115 @@ internal spec fn may_end(find: Find, tag: Tag, ending: Ending, on: Date) -> Bool
     }
 }
 
-// The object and what's packed in it end as staff said, on that day. Nothing else does.
+// The object and what's packed in it end as staff said, on that day. Nothing else does, but the
+// finder is given time for any matches that this ends.
 internal spec fn ends(was: Find, now: Find, tag: Tag, ending: Ending, on: Date) -> Bool {
   now.objects.size == was.objects.size and every at, object in was.objects {
     if object.carrier == tag.position {
       now.objects[at].outcome is some(outcome)
         and now.objects[at] == Object { ..object, outcome: Outcome { ending, to: outcome.to, on } }
     } else {
-      now.objects[at] == object
+      now.objects[at] == after_matches(object, lapsing(was.matches, now.objects), on)
     }
   }
+}
+
+// The open matches whose claims would be refused, once an entry has left these objects.
+internal spec fn lapsing(matches: [Match], objects: [Object]) -> [Match] {
+  matches.filter(pair => is_undone(pair, objects))
+}
+
+spec fn is_undone(pair: Match, objects: [Object]) -> Bool {
+  pair.status is :open
+    and objects.get(pair.tag.position) is some(object)
+    and not promises.is_claimable(object, pair.claim_on)
+}
+
+// Just those matches lapse, on the day of the entry.
+internal spec fn lapses(was: [Match], now: [Match], objects: [Object], on: Date) -> Bool {
+  now.size == was.size and every at, pair in was {
+    now[at] == if is_undone(pair, objects) { Match { ..pair, status: :lapsed(on) } } else { pair }
+  }
+}
+
+internal spec fn makes_up_for_matches(
+  was: [Object],
+  now: [Object],
+  ended: [Match],
+  on: Date,
+) -> Bool {
+  now.size == was.size and every at, object in was { now[at] == after_matches(object, ended, on) }
+}
+
+spec fn after_matches(object: Object, ended: [Match], on: Date) -> Object {
+  finder = finder_deadline_after_matches(object, ended, on)
+  Object { ..object, deadlines: Deadlines { ..object.deadlines, finder } }
+}
+
+// A finder has a whole period after an entry that ends these matches, and after their claims'
+// dates, unless their time was over before all of those.
+spec fn finder_deadline_after_matches(object: Object, ended: [Match], on: Date) -> Date? {
+  opaque
+
+  claim promises.is_no_earlier(result, object.deadlines.finder)
+  claim if object.outcome is not none { result == object.deadlines.finder }
+
+  last_day = try object.deadlines.finder
+  latest_claim = ended.map(pair => pair.claim_on).max() else return last_day
+  was_waiting = object.outcome is none and any pair in ended { pair.claim_on <= last_day }
+  if not was_waiting { return last_day }
+  extended(object, max(on, latest_claim)) else last_day  // If it's none, the entry is refused.
+}
+
+// Whether the calendar may have no room for that period.
+internal spec fn is_too_late_to_end_matches(find: Find, on: Date) -> Bool {
+  any pair in find.matches {
+    pair.status is :open and is_too_late_to_extend(find, max(on, pair.claim_on))
+  }
+}
+
+// The reporter's claim is added with the later of the two dates, and just that match is confirmed.
+internal spec fn confirms(
+  was: Find,
+  now: Find,
+  id: ClaimId,
+  report: LossReport,
+  tag: Tag,
+  on: Date,
+) -> Bool {
+  lodges(was, now, id, tag, report.reporter.name, max(report.on, was.intake.on))
+    and checks(was, now, report.id, tag, :confirmed(on))
+}
+
+// Without a tag, this is about all of the report's open matches.
+internal spec fn rules_out(was: Find, now: Find, id: ReportId, tag: Tag?, on: Date) -> Bool {
+  ended = was.matches.filter(pair => is_named(pair, id, tag))
+  checks(was, now, id, tag, :ruled_out(on))
+    and makes_up_for_matches(was.objects, now.objects, ended, on)
+    and now.number == was.number
+    and now.intake == was.intake
+    and now.claims == was.claims
+    and now.last_entry_on == on
+}
+
+spec fn checks(was: Find, now: Find, id: ReportId, tag: Tag?, status: MatchStatus) -> Bool {
+  now.matches.size == was.matches.size and every at, pair in was.matches {
+    now.matches[at] == if is_named(pair, id, tag) { Match { ..pair, status } } else { pair }
+  }
+}
+
+spec fn is_named(pair: Match, id: ReportId, tag: Tag?) -> Bool {
+  pair.status is :open and pair.report == id and if tag is some(named) { pair.tag == named }
+}
+
+internal spec fn may_close(find: Find, id: ReportId, on: Date) -> Bool {
+  find.last_entry_on <= on or every pair in find.matches { not is_named(pair, id, none) }
+}
+
+// Closing a report is an entry in just the finds that it matches.
+internal spec fn closes(was: Find, now: Find, id: ReportId, on: Date) -> Bool {
+  is_matched = any pair in was.matches { is_named(pair, id, none) }
+  if is_matched { rules_out(was, now, id, none, on) } else { now == was }
 }
 
 // New rules change only the mark and the route of what's held in a category that they call

@@ -163,9 +163,21 @@ fn Find.end_of_last_hold(self, content: Object, on: Date) -> Date? {
     or @matches.any(pair => pair.claim_on <= last_day)
   if not had_time_left { return none }
 
-  decided_on = @claims.filter_map(lodged => lodged.decided_on()).max()
-  dismissed_on = @matches.filter_map(pair => pair.dismissed_on()).max() else return decided_on
+  decided_on = last_decision(@claims)
+  dismissed_on = last_dismissal(@matches) else return decided_on
   max(decided_on else dismissed_on, dismissed_on)
+}
+
+fn last_decision(claims: [OwnerClaim]) -> Date? {
+  claim result == entries.last_decided_on(claims)
+
+  claims.filter_map(lodged => lodged.decided_on()).max()
+}
+
+fn last_dismissal(matches: [Match]) -> Date? {
+  claim result == entries.last_dismissed_on(matches)
+
+  matches.filter_map(pair => pair.dismissed_on()).max()
 }
 
 internal fn Find.unpack(edit self, tag: Tag, on: Date) {
@@ -183,7 +195,10 @@ internal fn Find.unpack(edit self, tag: Tag, on: Date) {
 }
 
 internal fn Find.transfer(edit self, tag: Tag, to: Place, on: Date) {
-  claim if fails Refusal.past_end_of_calendar { entries.is_too_late_to_extend(old self, on) }
+  claim if fails Refusal.past_end_of_calendar {
+    entries.is_too_late_to_extend(old self, on) or entries.is_too_late_to_end_matches(old self, on)
+  }
+
   claim if succeeds { entries.transfers(old self, self, tag, to, on) }
   claim if succeeds { entries.makes_up_for_police(old self, self, tag, to, on) }
 
@@ -191,47 +206,34 @@ internal fn Find.transfer(edit self, tag: Tag, to: Place, on: Date) {
   if @loose(tag).place() == to { fail Refusal.already_there(tag, to) }
 
   // This works on a copy, so that a failure can't leave a bag apart from its contents.
-  var objects = copy @objects
-  for at, edit object in objects {
-    invariant every done in 0..at {
-      objects[done].deadlines.finder
-        == entries.finder_deadline_after_transfer(@objects[done], tag, to, on)
-    }
-
-    invariant every done in 0..at {
-      was = @objects[done]
-      now = objects[done]
-      now.carrier == was.carrier
-        and now.outcome == was.outcome
-        and now.place() == if was.carrier == tag.position { to } else { was.place() }
-    }
-
-    // Without this, showing that contents travel as their bag does needs a long search.
-    invariant every done in 0..at {
-      was = @objects[done]
-      now = objects[done]
-      longer = was.trail + [Arrival { on, place: to }]
-      now.deadlines.central == was.deadlines.central
-        and now.deadlines.police == was.deadlines.police
-        and now.deadlines.owner == entries.owner_deadline_after_transfer(was, tag, to, on)
-        and now.trail == if was.carrier == tag.position { longer } else { was.trail }
-    }
-
-    prove object == @objects[at]
-    if object.carrier != tag.position { continue }
-    if to is :police and object.is_owed_to_police() {
-      object = with_full_finder_period(object, on)
-      object.deadlines.owner = max(object.deadlines.owner, on)
-    }
-
-    // Without this step, the first invariant needs a long search.
-    prove object.deadlines.finder
-      == entries.finder_deadline_after_transfer(@objects[at], tag, to, on)
-    object.trail.push(Arrival { on, place: to })
-  }
-
+  objects = @objects.map(object => transferred(object, tag, to, on))
   @objects = lapse_matches(edit @matches, objects, on)
   @last_entry_on = on
+}
+
+// Returns an object as it is once the one with this tag has moved.
+fn transferred(object: Object, tag: Tag, to: Place, on: Date) -> Object {
+  claim if succeeds {
+    longer = object.trail + [Arrival { on, place: to }]
+    result.trail == if object.carrier == tag.position { longer } else { object.trail }
+      and result
+        == Object { ..entries.with_time_for_police(object, tag, to, on), trail: result.trail }
+  }
+
+  claim if fails {
+    fails Refusal.past_end_of_calendar and entries.has_no_room_after(object, on)
+  }
+
+  if object.carrier != tag.position { return object }
+
+  var moved = object
+  if to is :police and object.is_owed_to_police() {
+    moved = with_full_finder_period(object, on)
+    moved.deadlines.owner = max(object.deadlines.owner, on)
+  }
+
+  moved.trail.push(Arrival { on, place: to })
+  moved
 }
 
 internal fn Find.waive(edit self, tag: Tag, on: Date) {
@@ -334,6 +336,14 @@ internal fn Find.match_report(edit self, report: LossReport) {
 
 // The claim has the match's date, but the check is an entry on its own day.
 internal fn Find.confirm_match(edit self, report: LossReport, tag: Tag, on: Date) -> ClaimId {
+  proved require every pair in @matches {
+    pair.report != report.id or pair.claim_on == max(report.on, @intake.on)
+  }
+
+  proved require report.on <= on
+
+  claim if succeeds { entries.confirms(old self, self, result, report, tag, on) }
+
   claim_on = @open_match(report.id, tag).claim_on
   @check_date(on)
 
@@ -348,6 +358,8 @@ internal fn Find.confirm_match(edit self, report: LossReport, tag: Tag, on: Date
 
 // Rules out a report's match with one object, or all of its matches here if there's no tag.
 internal fn Find.rule_out(edit self, report: ReportId, tag: Tag?, on: Date) {
+  claim if succeeds { entries.rules_out(old self, self, report, tag, on) }
+
   @check_date(on)
 
   ended = @matches.filter(pair => pair.is_open_for(report, tag))
@@ -361,6 +373,15 @@ internal fn Find.rule_out(edit self, report: ReportId, tag: Tag?, on: Date) {
 
 // A find that the report doesn't match gets no entry.
 internal fn Find.close_report(edit self, report: ReportId, on: Date) {
+  claim if succeeds { entries.closes(old self, self, report, on) }
+  claim if entries.may_close(old self, report, on) {
+    succeeds or fails Refusal.past_end_of_calendar
+  } else {
+    fails
+  }
+
+  claim if fails Refusal.past_end_of_calendar { entries.is_too_late_to_end_matches(old self, on) }
+
   pair = @matches.first_where(pair => pair.is_open_for(report, none)) else return
   if on < @last_entry_on { fail Refusal.match_has_later_entry(pair.tag, @last_entry_on) }
 
@@ -370,6 +391,19 @@ internal fn Find.close_report(edit self, report: ReportId, on: Date) {
 // Ends the matches that an entry undoes by leaving the find with these objects. Returns the objects
 // with the finder's further time.
 fn lapse_matches(edit matches: List<Match>, objects: [Object], on: Date) -> List<Object> {
+  claim if fails { matches == old matches }
+  claim if fails {
+    fails Refusal.past_end_of_calendar and any pair in old matches {
+      pair.status is :open
+        and any object in objects { entries.has_no_room_after(object, max(on, pair.claim_on)) }
+    }
+  }
+
+  claim if succeeds { entries.lapses(old matches, matches, result, on) }
+  claim if succeeds {
+    entries.makes_up_for_matches(objects, result, entries.lapsing(old matches, result), on)
+  }
+
   extended = with_time_for_matches(objects, matches.filter(pair => pair.lapses(objects)), on)
   for edit pair in matches {
     if pair.lapses(objects) { pair.status = :lapsed(on) }
@@ -382,6 +416,13 @@ fn lapse_matches(edit matches: List<Match>, objects: [Object], on: Date) -> List
 // still waiting on each claim's date, so an entry that's backdated can't end their wait before
 // that.
 fn with_time_for_matches(objects: [Object], ended: [Match], on: Date) -> List<Object> {
+  claim if succeeds { entries.makes_up_for_matches(objects, result, ended, on) }
+  claim if fails {
+    fails Refusal.past_end_of_calendar and any pair in ended {
+      any object in objects { entries.has_no_room_after(object, max(on, pair.claim_on)) }
+    }
+  }
+
   days = ended.map(pair => pair.claim_on)
   (some(first_day), some(latest_day)) = (days.min(), days.max()) else return objects
   objects.map(object => {

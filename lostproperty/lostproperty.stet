@@ -254,7 +254,11 @@ pub fn Register.transfer(edit self, tag: Tag, to: Place, on: Date) fails Refusal
 
   claim if succeeds { changes_only(old self, self, at, on) }
   claim if is_allowed { succeeds or fails :past_end_of_calendar } else { fails }
-  claim if fails :past_end_of_calendar { entries.is_too_late_to_extend(old @finds[at], on) }
+  claim if fails :past_end_of_calendar {
+    entries.is_too_late_to_extend(old @finds[at], on)
+      or entries.is_too_late_to_end_matches(old @finds[at], on)
+  }
+
   claim if succeeds { entries.transfers(old @finds[at], @finds[at], tag, to, on) }
   claim if succeeds {
     entries.makes_up_for_police(old @finds[at], @finds[at], tag, to, on)
@@ -336,9 +340,11 @@ pub fn Register.dismiss_claim(edit self, id: ClaimId, on: Date) fails Refusal {
 // packed in it. The standing of each of them has to allow that.
 pub fn Register.end(edit self, tag: Tag, ending: Ending, on: Date) fails Refusal {
   spec at = tag.find - 1
+  spec is_allowed = at < old @finds.size and entries.may_end(old @finds[at], tag, ending, on)
 
   claim if succeeds { changes_only(old self, self, at, on) }
-  claim succeeds == (at < @finds.size and entries.may_end(old @finds[at], tag, ending, on))
+  claim if is_allowed { succeeds or fails :past_end_of_calendar } else { fails }
+  claim if fails :past_end_of_calendar { entries.is_too_late_to_end_matches(old @finds[at], on) }
   claim if succeeds { entries.ends(old @finds[at], @finds[at], tag, ending, on) }
 
   @finds[@index_of(tag)].end(tag, ending, on)
@@ -377,7 +383,11 @@ pub fn Register.close_report(edit self, id: ReportId, on: Date) fails Refusal {
 
   // This works on a copy, so that one find's refusal leaves the others as they were.
   var checked = @finds
-  for edit find in checked { find.close_report(id, on) }
+  for at, edit find in checked {
+    invariant every done in 0..at { entries.closes(@finds[done], checked[done], id, on) }
+
+    find.close_report(id, on)
+  }
 
   @finds = checked
   @reports[id.number - 1].closed_on = on
@@ -443,19 +453,41 @@ pub fn Register.duties(self, today: Date) -> List<Duty> {
   claim every listed in result {
     @finds.get(listed.tag.find - 1) is some(find)
       and find.objects.get(listed.tag.position) is some(object)
-      and promises.duty_of(find, object, today) == listed
+      and (promises.duty_of(find, object, today) == listed or promises.is_check(find, listed))
   }
 
-  // No object is listed twice.
+  // Checks come last. Before them, no object is listed twice.
+  claim every at in 1..result.size {
+    if result[at].task is not :check(_) {
+      result[at - 1].task is not :check(_) and promises.precedes(result[at - 1].tag, result[at].tag)
+    }
+  }
+
+  @moves(today) + @checks()
+}
+
+// Lists each object's one task, if it has any.
+fn Register.moves(self, today: Date) -> List<Duty> {
+  claim every find in @finds { lists_all(result, find, today) }
+  claim every listed in result { is_due(self, listed, today) }
+  claim every listed in result { listed.task is not :check(_) }
   claim every at in 1..result.size { promises.precedes(result[at - 1].tag, result[at].tag) }
 
   var duties = List<Duty>()
   for done, find in @finds {
     invariant every listed in duties { listed.tag.find <= done }
+    invariant every listed in duties { is_due(self, listed, today) }
+    invariant every earlier in 0..done { lists_all(duties, @finds[earlier], today) }
 
     for position, object in find.objects {
       invariant every listed in duties {
         promises.precedes(listed.tag, Tag { find: find.number, position })
+      }
+
+      invariant every listed in duties { is_due(self, listed, today) }
+      invariant every earlier in 0..done { lists_all(duties, @finds[earlier], today) }
+      invariant every earlier in 0..position {
+        if promises.duty_of(find, find.objects[earlier], today) is some(due) { duties.has(due) }
       }
 
       task = duty.task_for(find, object, today) else continue
@@ -463,10 +495,14 @@ pub fn Register.duties(self, today: Date) -> List<Duty> {
     }
   }
 
-  duties + @checks()
+  duties
 }
 
 fn Register.checks(self) -> List<Duty> {
+  claim every listed in result {
+    @finds.get(listed.tag.find - 1) is some(find) and promises.is_check(find, listed)
+  }
+
   @open_matches().map(pair => {
     place = @finds[pair.tag.find - 1].objects[pair.tag.position].place()
     Duty { tag: pair.tag, place, task: :check(pair.report) }
@@ -489,6 +525,10 @@ pub fn Register.search(self, loss: Loss, today: Date) -> List<Tag> fails Refusal
 
 // Lists the matches that staff have yet to check, by tag and then by report.
 pub fn Register.open_matches(self) -> List<Match> {
+  claim every pair in result {
+    pair.status is :open and @finds.get(pair.tag.find - 1) is some(find) and find.matches.has(pair)
+  }
+
   var open = @finds.flat_map(find => find.matches.filter(pair => pair.status is :open))
   open.sort_by(pair => (pair.tag.find, pair.tag.position, pair.report.number))
   open
@@ -549,4 +589,16 @@ spec fn changes_only(was: Register, now: Register, index: Int, on: Date) -> Bool
       identical(now.finds[at], find)
     }
   }
+}
+
+spec fn lists_all(duties: [Duty], find: Find, today: Date) -> Bool {
+  every object in find.objects {
+    if promises.duty_of(find, object, today) is some(due) { duties.has(due) }
+  }
+}
+
+spec fn is_due(register: Register, listed: Duty, today: Date) -> Bool {
+  register.finds.get(listed.tag.find - 1) is some(find)
+    and find.objects.get(listed.tag.position) is some(object)
+    and promises.duty_of(find, object, today) == listed
 }

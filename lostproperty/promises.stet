@@ -8,7 +8,7 @@ import ./object { Object, Outcome, Place }
 import ./owner_claim { OwnerClaim }
 import ./rules { Name, Rule, Rules }
 import ./standing { Standing }
-import ./tag { Tag }
+import ./tag { ReportId, Tag }
 
 // No object is dropped, turns into another, or loses any of its trail or of its finder's time. Only
 // a late handover to the police moves its owner's deadline. One that has an outcome never changes.
@@ -48,7 +48,7 @@ internal spec fn made_personal(rule: Rule, route: Name) -> Rule {
   Rule { ..rule, personal_information: true, disposal_route: route }
 }
 
-spec fn is_no_earlier(deadline: Date?, promised: Date?) -> Bool {
+internal spec fn is_no_earlier(deadline: Date?, promised: Date?) -> Bool {
   first = promised else return deadline is none
   deadline is some(last_day) and first <= last_day
 }
@@ -303,9 +303,17 @@ internal spec fn is_left_on_shelf(find: Find, object: Object, today: Date) -> Bo
     and is_true_standing(find, object, today, :disposable(object.rule.disposal_route))
 }
 
-// The one line that an object should have in the day's list, if any.
+// The one line that an object should have in the day's list, if any, apart from its checks.
 internal spec fn duty_of(find: Find, object: Object, today: Date) -> Duty? {
   Duty { tag: object.tag, place: place_of(object), task: try task_of(find, object, today) }
+}
+
+// Whether a line of the day's list is the check of an open match, at its object's place.
+internal spec fn is_check(find: Find, listed: Duty) -> Bool {
+  listed.task is :check(id)
+    and is_open_match(find, id, listed.tag)
+    and find.objects.get(listed.tag.position) is some(object)
+    and listed.place == place_of(object)
 }
 
 internal spec fn task_of(find: Find, object: Object, today: Date) -> Task? {
@@ -344,6 +352,12 @@ spec fn has_pending_claim(find: Find) -> Bool {
 
 internal spec fn has_open_match(find: Find) -> Bool {
   any pair in find.matches { pair.status is :open }
+}
+
+internal spec fn is_open_match(find: Find, id: ReportId, tag: Tag) -> Bool {
+  any pair in find.matches {
+    pair.status is :open and pair.report == id and pair.tag == tag
+  }
 }
 
 internal spec fn is_due_at_police(object: Object, today: Date) -> Bool {
