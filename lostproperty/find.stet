@@ -72,6 +72,9 @@ pub type Find {
   claim every method { keeps_date_order(old self, self) }
   claim every method { waits_for_claims(old self, self) }
   claim every method { respects_rights(old self, self) }
+  claim every method { promises.keeps_matches(old self, self) }
+  claim every method { promises.waits_for_checks(old self, self) }
+  claim every method { promises.spares_finder(old self, self) }
   claim every method {
     if fails { identical(self, old self) }
   }
@@ -322,6 +325,12 @@ fn with_full_finder_period(object: Object, hold_ended_on: Date) -> Object {
     result.deadlines.finder == entries.extended(object, hold_ended_on)
   }
 
+  claim if succeeds
+      and object.rule.finder_period is not none
+      and object.deadlines.finder is not none {
+    promises.has_day_after(result, hold_ended_on)
+  }
+
   period = object.rule.finder_period else return object
   promised = object.deadlines.finder else return object
   last_day = period.last_day_after(max(hold_ended_on, object.deadlines.owner))
@@ -404,6 +413,12 @@ fn lapse_matches(edit matches: List<Match>, objects: [Object], on: Date) -> List
     entries.makes_up_for_matches(objects, result, entries.lapsing(old matches, result), on)
   }
 
+  claim if succeeds {
+    every at, pair in old matches {
+      matches[at] == pair or promises.leaves_a_day(objects, result, pair.claim_on, on)
+    }
+  }
+
   extended = with_time_for_matches(objects, matches.filter(pair => pair.lapses(objects)), on)
   for edit pair in matches {
     if pair.lapses(objects) { pair.status = :lapsed(on) }
@@ -417,6 +432,10 @@ fn lapse_matches(edit matches: List<Match>, objects: [Object], on: Date) -> List
 // that.
 fn with_time_for_matches(objects: [Object], ended: [Match], on: Date) -> List<Object> {
   claim if succeeds { entries.makes_up_for_matches(objects, result, ended, on) }
+  claim if succeeds {
+    every pair in ended { promises.leaves_a_day(objects, result, pair.claim_on, on) }
+  }
+
   claim if fails {
     fails Refusal.past_end_of_calendar and any pair in ended {
       any object in objects { entries.has_no_room_after(object, max(on, pair.claim_on)) }

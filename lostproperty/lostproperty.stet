@@ -112,6 +112,20 @@ pub type Register {
     every at, was in old @finds { promises.keeps_cover(was, @finds[at]) }
   }
 
+  // **Nothing is released or disposed of while a report matches anything in its find.**
+  claim every method {
+    every at, was in old @finds { promises.waits_for_checks(was, @finds[at]) }
+  }
+
+  // **A finder never loses their chance to collect by waiting for a check.**
+  claim every method {
+    every at, was in old @finds { promises.spares_finder(was, @finds[at]) }
+  }
+
+  claim every method {
+    every at, was in old @finds { promises.keeps_matches(was, @finds[at]) }
+  }
+
   // A claim stays pending until staff decide it.
   claim every method except [lodge_claim, confirm_match, uphold_claim, dismiss_claim] {
     every at, was in old @finds { @finds[at].claims == was.claims }
@@ -365,6 +379,14 @@ pub fn Register.log_report(edit self, loss: Loss, reporter: Reporter, on: Date) 
 // the report's date, or the find's if that's later.
 pub fn Register.confirm_match(edit self, id: ReportId, tag: Tag, on: Date) -> ClaimId
     fails Refusal {
+  // **A match can always be confirmed today,** which is no earlier than anything that's logged.
+  claim every find in old @finds {
+    every pair in find.matches {
+      is_today = max(find.last_entry_on, pair.claim_on) <= on
+      if pair.status is :open and pair.report == id and pair.tag == tag and is_today { succeeds }
+    }
+  }
+
   report = @open_report(id, on)
   @finds[@index_of(tag)].confirm_match(report, tag, on)
 }

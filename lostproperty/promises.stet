@@ -132,6 +132,61 @@ spec fn is_decided_by(lodged: OwnerClaim, day: Date) -> Bool {
   lodged.status is not :pending and last_changed_on(lodged) <= day
 }
 
+// Nothing in the find is released or disposed of while a match is open, or on a day before one
+// ended.
+internal spec fn waits_for_checks(was: Find, now: Find) -> Bool {
+  every at, object in was.objects {
+    if object.outcome is none and now.objects.get(at)?.outcome is some(outcome) {
+      outcome.ending is :returned or every pair in was.matches { is_ended_by(pair, outcome.on) }
+    }
+  }
+}
+
+// A match keeps its record. It can only end, and only once.
+internal spec fn keeps_matches(was: Find, now: Find) -> Bool {
+  was.matches.size <= now.matches.size and every at, pair in was.matches {
+    later = now.matches[at]
+    later == if pair.status is :open { Match { ..pair, status: later.status } } else { pair }
+  }
+}
+
+// A match either becomes a pending claim of its date, or leaves the finder a day to collect on.
+internal spec fn spares_finder(was: Find, now: Find) -> Bool {
+  every at, pair in was.matches {
+    if pair.status is :open and now.matches.get(at) is some(later) {
+      match later.status {
+        :open => true
+        :confirmed(_) => now.claims.last() is some(lodged)
+          and lodged.status is :pending
+          and lodged.lodged_on == pair.claim_on
+        :ruled_out(_) | :lapsed(_) =>
+          leaves_a_day(was.objects, now.objects, pair.claim_on, now.last_entry_on)
+      }
+    }
+  }
+}
+
+// For all that's still held, a finder whose time wasn't over as a wait began has a day after it.
+internal spec fn leaves_a_day(
+  was: [Object],
+  now: [Object],
+  began_on: Date,
+  ended_on: Date,
+) -> Bool {
+  every at, object in was {
+    had_time_left = object.rule.finder_period is not none
+      and object.deadlines.finder is some(last_day)
+      and began_on <= last_day
+    if had_time_left and now.get(at) is some(later) and later.outcome is none {
+      has_day_after(later, max(began_on, ended_on))
+    }
+  }
+}
+
+internal spec fn has_day_after(object: Object, day: Date) -> Bool {
+  object.deadlines.finder is some(last_day) and max(day, object.deadlines.owner) < last_day
+}
+
 // Whatever an entry first brings to the police, under a rule that sends it there, may be claimed on
 // the day that it arrives. That goes for new contents too, unless they're packed.
 internal spec fn waits_for_police(was: Find, now: Find) -> Bool {
