@@ -3,7 +3,7 @@
 // the code.
 import time { Date }
 import ./find { Find, Intake }
-import ./loss_report { LossReport }
+import ./loss_report { Loss, LossReport }
 import ./matching { Match, MatchStatus }
 import ./object { Arrival, Ending, Label, Object, Outcome, Place }
 import ./owner_claim { ClaimStatus, OwnerClaim }
@@ -369,6 +369,20 @@ internal spec fn is_too_late_to_end_matches(find: Find, on: Date) -> Bool {
   any pair in find.matches {
     pair.status is :open and is_too_late_to_extend(find, max(on, pair.claim_on))
   }
+}
+
+internal spec fn may_look_for(loss: Loss, rules: Rules, on: Date) -> Bool {
+  rules.categories.has(loss.category)
+    and loss.on <= on
+    and if loss.station is some(name) { rules.stations.has(name) }
+}
+
+internal spec fn may_act_on(reports: [LossReport], id: ReportId, on: Date) -> Bool {
+  reports.get(id.number - 1) is some(report) and report.closed_on is none and report.on <= on
+}
+
+internal spec fn may_check(find: Find, id: ReportId, tag: Tag, on: Date) -> Bool {
+  find.last_entry_on <= on and promises.is_open_match(find, id, tag)
 }
 
 // The reporter's claim is added with the later of the two dates, and just that match is confirmed.

@@ -2,6 +2,7 @@
 import time { Date }
 import ./find { Intake }
 import ./object { Object }
+import ./promises
 import ./rules { Name }
 import ./tag { ReportId }
 
@@ -21,6 +22,8 @@ pub data LossReport {
 
 // Whether an object that came in with this intake is still held, and could be what was lost.
 internal fn Loss.fits(self, intake: Intake, object: Object) -> Bool {
+  claim result == promises.fits(self, intake, object)
+
   object.outcome is none
     and object.label.category == @category
     and 0 <= intake.on.day_number() - @on.day_number() <= days_to_turn_up

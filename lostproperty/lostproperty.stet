@@ -132,6 +132,14 @@ pub type Register {
   }
 
   claim every method except [adopt_rules] { identical(@rules, old @rules) }
+  claim every method except [log_report, close_report] { @reports == old @reports }
+
+  // Nothing else ends a match.
+  claim every method except [confirm_match, rule_out, close_report, transfer, end] {
+    every at, was in old @finds {
+      every index, pair in was.matches { @finds[at].matches.get(index) == pair }
+    }
+  }
 
   // A find stays under the rules that it was logged under, whatever is adopted later.
   claim every method {
@@ -275,6 +283,10 @@ pub fn Register.transfer(edit self, tag: Tag, to: Place, on: Date) fails Refusal
 
   claim if succeeds { entries.transfers(old @finds[at], @finds[at], tag, to, on) }
   claim if succeeds {
+    entries.lapses(old @finds[at].matches, @finds[at].matches, @finds[at].objects, on)
+  }
+
+  claim if succeeds {
     entries.makes_up_for_police(old @finds[at], @finds[at], tag, to, on)
   }
 
@@ -360,6 +372,9 @@ pub fn Register.end(edit self, tag: Tag, ending: Ending, on: Date) fails Refusal
   claim if is_allowed { succeeds or fails :past_end_of_calendar } else { fails }
   claim if fails :past_end_of_calendar { entries.is_too_late_to_end_matches(old @finds[at], on) }
   claim if succeeds { entries.ends(old @finds[at], @finds[at], tag, ending, on) }
+  claim if succeeds {
+    entries.lapses(old @finds[at].matches, @finds[at].matches, @finds[at].objects, on)
+  }
 
   @finds[@index_of(tag)].end(tag, ending, on)
 }
@@ -367,6 +382,15 @@ pub fn Register.end(edit self, tag: Tag, ending: Ending, on: Date) fails Refusal
 // Records that a passenger has lost something. It matches what's held now, and what's logged later.
 pub fn Register.log_report(edit self, loss: Loss, reporter: Reporter, on: Date) -> ReportId
     fails Refusal {
+  claim succeeds == entries.may_look_for(loss, @rules, on)
+  claim if succeeds {
+    @reports == old @reports + [LossReport { id: result, loss, reporter, on }]
+  }
+
+  claim @finds.size == old @finds.size and every at, was in old @finds {
+    @finds[at].objects == was.objects and @finds[at].last_entry_on == was.last_entry_on
+  }
+
   @check_loss(loss, on)
   id = ReportId { number: @reports.size + 1 }
   report = LossReport { id, loss, reporter, on }
@@ -379,6 +403,17 @@ pub fn Register.log_report(edit self, loss: Loss, reporter: Reporter, on: Date) 
 // the report's date, or the find's if that's later.
 pub fn Register.confirm_match(edit self, id: ReportId, tag: Tag, on: Date) -> ClaimId
     fails Refusal {
+  spec at = tag.find - 1
+  spec is_allowed = entries.may_act_on(old @reports, id, on)
+    and at < old @finds.size
+    and entries.may_check(old @finds[at], id, tag, on)
+
+  claim if succeeds { changes_only(old self, self, at, on) }
+  claim succeeds == is_allowed
+  claim if succeeds {
+    entries.confirms(old @finds[at], @finds[at], result, @reports[id.number - 1], tag, on)
+  }
+
   // **A match can always be confirmed today,** which is no earlier than anything that's logged.
   claim every find in old @finds {
     every pair in find.matches {
@@ -394,6 +429,16 @@ pub fn Register.confirm_match(edit self, id: ReportId, tag: Tag, on: Date) -> Cl
 // Records that a matching object isn't the reporter's. The finder gets further time, as for a
 // claim that's dismissed.
 pub fn Register.rule_out(edit self, id: ReportId, tag: Tag, on: Date) fails Refusal {
+  spec at = tag.find - 1
+  spec is_allowed = entries.may_act_on(old @reports, id, on)
+    and at < old @finds.size
+    and entries.may_check(old @finds[at], id, tag, on)
+
+  claim if succeeds { changes_only(old self, self, at, on) }
+  claim if is_allowed { succeeds or fails :past_end_of_calendar } else { fails }
+  claim if fails :past_end_of_calendar { entries.is_too_late_to_end_matches(old @finds[at], on) }
+  claim if succeeds { entries.rules_out(old @finds[at], @finds[at], id, tag, on) }
+
   _ = @open_report(id, on)
   _ = @find_of(tag).open_match(id, tag)
   @finds[@index_of(tag)].rule_out(id, tag, on)
@@ -401,6 +446,25 @@ pub fn Register.rule_out(edit self, id: ReportId, tag: Tag, on: Date) fails Refu
 
 // Rules out all of a report's remaining matches, and ends it for good.
 pub fn Register.close_report(edit self, id: ReportId, on: Date) fails Refusal {
+  spec is_allowed = entries.may_act_on(old @reports, id, on)
+    and every find in old @finds { entries.may_close(find, id, on) }
+
+  claim if is_allowed { succeeds or fails :past_end_of_calendar } else { fails }
+  claim if fails :past_end_of_calendar {
+    any find in old @finds { entries.is_too_late_to_end_matches(find, on) }
+  }
+
+  claim if succeeds {
+    @finds.size == old @finds.size
+      and every at, was in old @finds { entries.closes(was, @finds[at], id, on) }
+  }
+
+  claim if succeeds {
+    @reports.size == old @reports.size and every at, was in old @reports {
+      @reports[at] == if was.id == id { LossReport { ..was, closed_on: on } } else { was }
+    }
+  }
+
   _ = @open_report(id, on)
 
   // This works on a copy, so that one find's refusal leaves the others as they were.
@@ -471,6 +535,9 @@ pub fn Register.duties(self, today: Date) -> List<Duty> {
     }
   }
 
+  // Each open match is listed for checking, at the place where its object is.
+  claim every find in @finds { lists_checks(result, find) }
+
   // Nothing else is listed.
   claim every listed in result {
     @finds.get(listed.tag.find - 1) is some(find)
@@ -521,6 +588,7 @@ fn Register.moves(self, today: Date) -> List<Duty> {
 }
 
 fn Register.checks(self) -> List<Duty> {
+  claim every find in @finds { lists_checks(result, find) }
   claim every listed in result {
     @finds.get(listed.tag.find - 1) is some(find) and promises.is_check(find, listed)
   }
@@ -533,6 +601,23 @@ fn Register.checks(self) -> List<Duty> {
 
 // Lists the held objects that fit a loss, in order of tag, even if it's too late to claim them.
 pub fn Register.search(self, loss: Loss, today: Date) -> List<Tag> fails Refusal {
+  claim succeeds == entries.may_look_for(loss, @rules, today)
+  claim if succeeds {
+    every find in @finds {
+      every object in find.objects {
+        if promises.fits(loss, find.intake, object) { result.has(object.tag) }
+      }
+    }
+  }
+
+  claim if succeeds {
+    every tag in result {
+      @finds.get(tag.find - 1) is some(find)
+        and find.objects.get(tag.position) is some(object)
+        and promises.fits(loss, find.intake, object)
+    }
+  }
+
   @check_loss(loss, today)
 
   var fitting = List<Tag>()
@@ -549,6 +634,10 @@ pub fn Register.search(self, loss: Loss, today: Date) -> List<Tag> fails Refusal
 pub fn Register.open_matches(self) -> List<Match> {
   claim every pair in result {
     pair.status is :open and @finds.get(pair.tag.find - 1) is some(find) and find.matches.has(pair)
+  }
+
+  claim every find in @finds {
+    every pair in find.matches { pair.status is not :open or result.has(pair) }
   }
 
   var open = @finds.flat_map(find => find.matches.filter(pair => pair.status is :open))
@@ -616,6 +705,18 @@ spec fn changes_only(was: Register, now: Register, index: Int, on: Date) -> Bool
 spec fn lists_all(duties: [Duty], find: Find, today: Date) -> Bool {
   every object in find.objects {
     if promises.duty_of(find, object, today) is some(due) { duties.has(due) }
+  }
+}
+
+spec fn lists_checks(duties: [Duty], find: Find) -> Bool {
+  every pair in find.matches {
+    if pair.status is :open and find.objects.get(pair.tag.position) is some(object) {
+      duties.has(Duty {
+        tag: pair.tag,
+        place: promises.place_of(object),
+        task: :check(pair.report),
+      })
+    }
   }
 }
 

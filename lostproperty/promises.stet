@@ -1,8 +1,10 @@
 // The terms in which the library's rules are claimed. `was` and `now` are a find before and after
-// an entry. These read the records directly, and share no helper with the code that they judge.
-import time { Date }
+// an entry. These read the records directly, and share only `has_words` with the code that they
+// judge.
+import time { Date, epoch_day }
 import ./duty { Duty, Task }
-import ./find { Find }
+import ./find { Find, Intake }
+import ./loss_report { Loss, has_words }
 import ./matching { Match }
 import ./object { Object, Outcome, Place }
 import ./owner_claim { OwnerClaim }
@@ -311,6 +313,15 @@ internal spec fn is_for(lodged: OwnerClaim, object: Object) -> Bool {
   claimed = lodged.tag.position
   (lodged.lodged_on <= object.deadlines.owner or skips_police(object))
     and (claimed == object.tag.position or object.found_in.has(claimed))
+}
+
+// The test of the words is the code's own, and is only tested.
+internal spec fn fits(loss: Loss, intake: Intake, object: Object) -> Bool {
+  object.outcome is none
+    and object.label.category == loss.category
+    and epoch_day(loss.on) <= epoch_day(intake.on) <= epoch_day(loss.on) + 14
+    and (loss.station else intake.station) == intake.station
+    and has_words(object.label.description, loss.words)
 }
 
 internal spec fn is_claimable(object: Object, on: Date) -> Bool {
