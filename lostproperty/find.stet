@@ -3,7 +3,7 @@
 import json { Json }
 import time { Date }
 import ./loss_report { LossReport }
-import ./matching { Match, new_match }
+import ./matching { Match, matches_of_object, matches_of_report }
 import ./object { Arrival, Ending, Label, Object, Outcome, Place }
 import ./owner_claim { ClaimStatus, OwnerClaim }
 import ./promises { keeps_date_order, keeps_records, respects_rights, waits_for_claims }
@@ -76,6 +76,10 @@ pub type Find {
   claim every method { promises.waits_for_checks(old self, self) }
   claim every method { promises.spares_finder(old self, self) }
   claim every method {
+    if promises.are_distinct(old @matches) { promises.are_distinct(@matches) }
+  }
+
+  claim every method {
     if fails { identical(self, old self) }
   }
 
@@ -93,6 +97,8 @@ internal fn Find.new(
   rule: Rule,
   reports: [LossReport],
 ) -> Find {
+  proved require promises.are_numbered(reports)
+
   deadlines = rule.deadlines(intake.on) else fail Refusal.past_end_of_calendar
   arrival = Arrival { on: intake.on, place: :station(intake.station) }
   object = Object {
@@ -104,7 +110,7 @@ internal fn Find.new(
     carrier: 0,
   }
 
-  matches = reports.filter_map(report => new_match(report, intake, object))
+  matches = matches_of_object(reports, intake, object)
   Find { number, intake, objects: [object], matches, last_entry_on: intake.on }
 }
 
@@ -118,6 +124,13 @@ internal fn Find.log_content(
   reports: [LossReport],
   on: Date,
 ) -> Tag {
+  proved require promises.are_numbered(reports)
+
+  claim if promises.has_every_match(old self, reports) { promises.has_every_match(self, reports) }
+  claim if promises.has_no_false_match(old self, reports) {
+    promises.has_no_false_match(self, reports)
+  }
+
   claim if succeeds {
     entries.logs_content(old self, self, bag_tag, label, rule, on)
   }
@@ -148,7 +161,7 @@ internal fn Find.log_content(
     content.deadlines.owner = max(deadlines.owner, on)
   }
 
-  @matches.append(reports.filter_map(report => new_match(report, @intake, content)))
+  @matches.append(matches_of_object(reports, @intake, content))
   @objects.push(content)
   @last_entry_on = on
   tag
@@ -203,6 +216,7 @@ internal fn Find.transfer(edit self, tag: Tag, to: Place, on: Date) {
   }
 
   claim if succeeds { entries.transfers(old self, self, tag, to, on) }
+  claim if succeeds { entries.lapses(old @matches, @matches, @objects, on) }
   claim if succeeds { entries.makes_up_for_police(old self, self, tag, to, on) }
 
   @check_date(on)
@@ -340,7 +354,9 @@ fn with_full_finder_period(object: Object, hold_ended_on: Date) -> Object {
 
 // Records a new report's matches. That isn't an entry in the find, so it needn't keep date order.
 internal fn Find.match_report(edit self, report: LossReport) {
-  @matches.append(@objects.filter_map(object => new_match(report, @intake, object)))
+  proved require every pair in @matches { pair.report != report.id }
+
+  @matches.append(matches_of_report(report, @intake, @objects))
 }
 
 // The claim has the match's date, but the check is an entry on its own day.

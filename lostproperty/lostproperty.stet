@@ -126,6 +126,27 @@ pub type Register {
     every at, was in old @finds { promises.keeps_matches(was, @finds[at]) }
   }
 
+  // The recorded matches are the true ones: none is missing, false or there twice. A register
+  // starts that way, with no reports. These are claimed of each entry, since a claim on the type
+  // would compare every report with every object as a register is read.
+  claim every method {
+    if every was in old @finds { promises.has_every_match(was, old @reports) } {
+      every find in @finds { promises.has_every_match(find, @reports) }
+    }
+  }
+
+  claim every method {
+    if every was in old @finds { promises.has_no_false_match(was, old @reports) } {
+      every find in @finds { promises.has_no_false_match(find, @reports) }
+    }
+  }
+
+  claim every method {
+    if every was in old @finds { promises.are_distinct(was.matches) } {
+      every find in @finds { promises.are_distinct(find.matches) }
+    }
+  }
+
   // A claim stays pending until staff decide it.
   claim every method except [lodge_claim, confirm_match, uphold_claim, dismiss_claim] {
     every at, was in old @finds { @finds[at].claims == was.claims }

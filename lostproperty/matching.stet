@@ -4,6 +4,7 @@ import time { Date }
 import ./find { Intake }
 import ./loss_report { LossReport }
 import ./object { Object }
+import ./promises
 import ./tag { ReportId, Tag }
 
 pub type MatchStatus =
@@ -19,8 +20,73 @@ pub data Match {
   status: MatchStatus,
 }
 
-// Returns the match between a report and an object, one of which has just been logged.
-internal fn new_match(report: LossReport, intake: Intake, object: Object) -> Match? {
+// Lists a new object's matches, in order of report.
+internal fn matches_of_object(
+  reports: [LossReport],
+  intake: Intake,
+  object: Object,
+) -> List<Match> {
+  proved require promises.are_numbered(reports)
+
+  claim promises.are_distinct(result)
+  claim every report in reports {
+    if promises.could_match(report, intake, object) {
+      promises.is_recorded(result, report.id, object.tag)
+    }
+  }
+
+  claim every pair in result {
+    reports.get(pair.report.number - 1) is some(report) and is_new(pair, report, intake, object)
+  }
+
+  var matches = List<Match>()
+  for done, report in reports {
+    invariant every pair in matches { pair.report.number <= done }
+
+    if new_match(report, intake, object) is some(pair) { matches.push(pair) }
+  }
+
+  matches
+}
+
+// Lists a new report's matches among the objects of one find.
+internal fn matches_of_report(
+  report: LossReport,
+  intake: Intake,
+  objects: [Object],
+) -> List<Match> {
+  proved require every at, object in objects { object.tag.position == at }
+
+  claim promises.are_distinct(result)
+  claim every object in objects {
+    if promises.could_match(report, intake, object) {
+      promises.is_recorded(result, report.id, object.tag)
+    }
+  }
+
+  claim every pair in result {
+    objects.get(pair.tag.position) is some(object) and is_new(pair, report, intake, object)
+  }
+
+  var matches = List<Match>()
+  for done, object in objects {
+    invariant every pair in matches { pair.tag.position < done }
+
+    if new_match(report, intake, object) is some(pair) { matches.push(pair) }
+  }
+
+  matches
+}
+
+spec fn is_new(pair: Match, report: LossReport, intake: Intake, object: Object) -> Bool {
+  claim_on = max(report.on, intake.on)
+  promises.could_match(report, intake, object)
+    and pair == Match { report: report.id, tag: object.tag, claim_on, status: :open }
+}
+
+fn new_match(report: LossReport, intake: Intake, object: Object) -> Match? {
+  claim (result is not none) == promises.could_match(report, intake, object)
+
   if report.closed_on is not none { return none }
   claim_on = max(report.on, intake.on)
   if not report.loss.fits(intake, object) or not object.is_claimable_on(claim_on) { return none }

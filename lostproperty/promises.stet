@@ -4,7 +4,7 @@
 import time { Date, epoch_day }
 import ./duty { Duty, Task }
 import ./find { Find, Intake }
-import ./loss_report { Loss, has_words }
+import ./loss_report { Loss, LossReport, has_words }
 import ./matching { Match }
 import ./object { Object, Outcome, Place }
 import ./owner_claim { OwnerClaim }
@@ -322,6 +322,52 @@ internal spec fn fits(loss: Loss, intake: Intake, object: Object) -> Bool {
     and epoch_day(loss.on) <= epoch_day(intake.on) <= epoch_day(loss.on) + 14
     and (loss.station else intake.station) == intake.station
     and has_words(object.label.description, loss.words)
+}
+
+// Whether a report matches an object, unless staff have checked that pair.
+internal spec fn could_match(report: LossReport, intake: Intake, object: Object) -> Bool {
+  report.closed_on is none
+    and fits(report.loss, intake, object)
+    and is_claimable(object, max(report.on, intake.on))
+}
+
+// Each pair that could match is recorded, as open or as checked.
+internal spec fn has_every_match(find: Find, reports: [LossReport]) -> Bool {
+  every report in reports {
+    every object in find.objects {
+      if could_match(report, find.intake, object) {
+        is_recorded(find.matches, report.id, object.tag)
+      }
+    }
+  }
+}
+
+internal spec fn is_recorded(matches: [Match], id: ReportId, tag: Tag) -> Bool {
+  any pair in matches {
+    pair.report == id and pair.tag == tag and pair.status is not :lapsed(_)
+  }
+}
+
+internal spec fn has_no_false_match(find: Find, reports: [LossReport]) -> Bool {
+  every pair in find.matches {
+    if pair.status is :open {
+      reports.get(pair.report.number - 1) is some(report)
+        and find.objects.get(pair.tag.position) is some(object)
+        and could_match(report, find.intake, object)
+    }
+  }
+}
+
+internal spec fn are_numbered(reports: [LossReport]) -> Bool {
+  every at, report in reports { report.id.number == at + 1 }
+}
+
+internal spec fn are_distinct(matches: [Match]) -> Bool {
+  every at, pair in matches {
+    every earlier in 0..at {
+      matches[earlier].report != pair.report or matches[earlier].tag != pair.tag
+    }
+  }
 }
 
 internal spec fn is_claimable(object: Object, on: Date) -> Bool {
