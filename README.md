@@ -1,6 +1,6 @@
 # Station Lost Property
 
-A library that follows found objects and their contents through a railway's stations, its central storage and the police. It says where everything is, who may collect it and what must be forwarded today. A small command, `lost`, drives it. [NOTES.md](NOTES.md) has the detailed rules.
+A library that follows found objects and their contents through a railway's stations, its central storage and the police. It says where everything is, who may collect it and what must be forwarded today, and matches passengers' loss reports to what's found. A small command, `lost`, drives it. [NOTES.md](NOTES.md) has the detailed rules.
 
 ## The command
 
@@ -35,9 +35,26 @@ $ lost return 1 --on 2026-04-09
 1.2  id-card  student pass  at Shibuya  its owner (Suzuki) may collect it
 ```
 
-`lost --help` lists the rest: `list`, `show`, `unpack`, `dismiss`, `waive`, `release` (to a finder) and `adopt` (new rules). Without `--on`, the day is today in Japan. The register is kept in lost-property.json, or the file that `--register` names, and several clerks can use it at once. Each command reads the whole file, which takes about 0.1 s for 50,000 objects.
+When a passenger rings, `search` looks for what they lost and logs nothing. `report` takes the same options and notes the call. What it matches, then or later, is on hold until staff `confirm` or `rule-out` the match, or `close` the report.
 
-The exit code is 1 for a refusal, 2 for a bad command line or file, and 3 if the command was carried out but its output was lost, or 141 if that was to a closed pipe. Names and descriptions have to be in UTF-8.
+```console
+$ lost report umbrella Tanaka 090-1234-5678 --lost 2026-04-09 --words blue --on 2026-04-09
+Logged as report r1.
+Nothing matches.
+$ lost found umbrella "Blue umbrella" --at Meguro --on 2026-04-10
+Logged as 2.
+It matches report r1.
+$ lost reports
+r1  2026-04-09 by Tanaka (090-1234-5678)  umbrella  lost 2026-04-09  blue  matches 2
+$ lost dispose 2 --on 2026-04-30
+lost: 2 can't be disposed of: it's on hold while report r1 is checked
+$ lost confirm r1 2 --on 2026-04-30
+Logged as claim 2-c1.
+```
+
+`lost --help` lists the rest: `list`, `show`, `unpack`, `dismiss`, `waive`, `release` (to a finder) and `adopt` (new rules). Without `--on`, the day is today in Japan. The register is kept in lost-property.json, or the file that `--register` names, and several clerks can use it at once. Each command reads the whole file, which takes 0.1 to 0.2 s for 50,000 objects and 2,000 open reports.
+
+The exit code is 1 for a refusal, 2 for a bad command line or file, and 3 if the command was carried out but its output was lost, or 141 if that was to a closed pipe. Names, descriptions, contacts and search words have to be in UTF-8.
 
 ## The railway's rules
 
@@ -54,14 +71,15 @@ A JSON file lists the stations and gives each category a rule. The periods in [e
 
 ## The library
 
-The library is the package in lostproperty/, and uses no files or clock. Make a `Register` from the `Rules`, log entries in it, and ask it for an `object`'s `location`, its `standing` or the day's `duties`. A register can be saved as JSON. [lostproperty.stet](lostproperty/lostproperty.stet) has the calls, and [demo/main.stet](demo/main.stet) is a short program to start from.
+The library is the package in lostproperty/, and uses no files or clock. Make a `Register` from the `Rules`, log entries in it, and ask it for an `object`'s `location`, its `standing`, the `open_matches` or the day's `duties`. A register can be saved as JSON. [lostproperty.stet](lostproperty/lostproperty.stet) has the calls, and [demo/main.stet](demo/main.stet) is a short program to start from.
 
 ## Limits
 
 - No entry can be edited or undone, for now. A find that's logged with last year's date may be due for disposal at once.
 - The register isn't told of the police's public notice, from which the law counts. The railway's periods have to allow for that delay.
 - The register's file is trusted. Whoever can write it can change a deadline unnoticed.
-- Older registers still open. But once this version has saved one, an earlier build refuses it.
+- A closed report stays in the file, with its reporter's contact, but no command prints it.
+- Older registers still open, with no reports. But once this version has saved one, an earlier build refuses it.
 
 ## What's proved
 
@@ -73,7 +91,11 @@ For every entry:
 - While a claim is pending, nothing from the same find is disposed of or handed over. Nor can that be dated before the decision on any claim that's been logged.
 - A claim that was upheld keeps the day of that, even once it's dismissed.
 - A claim never stops covering an object because the object has reached the police.
-- Only a claim can be dated before the find's last entry.
+- Only a claim can be dated before the find's last entry. A report isn't an entry in a find.
+- The recorded matches stay the true ones, whether the report or the object came first: none is missing, false or there twice. Whether a description has a report's words is only tested.
+- Nothing is released or disposed of while a report matches anything in its find. Nor can that be dated before a check, or another entry that ended a match.
+- Only a check, a closing, a transfer or a return ends a match, and that pair never matches again.
+- A match that ends either becomes a pending claim, or leaves the finder a deadline that's after that entry, the claim's date and the owner's deadline, unless their time was over before the claim's date.
 - An object in a personal information category is never released to a finder, even inside a bag, or if the category became personal while it was held.
 - What's in a category that today's rules mark personal is disposed of only by today's route for it, even inside a bag.
 - An object is returned only to a claimant whose claim on it was upheld, and the innermost such claim wins. It never leaves in a bag that this claim doesn't cover, even if the two claimants share a name.
@@ -82,20 +104,23 @@ For every entry:
 - A refused entry changes nothing.
 
 For each kind of entry:
-- It's accepted exactly when the rules allow it, unless a period would end after the year 9999. An entry about one find changes no other.
+- It's accepted exactly when the rules allow it, unless a period would end after the year 9999. An entry about one find changes no other, and a report changes only by being closed.
 - A new find gets its category's rule. Contents get the one that their category had when their find was logged, whatever has been adopted since, or today's if it had none. If it's personal today, they get that mark and today's route.
 - A new object's deadlines are counted as NOTES.md says. Contents stay packed exactly if their rule is their bag's.
 - A transfer, an unpacking, a waiver and an outcome each reach just the contents that they should.
 - No claim is refused as too late while its object is still owed to the police.
 - Upholding a claim upholds that claim, and dismissing it dismisses it. Nothing else changes a claim.
-- A decision on a claim, or the handover that the police are owed, gives the finder the further time that NOTES.md says, also for contents that are logged later.
+- A match can be confirmed on any day that's no earlier than its report and its find's last entry. That logs a pending claim in the reporter's name, with the report's date or the find's if that's later.
+- A check reaches just its own match, and a closing just its report's.
+- A decision on a claim, the end of a match, or the handover that the police are owed, gives the finder the further time that NOTES.md says, also for contents that are logged later.
 - New rules change nothing about what's held, except that what's in a category that they call personal gets that mark and their route.
 
 For the answers:
 - An object's location and standing agree with its record, and with the rights above.
 - The dates that the library gives for a finder's right are exactly the days on which they have it, if nothing more is logged. An owner's right is reported as kept open by a claim exactly if a pending or upheld one covers the object, and as having no last day exactly if the police are owed it.
-- The day's list has each object that's due once, with the right task, due date and place, and nothing else. What's due at the police is sent there, even inside a bag, unless an upheld claim covers that bag.
+- The day's list has each object that's due once, with the right task, due date and place. After those it has a check for each match, at its object's place, and nothing else. What's due at the police is sent there, even inside a bag, unless an upheld claim covers that bag.
 - A loose object that's due for disposal is on that list, unless the police hold it. It's listed for unpacking if something packed in it can't go the same way.
+- A search lists just the held objects that fit, and is refused just when a report would be. Here too the words are only tested.
 
 No call of the library panics.
 
@@ -107,13 +132,15 @@ For the command:
 
 - They're about what staff have logged. A claim that's logged late can't undo an outcome that came first, so the record may then show that outcome after the claim's date.
 - They take an upheld claimant for the owner, even if that's the finder.
-- A deadline is proved right when it's set. One that's read from a file is trusted, and so are the rules that a find was logged under.
+- A deadline is proved right when it's set. One that's read from a file is trusted, and so are the rules that a find was logged under and the matches that it has.
 - They take Stet's calendar and other standard code as right, and don't cover running out of memory.
 
 ## What's only tested
 
 - Reading the rules, tags and periods from text, and saving a register and reading it back.
 - Reading an older register. What it holds in a personal category is proved to get today's route, but that the rest is kept, and that its finds count as logged under its saved rules, are only tested.
+- Whether a description has a search's or a report's words.
+- The order of a search's rows, of the checks and of a new object's reports, and that none is listed twice.
 - Which reason is given for a refusal, or for a finder's having no dates.
 - The rest of the command: which call each word makes, its output, its date, clerks who act at once, and crashes while it saves.
 
@@ -121,4 +148,4 @@ Random histories are also compared with a plain model of NOTES.md, in case a cla
 
 ## What's checked at run time
 
-A saved register is checked as it's read. It's refused if it breaks the rules on objects' tags, packed contents or personal information, or has an arrival, an outcome or a claim that's dated after its find's last entry, or if its past rules count more finds than it has. The rest is trusted, including its deadlines, its past rules, what was found in what, and which object each claim is for.
+A saved register is checked as it's read. It's refused if it breaks the rules on objects' tags, packed contents or personal information, or has an intake, an arrival, an outcome, a claim or a check that's dated after its find's last entry, or if its past rules count more finds than it has. It's also refused if a match lacks its object or its report, has the wrong date, or is open when its report is closed or its claim would be refused. The rest is trusted, including its deadlines, its past rules, what was found in what, which objects fit each report, and which object each claim is for.
