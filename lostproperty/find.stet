@@ -532,8 +532,23 @@ fn Find.verified_owner(self, object: Object) -> Name? {
   upheld.max_by(lodged => lodged.tag.position)?.claimant
 }
 
+// A list asks this for each object of a bag, so it doesn't copy the matches.
 fn Find.lowest_matching_report(self) -> ReportId? {
-  @matches.filter(pair => pair.status is :open).min_by(pair => pair.report.number)?.report
+  claim if result is some(id) {
+    any pair in @matches { pair.status is :open and pair.report == id }
+  }
+
+  claim every pair in @matches {
+    if pair.status is :open { result is some(id) and id.number <= pair.report.number }
+  }
+
+  var lowest: ReportId? = none
+  for pair in @matches {
+    if pair.status is not :open { continue }
+    if pair.report.number <= (lowest else pair.report).number { lowest = pair.report }
+  }
+
+  lowest
 }
 
 // Whether a pending or upheld claim keeps the owner's right to an object open past its deadline.
