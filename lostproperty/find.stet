@@ -478,6 +478,11 @@ internal fn Find.end(edit self, tag: Tag, ending: Ending, on: Date) {
     fail Refusal.content_differs(content.tag, @standing(content, on))
   }
 
+  // Without this step, the rule on personal information needs a long search.
+  prove every leaving in @objects {
+    if leaving.carrier == tag.position { promises.is_rightful(self, leaving, outcome) }
+  }
+
   var objects = copy @objects
   for edit leaving in objects {
     if leaving.carrier == tag.position { leaving.outcome = outcome }
