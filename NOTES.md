@@ -1,7 +1,8 @@
 # Notes
 
 ## Open questions
-- Should a handover to the police be refused if it's backdated to before a report, and makes that report too late? A pending claim would refuse it. But forwarding goes on during a match, and a claim of that date wouldn't be in time, so for now the handover is accepted and the match ends unchecked. `show` records that.
+- Should a correction be able to shorten anyone's time? Its ticket counts the new periods from the find, but rules 7 and 13 forbid the loss, so for now the correction is accepted and the later deadlines stay. A bag that's corrected to food is therefore kept for the bag's three months, and its finder may then still collect it.
+- Should a correction that ends the need to go to the police count as a handover? For now it does, since the owner could claim until then and the finder was kept waiting. Counting only from the find would cut off a late claim that was already accepted.
 
 ## Rules that must always hold
 1. Every recorded object is in exactly one place, even after its bag is unpacked. What's packed is where its bag is.
@@ -17,6 +18,8 @@
 11. Nothing is released or disposed of while a report matches anything in its find, nor can that be backdated to before the check.
 12. A match can always be confirmed today, even after the owner's deadline.
 13. A finder never loses their chance to collect by waiting for a check.
+14. Once corrected to a personal category, an object never goes to its finder, even inside a bag.
+15. No correction is ever erased from an object's record.
 
 ## Other rules
 Periods
@@ -49,17 +52,27 @@ Loss reports
 - An open report matches each object that fits, whichever was logged first, if a claim would be in time and staff haven't checked that pair. That claim's date is the report's, or the find's if that's later.
 - A match pauses release and disposal for its whole find, but not forwarding or a return to a verified owner. What's held is on hold for the find's lowest matching report, unless a pending claim or a verified owner decides its standing. Its finder has no dates meanwhile.
 - Confirming a match logs that claim, pending, in the reporter's name. Ruling it out gives the finder time as if that claim were pending and dismissed that day. Either is an entry in the find on the day of the check, and the pair never matches again.
-- A return or a handover that ends a match gives the finder time in the same way. If it's backdated to before the claim's date of a match that it ends, that time runs from the latest such date.
+- A handover to the police is accepted even if it's backdated to before a report, and makes that report too late. The match ends unchecked, and `show` records that.
+- A return, a handover or a correction that ends a match gives the finder time in the same way. If it's backdated to before the claim's date of a match that it ends, that time runs from the latest such date.
 - Closing a report rules out all its matches, or is refused whole. Nothing else closes one, and it can't be opened again. No check or closing can be dated before its report.
 
 Forwarding
 - The police are a location, and not an outcome. Rights go on running there, and staff log the outcome that the police report, or the object's return to the railway.
 - An object whose rule sends it to the police can't be released or disposed of until it has been there. The finder has at least a whole period from its arrival.
-- If it first reaches the police after its owner's deadline, that day becomes the deadline, so the finder's right, or disposal, begins the next day. Nothing else moves an owner's deadline. Handovers in an older register keep their saved deadlines.
+- If it first reaches the police after its owner's deadline, that day becomes the deadline, so the finder's right, or disposal, begins the next day. Only that and a correction move an owner's deadline. Handovers in an older register keep their saved deadlines.
 - An object has one task at a time: the police come first, then disposal or the unpacking that has to come before it, then central storage. Checks are extra: every match is listed after all other tasks, by tag and then by report, at its object's place.
 - Nothing but a check is listed for what the police hold, or what a verified owner is coming for. A pending claim doesn't stop forwarding, and while there's one in the find, no owner counts as coming. What has a verified owner still travels in a bag that's listed.
 - What goes back to a station after its day for central storage is listed for central storage again. The police are owed an object only once.
 - Staff may log a transfer between any two places, whether or not it's due.
+
+Corrections
+- A held object, packed or not, gets the rule that new contents of its new category would get in its find. It keeps its tag, description, place, trail, waiver and claims, and records the day and its earlier category.
+- A correction is refused for a category that today's rules lack, for the one that the object has, and if the object would lose its mark as personal information. A pending claim or a match doesn't stop it.
+- If the new rule has the same periods, no deadline moves. Otherwise they're counted from the find, but the owner and the finder each keep their deadline if it's later. The finder has a whole new period after the owner's deadline, and after earlier claims and matches as for contents that are logged late.
+- If the new rule has no finder's period and isn't personal, the object keeps the finder's period that it had, as part of its rule.
+- If the police were owed the object and no longer are, the correction counts as a handover on that day, for both deadlines. If it has ever been to the police, they aren't owed it, and that visit moves no deadline afresh.
+- A packed object is unpacked if its new category's rule differs from that of what it's directly in. So is anything packed directly in it whose rule differs from that one. Each keeps what else is packed in it.
+- The object's open matches end unchecked, and it's matched under its new category. A pair that ended unchecked can match again if the object is corrected back.
 
 Dates and new rules
 - A find's entries go in date order, except that a claim may be logged late with its true date.
