@@ -4,7 +4,7 @@ import json { Json }
 import time { Date }
 import ./loss_report { LossReport }
 import ./matching { Match, matches_of_object, matches_of_report }
-import ./object { Arrival, Ending, Label, Object, Outcome, Place }
+import ./object { Arrival, Correction, Ending, Label, Object, Outcome, Place }
 import ./owner_claim { ClaimStatus, OwnerClaim }
 import ./promises { keeps_date_order, keeps_records, respects_rights, waits_for_claims }
 import ./refusal { Refusal }
@@ -174,7 +174,13 @@ fn Find.end_of_last_hold(self, content: Object, on: Date) -> Date? {
 
   if content.deadlines.police is not none and content.place() is :police { return on }
 
-  last_day = try content.deadlines.finder
+  @end_of_last_check(content.deadlines)
+}
+
+// Returns the last day on which a claim or a match would have kept a finder with these deadlines
+// waiting.
+fn Find.end_of_last_check(self, deadlines: Deadlines) -> Date? {
+  last_day = try deadlines.finder
   had_time_left = @claims.any(lodged => lodged.lodged_on <= last_day)
     or @matches.any(pair => pair.claim_on <= last_day)
   if not had_time_left { return none }
@@ -208,6 +214,50 @@ internal fn Find.unpack(edit self, tag: Tag, on: Date) {
   }
 
   @last_entry_on = on
+}
+
+// Gives an object another category, which has this rule.
+internal fn Find.correct(edit self, tag: Tag, category: Name, rule: Rule, on: Date) {
+  @check_date(on)
+  object = @held(tag)
+  if category == object.label.category { fail Refusal.same_category(tag, category) }
+  if object.rule.personal_information and not rule.personal_information {
+    fail Refusal.loses_protection(tag, category)
+  }
+
+  var corrected = @under_rule(object, rule, on)
+  corrected.label.category = category
+  corrected.corrections.push(Correction { on, earlier_category: object.label.category })
+
+  @objects[tag.position] = corrected
+  @last_entry_on = on
+}
+
+// Returns an object with another rule, whose periods run from the day of the find. Neither its
+// owner nor its finder loses any time that they had.
+fn Find.under_rule(self, object: Object, rule: Rule, on: Date) -> Object {
+  var changed = Object { ..object, rule }
+  if rule.finder_period is none and not rule.personal_information {
+    changed.rule.finder_period = object.rule.finder_period
+  }
+
+  if changed.rule.has_periods_of(object.rule) { return changed }
+
+  plain = rule.deadlines(@intake.on) else fail Refusal.past_end_of_calendar
+  changed.deadlines = Deadlines {
+    ..plain,
+    owner: max(plain.owner, object.deadlines.owner),
+    finder: object.deadlines.finder else plain.finder,
+  }
+
+  // The owner could claim it until now, and the finder had to wait, so this is like a handover.
+  if object.is_owed_to_police() and not changed.is_owed_to_police() {
+    changed.deadlines.owner = max(changed.deadlines.owner, on)
+  }
+
+  changed = with_full_finder_period(changed, changed.deadlines.owner)
+  checked_on = @end_of_last_check(changed.deadlines) else return changed
+  with_full_finder_period(changed, checked_on)
 }
 
 internal fn Find.transfer(edit self, tag: Tag, to: Place, on: Date) {

@@ -37,6 +37,7 @@ pub type Tag = tags.Tag
 pub type Place = objects.Place
 pub type Arrival = objects.Arrival
 pub type Label = objects.Label
+pub type Correction = objects.Correction
 pub type Object = objects.Object
 pub type Location = objects.Location
 pub type Ending = objects.Ending
@@ -272,10 +273,8 @@ pub fn Register.log_content(edit self, bag: Tag, label: Label, on: Date) -> Tag 
       and entries.logs_content(old @finds[at], @finds[at], bag, label, given, on)
   }
 
-  current = @rule_for(label.category)
-  index = @index_of(bag)
-  rule = @rules_of_find(index).categories.get(label.category) else current
-  @finds[index].log_content(bag, label, @rules.protect(label.category, rule), @reports, on)
+  rule = @rule_in_find(bag, label.category)
+  @finds[@index_of(bag)].log_content(bag, label, rule, @reports, on)
 }
 
 // Takes an object out of its bag. What's packed in the object itself stays there.
@@ -287,6 +286,13 @@ pub fn Register.unpack(edit self, tag: Tag, on: Date) fails Refusal {
   claim if succeeds { entries.unpacks(old @finds[at], @finds[at], tag) }
 
   @finds[@index_of(tag)].unpack(tag, on)
+}
+
+// Gives a held object another category, and the rule that new contents of that category would get.
+// Its owner and its finder keep their deadlines if those are later than the new rule's.
+pub fn Register.correct(edit self, tag: Tag, category: Name, on: Date) fails Refusal {
+  rule = @rule_in_find(tag, category)
+  @finds[@index_of(tag)].correct(tag, category, rule, on)
 }
 
 // Records that an object has gone to another place, with all that's packed in it.
@@ -684,6 +690,13 @@ fn Register.check_loss(self, loss: Loss, today: Date) {
 
 fn Register.rule_for(self, category: Str) -> Rule {
   @rules.categories.get(category) else fail Refusal.unknown_category(category)
+}
+
+// Returns the rule that a category has in the find of the object with this tag.
+fn Register.rule_in_find(self, tag: Tag, category: Str) -> Rule {
+  current = @rule_for(category)
+  rule = @rules_of_find(@index_of(tag)).categories.get(category) else current
+  @rules.protect(category, rule)
 }
 
 // Returns the rules that were in force when the find at this index was logged.

@@ -52,6 +52,8 @@ pub type Location = loose(Place) | packed(place: Place, bag: Tag) | gone(Outcome
 // What staff say an object is.
 pub data Label { category: Name, description: Name }
 
+pub data Correction { on: Date, earlier_category: Name }
+
 pub data Object {
   tag: Tag,
   label: Label,
@@ -60,6 +62,7 @@ pub data Object {
   trail: Trail,
   is_waived: Bool = false,
   outcome: Outcome? = none,
+  corrections: List<Correction> = [],  // The oldest are first.
 
   // The positions in the find of everything that this was found inside, outermost first.
   // Unpacking doesn't change them.

@@ -101,6 +101,7 @@ spec fn adds_nothing_before(was: Object, now: Object, day: Date) -> Bool {
 
 internal spec fn is_logged_by(object: Object, day: Date) -> Bool {
   every arrival in object.trail { arrival.on <= day }
+    and every correction in object.corrections { correction.on <= day }
     and if object.outcome is some(outcome) { outcome.on <= day }
 }
 
@@ -395,9 +396,14 @@ internal spec fn protects_personal(find: Find, rules: Rules) -> Bool {
 
 internal spec fn travels_alike(object: Object, bag: Object) -> Bool {
   object.trail == bag.trail
+    and has_same_periods(object.rule, bag.rule)
     and object.deadlines.central == bag.deadlines.central
     and object.deadlines.police == bag.deadlines.police
     and object.deadlines.owner == bag.deadlines.owner
+}
+
+internal spec fn has_same_periods(rule: Rule, other: Rule) -> Bool {
+  made_personal(rule, other.disposal_route) == made_personal(other, other.disposal_route)
 }
 
 // Whether an object should have left where it is by today, with no owner coming for it.

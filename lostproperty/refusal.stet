@@ -28,6 +28,8 @@ pub type Refusal =
   | not_a_match(ReportId, Tag)
   | already_closed(ReportId, Date)
   | match_has_later_entry(Tag, Date)
+  | same_category(Tag, Text)
+  | loses_protection(Tag, Text)
 
 pub Refusal is Shown {
   fn text(self) -> Text {
@@ -58,6 +60,9 @@ pub Refusal is Shown {
       :already_closed(id, date) => "report {id} was closed on {date}"
       :match_has_later_entry(tag, date) =>
         "{tag} can't be ruled out: its find already has an entry dated {date}, which is later"
+      :same_category(tag, name) => "{tag} already has the category {name}"
+      :loses_protection(tag, name) =>
+        "{tag} is marked as personal information, and the category {name} isn't"
     }
   }
 }

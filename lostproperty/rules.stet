@@ -35,6 +35,13 @@ internal fn Rules.protect(self, category: Str, earlier: Rule) -> Rule {
   Rule { ..earlier, personal_information: true, disposal_route: rule.disposal_route }
 }
 
+internal fn Rule.has_periods_of(self, other: Rule) -> Bool {
+  @to_central_within == other.to_central_within
+    and @to_police_within == other.to_police_within
+    and @owner_period == other.owner_period
+    and @finder_period == other.finder_period
+}
+
 // The last day of each of a rule's periods, for one object.
 pub data Deadlines { central: Date?, police: Date?, owner: Date, finder: Date? }
 

@@ -14,6 +14,9 @@ const second_version: [u8] = embed "second-version.json"
 // The last build without loss reports saved this one.
 const before_reports: [u8] = embed "before-reports.json"
 
+// The last build without corrections saved this one. Its packed book has become personal.
+const before_corrections: [u8] = embed "before-corrections.json"
+
 // Runs a test on April 1, 2027, with a register that has the example rules and no finds.
 fn with_empty_register(scene: fn()) {
   scenarios.run(main, autostart: false, files: [("rules.json", example_rules)], () => {
@@ -674,6 +677,12 @@ test "an older register opens with no reports, and what it holds can match one" 
     expect output("reports") == "No report is open."
     expect ring("bag", "Suzuki", "2026-04-02").starts_with("Logged as report r1.\n1  bag")
   })
+}
+
+test "an older register opens with no corrections" {
+  register = decode(each(first_version, second_version, before_reports, before_corrections))
+  expect not register.finds.is_empty()
+  expect register.finds.all(find => find.objects.all(object => object.corrections.is_empty()))
 }
 
 test "an entry can't be dated after today in Japan" with scenarios {

@@ -1,0 +1,114 @@
+import time { Date }
+import ../helpers { day, empty_register, hand_in, sample_rules }
+import ../lostproperty { Correction, Deadlines, Register, Rule }
+
+// Its rules also have a coat, which an owner has 20 days to claim and a finder 2, and an id-card.
+fn wider_register() -> Register {
+  var rules = sample_rules()
+  bag = rules.categories.get("bag") else panic("the sample rules have bags")
+  rules.categories["coat"] = Rule { ..bag, owner_period: :days(20), finder_period: :days(2) }
+  rules.categories["id-card"] = Rule { ..bag, personal_information: true, finder_period: none }
+  Register.new(rules)
+}
+
+test "each correction is recorded, and the rest of the record stays" {
+  var register = empty_register()
+  tag = hand_in(edit register, "bag")
+  register.transfer(tag, :central, day(1))
+  register.waive(tag, day(1))
+  var expected = copy register.object(tag)
+
+  register.correct(tag, "book", day(2))
+  register.correct(tag, "bag", day(3))
+  expected.corrections = [
+    Correction { on: day(2), earlier_category: "bag" },
+    Correction { on: day(3), earlier_category: "book" },
+  ]
+  expect register.object(tag) == expected
+}
+
+test "new periods run from the find, but bring neither right's deadline forward" {
+  (from, to, owner, finder) =
+    each(("food", "bag", 10, 15), ("bag", "coat", 20, 22), ("coat", "bag", 20, 25))
+  var register = wider_register()
+  tag = hand_in(edit register, from)
+
+  register.correct(tag, to, day(each(0, 99)))
+  expect register.object(tag).deadlines
+    == Deadlines { central: day(2), police: none, owner: day(owner), finder: day(finder) }
+}
+
+test "a finder keeps their right in a category that gives none, even through a check" {
+  var register = empty_register()
+  tag = hand_in(edit register, "bag")
+  register.correct(tag, "food", day(1))
+  expect register.standing(tag, day(10)) == :awaiting_owner(day(10))
+  expect register.standing(tag, day(11)) == :finder_may_collect("Sato", day(15))
+  expect register.duties(day(15)).is_empty()
+
+  register.dismiss_claim(register.lodge_claim(tag, "Suzuki", day(10)), day(30))
+  expect register.standing(tag, day(31)) == :finder_may_collect("Sato", day(35))
+}
+
+test "a finder doesn't lose a new period to a claim that was checked before the correction" {
+  var register = empty_register()
+  tag = hand_in(edit register, "food")
+  register.dismiss_claim(register.lodge_claim(tag, "Suzuki", day(1)), day(30))
+
+  register.correct(tag, "bag", day(31))
+  expect register.standing(tag, day(31)) == :finder_may_collect("Sato", day(35))
+}
+
+test "a correction that ends a late wait for the police counts as the handover" {
+  var register = empty_register()
+  unclaimed = hand_in(edit register, "wallet")
+  claimed = hand_in(edit register, "wallet")
+  register.uphold_claim(register.lodge_claim(claimed, "Suzuki", day(20)), day(20))
+
+  for tag in [unclaimed, claimed] { register.correct(tag, "bag", day(30)) }
+  expect register.standing(unclaimed, day(30)) == :awaiting_owner(day(30))
+  expect register.standing(unclaimed, day(31)) == :finder_may_collect("Sato", day(35))
+  expect register.standing(claimed, day(99)) == :owner_may_collect("Suzuki")
+}
+
+test "what's corrected to a personal category stays personal, whatever is adopted later" {
+  var register = wider_register(), rules = register.rules
+  tag = hand_in(edit register, "book")
+  for category in ["diary", "id-card"] {
+    register.correct(tag, category, day(1))
+    expect register.end(tag, :released, day(11)) fails :not_allowed(_, _, :disposable(_))
+  }
+
+  for _, edit rule in rules.categories { rule.personal_information = false }
+  register.adopt_rules(rules)
+  expect register.correct(tag, "book", day(1)) fails :loses_protection(_, _)
+  register.correct(tag, "diary", day(1))  // It was personal when the find was logged.
+  expect register.standing(tag, day(11)) == :disposable("shredding")
+}
+
+test "a correction takes today's protection, and needs a category that today's rules have" {
+  var register = empty_register(), rules = wider_register().rules
+  tag = hand_in(edit register, "bag")
+  _ = rules.categories.swap_remove("wallet")
+  if edit rules.categories.get("book") is some(rule) {
+    rule.personal_information = true
+    rule.disposal_route = "pulping"
+  }
+
+  register.adopt_rules(rules)
+  expect register.correct(tag, "wallet", day(1)) fails :unknown_category(_)
+  register.correct(tag, "coat", day(1))
+  expect register.standing(tag, day(21)) == :finder_may_collect("Sato", day(22))
+  register.correct(tag, "book", day(1))
+  expect register.standing(tag, day(21)) == :disposable("pulping")
+}
+
+test "a correction changes nothing if the calendar has no room for its periods" {
+  var register = empty_register()
+  tag = hand_in(edit register, "wallet")
+  before = register
+
+  last_day = Date { year: 9999, month: 12, day: 31 }
+  expect register.correct(tag, "bag", last_day) fails :past_end_of_calendar
+  expect register == before
+}
