@@ -6,6 +6,7 @@ import ./loss_report { LossReport }
 import ./matching { Match, matches_of_object, matches_of_report }
 import ./object { Arrival, Correction, Ending, Label, Object, Outcome, Place }
 import ./owner_claim { ClaimStatus, OwnerClaim }
+import ./packing { RuleChange }
 import ./promises { keeps_date_order, keeps_records, respects_rights, waits_for_claims }
 import ./refusal { Refusal }
 import ./rules { Deadlines, Name, Rule, Rules }
@@ -216,8 +217,8 @@ internal fn Find.unpack(edit self, tag: Tag, on: Date) {
   @last_entry_on = on
 }
 
-// Gives an object another category, which has this rule.
-internal fn Find.correct(edit self, tag: Tag, category: Name, rule: Rule, on: Date) {
+// Gives an object another category, which has this rule. Returns the tags of what that unpacks.
+internal fn Find.correct(edit self, tag: Tag, category: Name, rule: Rule, on: Date) -> List<Tag> {
   @check_date(on)
   object = @held(tag)
   if category == object.label.category { fail Refusal.same_category(tag, category) }
@@ -229,8 +230,19 @@ internal fn Find.correct(edit self, tag: Tag, category: Name, rule: Rule, on: Da
   corrected.label.category = category
   corrected.corrections.push(Correction { on, earlier_category: object.label.category })
 
-  @objects[tag.position] = corrected
+  change = RuleChange { position: tag.position, rule }
+  taken_out = @objects.filter(other => change.takes_out(@objects, other)).map(other => other.tag)
+  @objects = @objects.map(other => {
+    carrier = change.carrier_of(@objects, other)
+    if other.tag.position == tag.position {
+      Object { ..corrected, carrier }
+    } else {
+      Object { ..other, carrier }
+    }
+  })
+
   @last_entry_on = on
+  taken_out
 }
 
 // Returns an object with another rule, whose periods run from the day of the find. Neither its

@@ -1,5 +1,5 @@
 import time { Date }
-import ../helpers { day, empty_register, hand_in, sample_rules }
+import ../helpers { day, empty_register, hand_in, put_in, sample_rules }
 import ../lostproperty { Correction, Deadlines, Register, Rule }
 
 // Its rules also have a coat, which an owner has 20 days to claim and a finder 2, and an id-card.
@@ -18,8 +18,8 @@ test "each correction is recorded, and the rest of the record stays" {
   register.waive(tag, day(1))
   var expected = copy register.object(tag)
 
-  register.correct(tag, "book", day(2))
-  register.correct(tag, "bag", day(3))
+  _ = register.correct(tag, "book", day(2))
+  _ = register.correct(tag, "bag", day(3))
   expected.corrections = [
     Correction { on: day(2), earlier_category: "bag" },
     Correction { on: day(3), earlier_category: "book" },
@@ -33,7 +33,7 @@ test "new periods run from the find, but bring neither right's deadline forward"
   var register = wider_register()
   tag = hand_in(edit register, from)
 
-  register.correct(tag, to, day(each(0, 99)))
+  _ = register.correct(tag, to, day(each(0, 99)))
   expect register.object(tag).deadlines
     == Deadlines { central: day(2), police: none, owner: day(owner), finder: day(finder) }
 }
@@ -41,7 +41,7 @@ test "new periods run from the find, but bring neither right's deadline forward"
 test "a finder keeps their right in a category that gives none, even through a check" {
   var register = empty_register()
   tag = hand_in(edit register, "bag")
-  register.correct(tag, "food", day(1))
+  _ = register.correct(tag, "food", day(1))
   expect register.standing(tag, day(10)) == :awaiting_owner(day(10))
   expect register.standing(tag, day(11)) == :finder_may_collect("Sato", day(15))
   expect register.duties(day(15)).is_empty()
@@ -55,7 +55,7 @@ test "a finder doesn't lose a new period to a claim that was checked before the 
   tag = hand_in(edit register, "food")
   register.dismiss_claim(register.lodge_claim(tag, "Suzuki", day(1)), day(30))
 
-  register.correct(tag, "bag", day(31))
+  _ = register.correct(tag, "bag", day(31))
   expect register.standing(tag, day(31)) == :finder_may_collect("Sato", day(35))
 }
 
@@ -65,7 +65,7 @@ test "a correction that ends a late wait for the police counts as the handover" 
   claimed = hand_in(edit register, "wallet")
   register.uphold_claim(register.lodge_claim(claimed, "Suzuki", day(20)), day(20))
 
-  for tag in [unclaimed, claimed] { register.correct(tag, "bag", day(30)) }
+  for tag in [unclaimed, claimed] { _ = register.correct(tag, "bag", day(30)) }
   expect register.standing(unclaimed, day(30)) == :awaiting_owner(day(30))
   expect register.standing(unclaimed, day(31)) == :finder_may_collect("Sato", day(35))
   expect register.standing(claimed, day(99)) == :owner_may_collect("Suzuki")
@@ -75,14 +75,14 @@ test "what's corrected to a personal category stays personal, whatever is adopte
   var register = wider_register(), rules = register.rules
   tag = hand_in(edit register, "book")
   for category in ["diary", "id-card"] {
-    register.correct(tag, category, day(1))
+    _ = register.correct(tag, category, day(1))
     expect register.end(tag, :released, day(11)) fails :not_allowed(_, _, :disposable(_))
   }
 
   for _, edit rule in rules.categories { rule.personal_information = false }
   register.adopt_rules(rules)
   expect register.correct(tag, "book", day(1)) fails :loses_protection(_, _)
-  register.correct(tag, "diary", day(1))  // It was personal when the find was logged.
+  _ = register.correct(tag, "diary", day(1))  // It was personal when the find was logged.
   expect register.standing(tag, day(11)) == :disposable("shredding")
 }
 
@@ -97,9 +97,9 @@ test "a correction takes today's protection, and needs a category that today's r
 
   register.adopt_rules(rules)
   expect register.correct(tag, "wallet", day(1)) fails :unknown_category(_)
-  register.correct(tag, "coat", day(1))
+  _ = register.correct(tag, "coat", day(1))
   expect register.standing(tag, day(21)) == :finder_may_collect("Sato", day(22))
-  register.correct(tag, "book", day(1))
+  _ = register.correct(tag, "book", day(1))
   expect register.standing(tag, day(21)) == :disposable("pulping")
 }
 
@@ -111,4 +111,35 @@ test "a correction changes nothing if the calendar has no room for its periods" 
   last_day = Date { year: 9999, month: 12, day: 31 }
   expect register.correct(tag, "bag", last_day) fails :past_end_of_calendar
   expect register == before
+}
+
+test "a correction unpacks the object and what's directly in it, each with its own contents" {
+  var register = empty_register()
+  suitcase = hand_in(edit register, "bag")
+  pouch = put_in(edit register, suitcase, "bag")
+  sleeve = put_in(edit register, pouch, "bag")
+  book = put_in(edit register, sleeve, "book")
+  atlas = put_in(edit register, suitcase, "book")
+  purse = put_in(edit register, pouch, "wallet")
+
+  expect register.correct(pouch, "wallet", day(1)) == [pouch, sleeve]
+  expect register.correct(pouch, "bag", day(1)).is_empty()
+  expect register.object(each(pouch, sleeve, purse)).packed_in() is none
+  expect register.object(book).packed_in() == sleeve
+  expect register.object(atlas).packed_in() == suitcase
+}
+
+test "packing goes by what an object is directly in, and not by the outermost bag" {
+  var register = empty_register(), rules = sample_rules()
+  bag = hand_in(edit register, "bag")
+  album = put_in(edit register, bag, "book")
+  sleeve = put_in(edit register, album, "bag")
+  booklet = put_in(edit register, sleeve, "book")
+  rules.categories["book"] = rules.categories.get("diary") else panic("the sample rules have it")
+  register.adopt_rules(rules)
+
+  expect register.correct(sleeve, "diary", day(1)).is_empty()
+  expect register.end(bag, :released, day(11)) fails :content_differs(_, _)
+  expect register.correct(album, "diary", day(1)) == [album]
+  expect register.object(each(sleeve, booklet)).packed_in() == album
 }
