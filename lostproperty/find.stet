@@ -3,7 +3,7 @@
 import json { Json }
 import time { Date }
 import ./loss_report { LossReport }
-import ./matching { Match, matches_of_object, matches_of_report }
+import ./matching { Match, matches_of_object, matches_of_report, rematch }
 import ./object { Arrival, Correction, Ending, Label, Object, Outcome, Place }
 import ./owner_claim { ClaimStatus, OwnerClaim }
 import ./packing { RuleChange }
@@ -218,7 +218,16 @@ internal fn Find.unpack(edit self, tag: Tag, on: Date) {
 }
 
 // Gives an object another category, which has this rule. Returns the tags of what that unpacks.
-internal fn Find.correct(edit self, tag: Tag, category: Name, rule: Rule, on: Date) -> List<Tag> {
+internal fn Find.correct(
+  edit self,
+  tag: Tag,
+  category: Name,
+  rule: Rule,
+  reports: [LossReport],
+  on: Date,
+) -> List<Tag> {
+  proved require promises.are_numbered(reports)
+
   @check_date(on)
   object = @held(tag)
   if category == object.label.category { fail Refusal.same_category(tag, category) }
@@ -232,7 +241,7 @@ internal fn Find.correct(edit self, tag: Tag, category: Name, rule: Rule, on: Da
 
   change = RuleChange { position: tag.position, rule }
   taken_out = @objects.filter(other => change.takes_out(@objects, other)).map(other => other.tag)
-  @objects = @objects.map(other => {
+  objects = @objects.map(other => {
     carrier = change.carrier_of(@objects, other)
     if other.tag.position == tag.position {
       Object { ..corrected, carrier }
@@ -241,6 +250,9 @@ internal fn Find.correct(edit self, tag: Tag, category: Name, rule: Rule, on: Da
     }
   })
 
+  ended = @matches.filter(pair => pair.is_open_on(corrected.tag))
+  @objects = with_time_for_matches(objects, ended, on)
+  rematch(edit @matches, reports, @intake, corrected, on)
   @last_entry_on = on
   taken_out
 }

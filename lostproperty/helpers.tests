@@ -1,6 +1,6 @@
 // What the library's tests share.
 import time { Date }
-import ./lostproperty { Intake, Label, Register, Rule, Rules, Tag }
+import ./lostproperty { Intake, Label, Loss, Register, ReportId, Reporter, Rule, Rules, Tag }
 
 // Returns the date that's `number` days after the one on which the tests' objects are found.
 pub fn day(number: Int) -> Date {
@@ -43,4 +43,14 @@ pub fn hand_in(edit register: Register, category: Str) -> Tag {
 
 pub fn put_in(edit register: Register, bag: Tag, category: Str) -> Tag {
   register.log_content(bag, label(category), day(0))
+}
+
+// Logs Suzuki's report of a loss on day 0.
+pub fn ring(edit register: Register, category: Str, on: Int) -> ReportId {
+  suzuki = Reporter { name: "Suzuki", contact: "090-1234" }
+  register.log_report(Loss { category, on: day(0) }, suzuki, day(on))
+}
+
+pub fn matching_reports(register: Register) -> List<ReportId> {
+  register.open_matches().map(pair => pair.report)
 }

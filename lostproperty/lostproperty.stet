@@ -289,13 +289,14 @@ pub fn Register.unpack(edit self, tag: Tag, on: Date) fails Refusal {
 }
 
 // Gives a held object another category, and the rule that new contents of that category would get.
-// Its owner and its finder keep their deadlines if those are later than the new rule's.
+// Its owner and its finder keep their deadlines if those are later than the new rule's. Its open
+// matches end, and it's matched under its new category.
 //
 // It's unpacked if that rule differs from that of what it's directly in, and so is anything with
 // another rule that's directly in it. Returns the tags of what staff have to take out, in order.
 pub fn Register.correct(edit self, tag: Tag, category: Name, on: Date) -> List<Tag> fails Refusal {
   rule = @rule_in_find(tag, category)
-  @finds[@index_of(tag)].correct(tag, category, rule, on)
+  @finds[@index_of(tag)].correct(tag, category, rule, @reports, on)
 }
 
 // Records that an object has gone to another place, with all that's packed in it.

@@ -1,5 +1,6 @@
 // A match is a report and an object that could be what was lost. It's recorded when the later of
-// the two is logged, so that no question has to compare every report with every object.
+// the two is logged, or the object is corrected, so that no question has to compare every report
+// with every object.
 import time { Date }
 import ./find { Intake }
 import ./loss_report { LossReport }
@@ -11,7 +12,7 @@ pub type MatchStatus =
   | open
   | confirmed(on: Date)
   | ruled_out(on: Date)
-  | lapsed(on: Date)  // A return or a handover to the police ended it before it was checked.
+  | lapsed(on: Date)  // A return, a handover to the police or a correction ended it unchecked.
 
 pub data Match {
   report: ReportId,
@@ -78,6 +79,26 @@ internal fn matches_of_report(
   matches
 }
 
+// Ends a corrected object's open matches, and adds those of its new category, in order of report. A
+// pair that staff have checked is left out.
+internal fn rematch(
+  edit matches: List<Match>,
+  reports: [LossReport],
+  intake: Intake,
+  object: Object,
+  on: Date,
+) {
+  proved require promises.are_numbered(reports)
+
+  for edit pair in matches {
+    if pair.is_open_on(object.tag) { pair.status = :lapsed(on) }
+  }
+
+  checked = matches.filter(pair => pair.tag == object.tag and pair.status is not :lapsed(_))
+  candidates = matches_of_object(reports, intake, object)
+  matches.append(candidates.filter(pair => not checked.any(other => other.report == pair.report)))
+}
+
 spec fn is_new(pair: Match, report: LossReport, intake: Intake, object: Object) -> Bool {
   claim_on = max(report.on, intake.on)
   promises.could_match(report, intake, object)
@@ -97,6 +118,8 @@ fn new_match(report: LossReport, intake: Intake, object: Object) -> Match? {
 internal fn Match.is_open_for(self, report: ReportId, tag: Tag?) -> Bool {
   @status is :open and @report == report and (tag is none or tag == @tag)
 }
+
+internal fn Match.is_open_on(self, tag: Tag) -> Bool { @status is :open and @tag == tag }
 
 // Whether an entry ends this match by leaving its find with these objects.
 internal fn Match.lapses(self, objects: [Object]) -> Bool {

@@ -1,5 +1,5 @@
 import time { Date }
-import ../helpers { day, empty_register, hand_in, put_in, sample_rules }
+import ../helpers { day, empty_register, hand_in, matching_reports, put_in, ring, sample_rules }
 import ../lostproperty { Correction, Deadlines, Register, Rule }
 
 // Its rules also have a coat, which an owner has 20 days to claim and a finder 2, and an id-card.
@@ -142,4 +142,32 @@ test "packing goes by what an object is directly in, and not by the outermost ba
   expect register.end(bag, :released, day(11)) fails :content_differs(_, _)
   expect register.correct(album, "diary", day(1)) == [album]
   expect register.object(each(sleeve, booklet)).packed_in() == album
+}
+
+test "what's corrected back matches again, unless staff checked the pair or closed the report" {
+  var register = empty_register()
+  tag = hand_in(edit register, "bag")
+  unchecked = ring(edit register, "bag", 1)
+  closed = ring(edit register, "bag", 1)
+  register.rule_out(ring(edit register, "bag", 1), tag, day(1))
+  _ = register.confirm_match(ring(edit register, "bag", 1), tag, day(1))
+
+  _ = register.correct(tag, "book", day(2))
+  expect matching_reports(register).is_empty()
+  register.close_report(closed, day(2))
+  _ = register.correct(tag, "bag", day(30))
+  expect matching_reports(register) == [unchecked]
+  _ = register.confirm_match(unchecked, tag, day(30))
+}
+
+test "a correction that ends a match gives the finder time for the whole find" {
+  var register = empty_register()
+  bag = hand_in(edit register, "bag")
+  book = put_in(edit register, bag, "book")
+  (corrected_on, last_day) = each((2, 15), (30, 35))
+  _ = ring(edit register, "book", 10)
+
+  _ = register.correct(book, each("bag", "food"), day(corrected_on))
+  expect register.standing(each(bag, book), day(last_day))
+    == :finder_may_collect("Sato", day(last_day))
 }

@@ -1,16 +1,6 @@
 import time { Date }
-import ../helpers { day, empty_register, hand_in, label, put_in }
-import ../lostproperty { Duty, Loss, Register, ReportId, Reporter }
-
-// Logs Suzuki's report of a loss on day 0.
-fn ring(edit register: Register, category: Str, on: Int) -> ReportId {
-  suzuki = Reporter { name: "Suzuki", contact: "090-1234" }
-  register.log_report(Loss { category, on: day(0) }, suzuki, day(on))
-}
-
-fn matching_reports(register: Register) -> List<ReportId> {
-  register.open_matches().map(pair => pair.report)
-}
+import ../helpers { day, empty_register, hand_in, label, matching_reports, put_in, ring }
+import ../lostproperty { Duty, Loss }
 
 test "a search covers what's found from the day of the loss to 14 days after" {
   var register = empty_register()
