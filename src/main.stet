@@ -22,6 +22,7 @@ type Command =
   | found(category: Name, description: Words, Found)  // log an object that was handed in
   | inside(bag: Tag, category: Name, description: Words)  // log an object that's inside another
   | unpack(tag: Tag)  // take an object out of its bag
+  | correct(tag: Tag, category: Name)  // give an object another category
   | transfer(tag: Tag, place: Place)  // log a move to a station, central or police
   | lodge(tag: Tag, claimant: Words)  // log an owner's claim, which pauses disposal
   | uphold(id: ClaimId)  // accept a claim
@@ -138,6 +139,10 @@ fn run(options: Options) -> Text {
       report.logged(register, tag)
     })
     :unpack(tag) => desk.update_find(tag, (edit register) => register.unpack(tag, day))
+    :correct(tag, category) => desk.update((edit register) => {
+      taken_out = register.correct(tag, category, day)
+      report.corrected(register.find_of(tag), tag, taken_out, day)
+    })
     :transfer(tag, to) => desk.update_find(tag, (edit register) => register.transfer(tag, to, day))
     :lodge(tag, claimant) => desk.update((edit register) => {
       report.logged_claim(register.lodge_claim(tag, claimant, day))

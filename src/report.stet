@@ -15,12 +15,17 @@ pub fn logged(register: Register, tag: Tag) -> Text {
     " Leave it packed."
   }
 
-  var lines = "Logged as {tag}.{advice}\n"
-  for pair in register.find_of(tag).matches {
-    if pair.tag == tag { lines.add("It matches report {pair.report}.\n") }
-  }
+  "Logged as {tag}.{advice}\n" + matching_reports(register.find_of(tag), tag)
+}
 
-  lines
+pub fn corrected(found: Find, tag: Tag, taken_out: [Tag], today: Date) -> Text {
+  advice = taken_out.map(content => "Take out {content}.\n").join("")
+  find(found, today) + advice + matching_reports(found, tag)
+}
+
+fn matching_reports(found: Find, tag: Tag) -> Text {
+  open = found.matches.filter(pair => pair.tag == tag and pair.status is :open)
+  open.map(pair => "It matches report {pair.report}.\n").join("")
 }
 
 pub fn logged_claim(id: ClaimId) -> Text { "Logged as claim {id}.\n" }
@@ -146,6 +151,10 @@ pub fn record(register: Register, tag: Tag, today: Date) -> Text {
   }
 
   for arrival in object.trail { rows.push(["arrived", "{arrival.on} at {arrival.place}"]) }
+  for correction in object.corrections {
+    rows.push(["corrected", "{correction.on} from {correction.earlier_category}"])
+  }
+
   for pair in found.matches {
     if pair.tag == tag { rows.push(["report {pair.report}", describe_match(pair)]) }
   }
