@@ -31,6 +31,7 @@ const places: List<Place> = [:station("Shibuya"), :station("Meguro"), :central, 
 type Step =
   | put_in(item: Size, category: Category)
   | unpack(item: Size)
+  | correct(item: Size, category: Category)
   | transfer(item: Size, to: Place)
   | waive(item: Size)
   | end(item: Size, ending: Ending)
@@ -45,11 +46,13 @@ type Step =
 
 data Item {
   category: Category,
+  logged_as: Category,
   treatment: Treatment,
   place: Place,
   trail: List<Arrival>,
   owner_until: Int,
   finder_until: Int,
+  has_finder_period: Bool,
   found_in: Size? = none,
   packed_in: Size? = none,
   has_seen_police: Bool = false,
@@ -60,10 +63,16 @@ data Item {
 fn Item.is_owed(self) -> Bool { @category.police is not none and not @has_seen_police }
 fn Item.may_be_claimed(self, on: Int) -> Bool { on <= @owner_until or @is_owed() }
 
+fn Item.has_rule(self, category: Category, treatment: Treatment) -> Bool {
+  @category.group == category.group
+    and @has_finder_period == category.has_finder_period
+    and @treatment == treatment
+}
+
 type Verdict = open | upheld | dismissed
 data Request { item: Size, made_on: Int, verdict: Verdict = :open, is_reported: Bool = false }
 
-// A passenger's report. Every description is "a" and then the category.
+// A passenger's report. Every description is "a" and then the category that was first logged.
 data Call {
   category: Category,
   lost_on: Int,
@@ -133,7 +142,7 @@ fn Model.is_match(self, at: Size, item: Size) -> Bool {
     and @items[item].category == call.category
     and call.lost_on <= 0 <= call.lost_on + 14
     and (call.station else "Shibuya") == "Shibuya"
-    and (call.word else call.category) == call.category
+    and (call.word is none or call.word == @items[item].logged_as)
     and @items[item].may_be_claimed(call.claim_day())
     and not call.checked.has(item)
 }
@@ -161,10 +170,8 @@ fn Model.standing(self, index: Size) -> Standing {
   if @matches().map(pair => pair.0).min() is some(call) { return :match_pending(report_id(call)) }
   if @today <= item.owner_until { return :awaiting_owner(day(item.owner_until)) }
   if item.is_owed() { return :awaiting_police }
-  has_right = @has_finder
-    and item.category.has_finder_period
-    and not item.treatment.is_personal
-    and not item.is_waived
+  has_right =
+    @has_finder and item.has_finder_period and not item.treatment.is_personal and not item.is_waived
   if has_right and @today <= item.finder_until {
     return :finder_may_collect("Sato", day(item.finder_until))
   }
@@ -210,6 +217,9 @@ fn Model.allows(self, step: Step) -> Bool {
     :confirm(at, item) | :rule_out(at, item) => @is_match(at, item) and @calls[at].made_on <= @today
     :put_in(item, _) => @is_held(item)
     :unpack(item) => @is_held(item) and not @is_loose(item)
+    :correct(item, category) => @is_held(item)
+      and category != @items[item].category
+      and (@new_treatment(category).is_personal or not @items[item].treatment.is_personal)
     :transfer(item, to) => @is_loose(item) and @items[item].place != to
     :waive(item) => @is_held(item) and @has_finder
     :end(item, ending) => @is_loose(item) and @is_uniform(item) and match ending {
@@ -270,9 +280,10 @@ fn Model.record(edit self, step: Step) {
     :put_in(bag, category) => {
       outer = @items[bag]
       treatment = @new_treatment(category)
-      stays = category.group == outer.category.group and treatment == outer.treatment
+      stays = outer.has_rule(category, treatment)
       @items.push(Item {
         category,
+        logged_as: category,
         treatment,
         place: outer.place,
         trail: if stays { outer.trail } else { [Arrival { on: day(@today), place: outer.place }] },
@@ -288,6 +299,7 @@ fn Model.record(edit self, step: Step) {
         } else {
           @held_until(category, outer.place) + finder_days
         },
+        has_finder_period: category.has_finder_period,
         found_in: bag,
         packed_in: if stays { bag } else { none },
         has_seen_police: outer.place is :police or (stays and outer.has_seen_police),
@@ -295,6 +307,7 @@ fn Model.record(edit self, step: Step) {
       })
     }
     :unpack(item) => @items[item].packed_in = none
+    :correct(item, category) => @correct(item, category)
     :transfer(item, to) => for other in 0..@items.size {
       if @outermost(other) == item { @arrive(other, to) }
     }
@@ -322,13 +335,48 @@ fn Model.record(edit self, step: Step) {
 // The day after which the finder's period begins, for something that's taken out of a bag today.
 fn Model.held_until(self, category: Category, place: Place) -> Int {
   var until = category.owner
-  days = @requests.map(request => request.made_on) + @ended_claim_days
-  if days.any(made_on => made_on <= category.owner + finder_days) {
-    until = max(until, @last_decision)
-  }
+  if @was_asked_for_by(category.owner + finder_days) { until = max(until, @last_decision) }
 
   if place is :police and category.police is not none { until = max(until, @today) }
   until
+}
+
+fn Model.taken_out(self, corrected: Size, category: Category) -> List<Size> {
+  treatment = @new_treatment(category)
+  var taken = List<Size>()
+  for index, item in @items {
+    bag = item.packed_in else continue
+    if index == corrected and not @items[bag].has_rule(category, treatment) { taken.push(index) }
+    if bag == corrected and not item.has_rule(category, treatment) { taken.push(index) }
+  }
+
+  taken
+}
+
+fn Model.correct(edit self, index: Size, category: Category) {
+  for taken in @taken_out(index, category) { @items[taken].packed_in = none }
+
+  was = @items[index]
+  var item = Item { ..was, category, treatment: @new_treatment(category) }
+  item.has_finder_period =
+    category.has_finder_period or (was.has_finder_period and not item.treatment.is_personal)
+  if category.group != was.category.group {
+    item.owner_until = max(was.owner_until, category.owner)
+    if was.is_owed() and not item.is_owed() { item.owner_until = max(item.owner_until, @today) }
+
+    item.finder_until = item.owner_until + finder_days
+    if was.has_finder_period { item.finder_until = max(item.finder_until, was.finder_until) }
+    if @was_asked_for_by(item.finder_until) {
+      item.finder_until = max(item.finder_until, @last_decision + finder_days)
+    }
+  }
+
+  @items[index] = item
+}
+
+fn Model.was_asked_for_by(self, last_day: Int) -> Bool {
+  days = @requests.map(request => request.made_on) + @ended_claim_days
+  days.any(made_on => made_on <= last_day)
 }
 
 fn Model.arrive(edit self, index: Size, place: Place) {
@@ -336,10 +384,11 @@ fn Model.arrive(edit self, index: Size, place: Place) {
   item.place = place
   item.trail.push(Arrival { on: day(@today), place })
   if place is :police and item.is_owed() {
-    item.has_seen_police = true
     item.owner_until = max(item.owner_until, @today)
     item.finder_until = max(item.finder_until, @today + finder_days)
   }
+
+  if place is :police { item.has_seen_police = true }
 }
 
 fn Model.decide(edit self, at: Size, verdict: Verdict) {
@@ -362,6 +411,10 @@ fn enter(edit register: Register, step: Step, model: Model) {
   match step {
     :put_in(item, category) => _ = register.log_content(tag(item), label(category.name), on)
     :unpack(item) => register.unpack(tag(item), on)
+    :correct(item, category) => {
+      taken_out = register.correct(tag(item), category.name, on)
+      expect taken_out == model.taken_out(item, category).map(tag)
+    }
     :transfer(item, to) => register.transfer(tag(item), to, on)
     :waive(item) => register.waive(tag(item), on)
     :end(item, ending) => register.end(tag(item), ending, on)
@@ -480,16 +533,19 @@ test "the register accepts, refuses and reports as the model does" (
   has_namesakes: Bool,
 ) {
   has_reports = each(false, true)
+  has_corrections = each(false, true)
   var rng = random.new(seed), register = empty_register()
   intake = Intake { on: day(0), station: "Shibuya", finder: if has_finder { "Sato" } else { none } }
   _ = register.log_find(label(category.name), intake)
   first = Item {
     category,
+    logged_as: category,
     treatment: first_treatment(category),
     place: places[0],
     trail: [Arrival { on: day(0), place: places[0] }],
     owner_until: category.owner,
     finder_until: category.owner + finder_days,
+    has_finder_period: category.has_finder_period,
   }
 
   var model = Model { has_finder, has_namesakes, items: [first] }
@@ -502,6 +558,8 @@ test "the register accepts, refuses and reports as the model does" (
     is_about_report = has_reports and rng.below(4) == 0
     step = if is_about_report {
       random_report_step(edit rng, model)
+    } else if has_corrections and rng.below(7) == 0 {
+      Step.correct(rng.below(model.items.size), Category.all[rng.below(Category.all.size)])
     } else {
       random_step(edit rng, model)
     }
