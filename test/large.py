@@ -2,6 +2,7 @@
 """Runs each command on a register of 50,000 finds, one of which is a bag of 5,000 books."""
 import json
 import os
+import shutil
 import subprocess
 import time
 
@@ -26,7 +27,8 @@ rule = {
 personal = {**rule, "personal_information": True, "disposal_route": "shredding"}
 for name, book_rule in [("rules.json", rule), ("personal.json", personal)]:
     with open(name, "w") as file:
-        json.dump({"stations": ["Shibuya"], "categories": {"bag": rule, "book": book_rule}}, file)
+        categories = {"bag": rule, "book": book_rule, "diary": personal}
+        json.dump({"stations": ["Shibuya"], "categories": categories}, file)
 
 lost("init", "rules.json")
 lost("found", "bag", "school bag", "--at", "Shibuya", "--finder", "Sato")
@@ -49,6 +51,13 @@ assert lost("due", on="2020-07-01").count("dispose (sale)") == FINDS
 assert lost("found", "bag", "red", "--at", "Shibuya") == f"Logged as {FINDS + 1}.\n"
 assert lost("inside", "1", "book", "comic") == f"Logged as 1.{BOOKS + 1}. Leave it packed.\n"
 lost("adopt", "rules.json")
+assert "Take out" not in lost("correct", "1.2", "bag")
+assert "Take out" not in lost("correct", "1.2", "book")
+
+# This one unpacks every book, so it's tried on a copy.
+shutil.copy("lost-property.json", "copy.json")
+assert lost("correct", "1", "diary", "--register", "copy.json").count("Take out") == BOOKS + 1
+
 lost("adopt", "personal.json")
 assert lost("due", on="2020-07-01").count("unpack before disposal") == 1
 lost("unpack", "1.1")

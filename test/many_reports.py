@@ -31,7 +31,7 @@ rule = {
     "disposal_route": "sale",
 }
 with open("rules.json", "w") as file:
-    json.dump({"stations": ["Shibuya"], "categories": {"umbrella": rule}}, file)
+    json.dump({"stations": ["Shibuya"], "categories": {"umbrella": rule, "cane": rule}}, file)
 
 loss = ["--lost", "2020-04-01"]
 lost("init", "rules.json")
@@ -64,6 +64,8 @@ assert "report r1 " in lost("show", "1")
 assert lost("found", "umbrella", words(7), "--at", "Shibuya").endswith("report r7.\n")
 assert lost("inside", "1", "umbrella", words(8)).endswith("report r8.\n")
 lost("adopt", "rules.json")
+assert "its owner may claim it" in lost("correct", "4", "cane")
+assert lost("correct", "4", "umbrella").endswith("checked\nIt matches report r2.\n")
 assert "on hold" in lost("transfer", "1", "central")
 assert lost("confirm", "r1", "1") == "Logged as claim 1-c1.\n"
 lost("uphold", "1-c1")
