@@ -5,8 +5,9 @@ import time { Date }
 import ./find { Find, Intake }
 import ./loss_report { Loss, LossReport }
 import ./matching { Match, MatchStatus }
-import ./object { Arrival, Ending, Label, Object, Outcome, Place }
+import ./object { Arrival, Correction, Ending, Label, Object, Outcome, Place }
 import ./owner_claim { ClaimStatus, OwnerClaim }
+import ./period { Period }
 import ./promises
 import ./rules { Deadlines, Name, Rule, Rules }
 import ./tag { ClaimId, ReportId, Tag }
@@ -107,7 +108,13 @@ internal spec fn is_too_late_to_log(find: Find, bag_tag: Tag, rule: Rule, on: Da
 internal spec fn held_until(find: Find, plain: Deadlines, place: Place, on: Date) -> Date? {
   opaque
   if plain.police is not none and place is :police { return on }
-  last_day = try plain.finder
+  checked_until(find, plain)
+}
+
+// The day that the last claim or match ended, unless the finder's time was over before them all.
+internal spec fn checked_until(find: Find, deadlines: Deadlines) -> Date? {
+  opaque
+  last_day = try deadlines.finder
   was_over = every lodged in find.claims { last_day < lodged.lodged_on }
     and every pair in find.matches { last_day < pair.claim_on }
   if was_over { return none }
@@ -144,6 +151,128 @@ internal spec fn unpacks(was: Find, now: Find, tag: Tag) -> Bool {
   now.objects.size == was.objects.size and every at, object in was.objects {
     comes_out = is_within(object, tag) and object.carrier == taken.carrier
     now.objects[at] == if comes_out { Object { ..object, carrier: tag.position } } else { object }
+  }
+}
+
+internal spec fn may_correct(find: Find, tag: Tag, category: Name, rule: Rule, on: Date) -> Bool {
+  object = find.objects.get(tag.position) else return false
+  find.last_entry_on <= on
+    and object.outcome is none
+    and object.label.category != category
+    and (rule.personal_information or not object.rule.personal_information)
+}
+
+// The object gets its category, its rule and a record of the change. All else stays as it is, apart
+// from packing, and the finder's time for the matches that this ends.
+internal spec fn corrects(
+  was: Find,
+  now: Find,
+  tag: Tag,
+  category: Name,
+  rule: Rule,
+  on: Date,
+) -> Bool {
+  ended = was.matches.filter(pair => pair.status is :open and pair.tag == tag)
+  now.objects.size == was.objects.size and every at, object in was.objects {
+    later = now.objects[at]
+    if at == tag.position {
+      correction = Correction { on, earlier_category: object.label.category }
+      label = Label { ..object.label, category }
+      later.corrections == object.corrections + [correction]
+        and under_rule(was, object, rule, on) is some(changed)
+        and later == after_matches(
+          Object { ..changed, label, corrections: later.corrections, carrier: later.carrier },
+          ended,
+          on,
+        )
+    } else {
+      later == after_matches(Object { ..object, carrier: later.carrier }, ended, on)
+    }
+  }
+}
+
+// An object with the rule and the deadlines that a correction gives it, or none if the calendar has
+// no room for those.
+internal spec fn under_rule(find: Find, object: Object, given: Rule, on: Date) -> Object? {
+  opaque
+  kept_period = if given.personal_information { none } else { object.rule.finder_period }
+  rule = Rule { ..given, finder_period: given.finder_period else kept_period }
+  if promises.has_same_periods(rule, object.rule) { return Object { ..object, rule } }
+
+  plain = try given.deadlines(find.intake.on)
+  promised = max(object.deadlines.owner, plain.owner)
+  is_like_handover = promises.skips_police(object) and plain.police is none
+  owner = if is_like_handover { max(promised, on) } else { promised }
+  kept = Deadlines { ..plain, owner, finder: object.deadlines.finder else plain.finder }
+  period = rule.finder_period else return Object { ..object, rule, deadlines: kept }
+
+  unheld = try with_period_after(kept, period, owner)
+  day = checked_until(find, unheld) else return Object { ..object, rule, deadlines: unheld }
+  Object { ..object, rule, deadlines: try with_period_after(unheld, period, max(day, owner)) }
+}
+
+spec fn with_period_after(deadlines: Deadlines, period: Period, day: Date) -> Deadlines? {
+  promised = deadlines.finder else return deadlines
+  Deadlines { ..deadlines, finder: max(promised, try period.last_day_after(day)) }
+}
+
+// Whether the calendar has no room for the new periods, or maybe for the finder's after a match.
+internal spec fn is_too_late_to_correct(find: Find, tag: Tag, rule: Rule, on: Date) -> Bool {
+  object = find.objects.get(tag.position) else return false
+  changed = under_rule(find, object, rule, on) else return true
+  is_too_late_to_end_matches(find, on) or any pair in find.matches {
+    pair.status is :open and has_no_room_after(changed, max(on, pair.claim_on))
+  }
+}
+
+// Just what has to come out is unpacked. The rest travels with what it's directly in.
+internal spec fn repacks(was: [Object], now: [Object], corrected: Size, rule: Rule) -> Bool {
+  every at, object in was {
+    now.get(at) is some(later) and match stays_in(was, object, corrected, rule) {
+      some(outer) => now.get(outer)?.carrier == later.carrier
+      none => later.carrier == at
+    }
+  }
+}
+
+internal spec fn coming_out(objects: [Object], corrected: Size, rule: Rule) -> [Tag] {
+  opaque
+  objects
+    .filter(object => must_come_out(objects, object, corrected, rule))
+    .map(object => object.tag)
+}
+
+internal spec fn must_come_out(
+  objects: [Object],
+  object: Object,
+  corrected: Size,
+  rule: Rule,
+) -> Bool {
+  outer = object.found_in.last() else return false
+  object.carrier != object.tag.position
+    and if object.tag.position == corrected {
+      objects.get(outer)?.rule != rule
+    } else {
+      outer == corrected and object.rule != rule
+    }
+}
+
+// The position of what an object is directly packed in after a correction, or none if it's loose.
+internal spec fn stays_in(objects: [Object], object: Object, corrected: Size, rule: Rule) -> Size? {
+  opaque
+  is_out = object.carrier == object.tag.position or must_come_out(objects, object, corrected, rule)
+  if is_out { none } else { object.found_in.last() }
+}
+
+// The object's open matches lapse on that day, and no others. Any new ones are its own, and open.
+internal spec fn ends_matches_of(was: [Match], now: [Match], tag: Tag, on: Date) -> Bool {
+  was.size <= now.size and every at, later in now {
+    if was.get(at) is some(pair) {
+      is_ended = pair.status is :open and pair.tag == tag
+      later == if is_ended { Match { ..pair, status: :lapsed(on) } } else { pair }
+    } else {
+      later.status is :open and later.tag == tag
+    }
   }
 }
 

@@ -35,6 +35,8 @@ pub type Find {
     every outer in object.found_in { outer < object.tag.position }
   }
 
+  claim every object in @objects { promises.is_nested(object, @objects) }
+
   // **One location.** What's packed is where its bag is, and leaves when that does.
   claim every object in @objects {
     bag = @objects[object.carrier]
@@ -70,6 +72,9 @@ pub type Find {
   }
 
   claim every method { keeps_records(old self, self) }
+  claim every method except [correct] { promises.keeps_categories(old self, self) }
+  claim every method { promises.keeps_corrections(old self, self) }
+  claim every method { promises.keeps_from_finder(old self, self) }
   claim every method { keeps_date_order(old self, self) }
   claim every method { waits_for_claims(old self, self) }
   claim every method { respects_rights(old self, self) }
@@ -181,6 +186,8 @@ fn Find.end_of_last_hold(self, content: Object, on: Date) -> Date? {
 // Returns the last day on which a claim or a match would have kept a finder with these deadlines
 // waiting.
 fn Find.end_of_last_check(self, deadlines: Deadlines) -> Date? {
+  claim result == entries.checked_until(self, deadlines)
+
   last_day = try deadlines.finder
   had_time_left = @claims.any(lodged => lodged.lodged_on <= last_day)
     or @matches.any(pair => pair.claim_on <= last_day)
@@ -207,11 +214,24 @@ internal fn Find.unpack(edit self, tag: Tag, on: Date) {
   @check_date(on)
   bag = @held(tag).packed_in() else fail Refusal.not_packed(tag)
 
+  // Anything else that's packed comes out just if what it's directly in does.
+  prove every at, object in @objects {
+    if object.carrier != at and at != tag.position and object.found_in.last() is some(outer) {
+      object.is_part_of(tag.position) == @objects[outer].is_part_of(tag.position)
+    }
+  }
+
   // Nothing that was logged earlier can be inside it.
   for edit object in @objects[tag.position..] {
     if object.carrier == bag.position and object.is_part_of(tag.position) {
       object.carrier = tag.position
     }
+  }
+
+  prove every at, object in @objects {
+    was = old @objects[at]
+    comes_out = was.carrier == bag.position and was.is_part_of(tag.position)
+    object == Object { ..was, carrier: if comes_out { tag.position } else { was.carrier } }
   }
 
   @last_entry_on = on
@@ -227,6 +247,35 @@ internal fn Find.correct(
   on: Date,
 ) -> List<Tag> {
   proved require promises.are_numbered(reports)
+  proved require tag.find == @number
+
+  claim if promises.has_every_match(old self, reports) { promises.has_every_match(self, reports) }
+  claim if promises.has_no_false_match(old self, reports) {
+    promises.has_no_false_match(self, reports)
+  }
+
+  claim if entries.may_correct(old self, tag, category, rule, on) {
+    succeeds or fails Refusal.past_end_of_calendar
+  } else {
+    fails
+  }
+
+  claim if fails Refusal.past_end_of_calendar {
+    entries.is_too_late_to_correct(old self, tag, rule, on)
+  }
+
+  claim if succeeds { entries.corrects(old self, self, tag, category, rule, on) }
+  claim if succeeds { entries.repacks(old @objects, @objects, tag.position, rule) }
+  claim if succeeds {
+    result == entries.coming_out(old @objects, tag.position, rule)
+  }
+
+  claim if succeeds { entries.ends_matches_of(old @matches, @matches, tag, on) }
+  claim if succeeds { @last_entry_on == on }
+  claim promises.keeps_cover(old self, self) and promises.waits_for_police(old self, self)
+  claim every at in old @matches.size..@matches.size {
+    promises.is_of_open_report(@matches[at], reports, @intake)
+  }
 
   @check_date(on)
   object = @held(tag)
@@ -240,26 +289,76 @@ internal fn Find.correct(
   corrected.corrections.push(Correction { on, earlier_category: object.label.category })
 
   change = RuleChange { position: tag.position, rule }
-  taken_out = @objects.filter(other => change.takes_out(@objects, other)).map(other => other.tag)
-  objects = @objects.map(other => {
-    carrier = change.carrier_of(@objects, other)
-    if other.tag.position == tag.position {
-      Object { ..corrected, carrier }
-    } else {
-      Object { ..other, carrier }
-    }
-  })
+  taken_out = change.taken_out(@objects)
+  objects = @repacked(corrected, change)
 
-  ended = @matches.filter(pair => pair.is_open_on(corrected.tag))
+  ended = @matches.filter(pair => pair.is_open_on(tag))
   @objects = with_time_for_matches(objects, ended, on)
   rematch(edit @matches, reports, @intake, corrected, on)
   @last_entry_on = on
   taken_out
 }
 
+// Returns the objects with the corrected one in its place, and packed as they are after that.
+fn Find.repacked(self, corrected: Object, change: RuleChange) -> List<Object> {
+  proved require @objects.get(change.position) is some(was)
+    and was.outcome is none
+    and corrected == Object {
+      ..was,
+      label: corrected.label,
+      rule: corrected.rule,
+      deadlines: corrected.deadlines,
+      corrections: corrected.corrections,
+    }
+    and if promises.has_same_periods(change.rule, was.rule) {
+      promises.travels_alike(corrected, was)
+    }
+
+  claim result.size == @objects.size and every at, object in result {
+    source = if at == change.position { corrected } else { @objects[at] }
+    object == Object { ..source, carrier: object.carrier } and object.carrier <= at
+  }
+
+  claim every at, object in @objects { object.outcome is none or result[at] == object }
+  claim entries.repacks(@objects, result, change.position, change.rule)
+  claim every object in result {
+    bag = result[object.carrier]
+    bag.carrier == object.carrier
+      and bag.outcome == object.outcome
+      and promises.travels_alike(object, bag)
+  }
+
+  claim every object in result { promises.is_nested(object, result) }
+
+  carriers = change.carriers(self)
+  @objects.map(object => {
+    at = object.tag.position
+    source = if at == change.position { corrected } else { object }
+    Object { ..source, carrier: carriers[at] }
+  })
+}
+
 // Returns an object with another rule, whose periods run from the day of the find. Neither its
 // owner nor its finder loses any time that they had.
 fn Find.under_rule(self, object: Object, rule: Rule, on: Date) -> Object {
+  spec expected = entries.under_rule(self, object, rule, on)
+
+  claim if succeeds {
+    expected == result
+  } else {
+    fails Refusal.past_end_of_calendar and expected is none
+  }
+
+  claim if succeeds {
+    result == Object { ..object, rule: result.rule, deadlines: result.deadlines }
+      and result.rule == Rule { ..rule, finder_period: result.rule.finder_period }
+      and promises.keeps_time(object, result)
+      and (promises.skips_police(result)
+        or not promises.skips_police(object)
+        or on <= result.deadlines.owner)
+      and if promises.has_same_periods(rule, object.rule) { promises.travels_alike(result, object) }
+  }
+
   var changed = Object { ..object, rule }
   if rule.finder_period is none and not rule.personal_information {
     changed.rule.finder_period = object.rule.finder_period
@@ -568,6 +667,14 @@ internal fn Find.end(edit self, tag: Tag, ending: Ending, on: Date) {
 
 // Returns something that's packed in a bag, and may not share its outcome.
 internal fn Find.obstacle(self, bag: Tag, outcome: Outcome) -> read Object? {
+  spec is_disposable = outcome.ending is :disposed
+    and @objects.get(bag.position) is some(outer)
+    and promises.is_true_standing(self, outer, outcome.on, :disposable(outcome.to))
+
+  claim if is_disposable {
+    (result is none) == promises.is_rightful_for_bag(self, bag.position, outcome)
+  }
+
   @objects.first_where(object => {
     if object.carrier != bag.position { return false }
     @standing(object, outcome.on).recipient(outcome.ending) != outcome.to or @has_own_owner(object)

@@ -99,6 +99,21 @@ pub type Register {
     every at, was in old @finds { promises.keeps_verifications(was, @finds[at]) }
   }
 
+  claim every method except [correct] {
+    every at, was in old @finds { promises.keeps_categories(was, @finds[at]) }
+  }
+
+  // **No correction is ever erased from an object's record.**
+  claim every method {
+    every at, was in old @finds { promises.keeps_corrections(was, @finds[at]) }
+  }
+
+  // **Once corrected to a personal category, an object never goes to its finder,** since `correct`
+  // marks it.
+  claim every method {
+    every at, was in old @finds { promises.keeps_from_finder(was, @finds[at]) }
+  }
+
   // Personal information is disposed of only by today's route for it, even inside a bag.
   claim every method {
     every at, was in old @finds { promises.respects_personal_routes(was, @finds[at], @rules) }
@@ -157,7 +172,7 @@ pub type Register {
   claim every method except [log_report, close_report] { @reports == old @reports }
 
   // Nothing else ends a match.
-  claim every method except [confirm_match, rule_out, close_report, transfer, end] {
+  claim every method except [confirm_match, rule_out, close_report, transfer, end, correct] {
     every at, was in old @finds {
       every index, pair in was.matches { @finds[at].matches.get(index) == pair }
     }
@@ -213,6 +228,10 @@ pub fn Register.adopt_rules(edit self, take rules: Rules) fails Refusal {
         fail :station_in_use(name)
       }
     }
+  }
+
+  prove every find in @finds {
+    every object in find.objects { not entries.is_stranded(object, rules) }
   }
 
   for at, edit find in @finds {
@@ -295,6 +314,33 @@ pub fn Register.unpack(edit self, tag: Tag, on: Date) fails Refusal {
 // It's unpacked if that rule differs from that of what it's directly in, and so is anything with
 // another rule that's directly in it. Returns the tags of what staff have to take out, in order.
 pub fn Register.correct(edit self, tag: Tag, category: Name, on: Date) -> List<Tag> fails Refusal {
+  spec at = tag.find - 1
+  spec known = entries.rule_of_content((old self).rules_of_find(at), old @rules, category)
+  spec is_allowed = known is some(given)
+    and at < old @finds.size
+    and entries.may_correct(old @finds[at], tag, category, given, on)
+
+  claim if succeeds { changes_only(old self, self, at, on) }
+  claim if is_allowed { succeeds or fails :past_end_of_calendar } else { fails }
+  claim if fails :past_end_of_calendar {
+    known is some(given) and entries.is_too_late_to_correct(old @finds[at], tag, given, on)
+  }
+
+  claim if succeeds {
+    known is some(given)
+      and entries.corrects(old @finds[at], @finds[at], tag, category, given, on)
+      and entries.repacks(old @finds[at].objects, @finds[at].objects, tag.position, given)
+      and result == entries.coming_out(old @finds[at].objects, tag.position, given)
+  }
+
+  claim if succeeds {
+    entries.ends_matches_of(old @finds[at].matches, @finds[at].matches, tag, on)
+  }
+
+  claim if succeeds and @rules.categories.get(category) is some(current) {
+    @finds[at].objects[tag.position].rule.personal_information or not current.personal_information
+  }
+
   rule = @rule_in_find(tag, category)
   @finds[@index_of(tag)].correct(tag, category, rule, @reports, on)
 }

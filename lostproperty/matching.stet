@@ -2,6 +2,7 @@
 // the two is logged, or the object is corrected, so that no question has to compare every report
 // with every object.
 import time { Date }
+import ./entries
 import ./find { Intake }
 import ./loss_report { LossReport }
 import ./object { Object }
@@ -89,6 +90,19 @@ internal fn rematch(
   on: Date,
 ) {
   proved require promises.are_numbered(reports)
+
+  claim entries.ends_matches_of(old matches, matches, object.tag, on)
+  claim if promises.are_distinct(old matches) { promises.are_distinct(matches) }
+  claim every report in reports {
+    if promises.could_match(report, intake, object) {
+      promises.is_recorded(matches, report.id, object.tag)
+    }
+  }
+
+  claim every at in old matches.size..matches.size {
+    pair = matches[at]
+    reports.get(pair.report.number - 1) is some(report) and is_new(pair, report, intake, object)
+  }
 
   for edit pair in matches {
     if pair.is_open_on(object.tag) { pair.status = :lapsed(on) }

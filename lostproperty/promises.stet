@@ -6,14 +6,14 @@ import ./duty { Duty, Task }
 import ./find { Find, Intake }
 import ./loss_report { Loss, LossReport, has_words }
 import ./matching { Match }
-import ./object { Object, Outcome, Place }
+import ./object { Ending, Object, Outcome, Place }
 import ./owner_claim { OwnerClaim }
 import ./rules { Name, Rule, Rules }
 import ./standing { Standing }
 import ./tag { ReportId, Tag }
 
-// No object is dropped, turns into another, or loses any of its trail or of its finder's time. Only
-// a late handover to the police moves its owner's deadline. One that has an outcome never changes.
+// No object is dropped, turns into another, or loses any of its trail or of its owner's or its
+// finder's time. One that has an outcome never changes.
 internal spec fn keeps_records(was: Find, now: Find) -> Bool {
   was.objects.size <= now.objects.size
     and now.intake == was.intake
@@ -29,21 +29,63 @@ internal spec fn keeps_records(was: Find, now: Find) -> Bool {
 
 spec fn is_same_object(was: Object, now: Object) -> Bool {
   if was.outcome is not none { return now == was }
+
+  now.tag == was.tag
+    and now.label.description == was.label.description
+    and now.found_in == was.found_in
+    and keeps_time(was, now)
+    and was.trail.size <= now.trail.size
+    and now.trail[..was.trail.size] == was.trail
+    and (now.is_waived or not was.is_waived)
+}
+
+internal spec fn keeps_time(was: Object, now: Object) -> Bool {
+  was.deadlines.owner <= now.deadlines.owner
+    and (was.deadlines.finder is none or is_no_earlier(now.deadlines.finder, was.deadlines.finder))
+    and if was.rule.finder_period is not none {
+      now.rule.finder_period is not none or now.rule.personal_information
+    }
+}
+
+// Each object keeps its category and its periods, and only a late handover to the police moves its
+// owner's deadline.
+internal spec fn keeps_categories(was: Find, now: Find) -> Bool {
+  every at, object in was.objects {
+    now.objects.get(at) is some(later) and is_uncorrected(object, later)
+  }
+}
+
+spec fn is_uncorrected(was: Object, now: Object) -> Bool {
   is_handed_over = skips_police(was) and not skips_police(now)
   owner_deadline = was.deadlines.owner
 
-  now.tag == was.tag
-    and now.label == was.label
-    and now.found_in == was.found_in
+  now.label == was.label
+    and now.corrections == was.corrections
     and now.deadlines.owner
       == if is_handed_over { max(owner_deadline, arrived_on(now)) } else { owner_deadline }
     and now.deadlines.central == was.deadlines.central
     and now.deadlines.police == was.deadlines.police
     and is_no_earlier(now.deadlines.finder, was.deadlines.finder)
     and (now.rule == was.rule or now.rule == made_personal(was.rule, now.rule.disposal_route))
-    and was.trail.size <= now.trail.size
-    and now.trail[..was.trail.size] == was.trail
-    and (now.is_waived or not was.is_waived)
+}
+
+internal spec fn keeps_corrections(was: Find, now: Find) -> Bool {
+  every at, object in was.objects {
+    now.objects.get(at) is some(later) and every index, correction in object.corrections {
+      later.corrections.get(index) == correction
+    }
+  }
+}
+
+// What's marked as personal information stays so, and isn't released.
+internal spec fn keeps_from_finder(was: Find, now: Find) -> Bool {
+  every at, object in was.objects {
+    if object.rule.personal_information {
+      now.objects.get(at) is some(later)
+        and later.rule.personal_information
+        and later.outcome?.ending != Ending.released
+    }
+  }
 }
 
 internal spec fn made_personal(rule: Rule, route: Name) -> Rule {
@@ -96,6 +138,7 @@ internal spec fn keeps_date_order(was: Find, now: Find) -> Bool {
 
 spec fn adds_nothing_before(was: Object, now: Object, day: Date) -> Bool {
   every at in was.trail.size..now.trail.size { day <= now.trail[at].on }
+    and every at in was.corrections.size..now.corrections.size { day <= now.corrections[at].on }
     and if was.outcome is none and now.outcome is some(outcome) { day <= outcome.on }
 }
 
@@ -170,6 +213,7 @@ internal spec fn spares_finder(was: Find, now: Find) -> Bool {
 }
 
 // For all that's still held, a finder whose time wasn't over as a wait began has a day after it.
+// Only a correction to a personal category can leave them with no period at all.
 internal spec fn leaves_a_day(
   was: [Object],
   now: [Object],
@@ -182,6 +226,7 @@ internal spec fn leaves_a_day(
       and began_on <= last_day
     if had_time_left and now.get(at) is some(later) and later.outcome is none {
       has_day_after(later, max(began_on, ended_on))
+        or (later.rule.personal_information and later.rule.finder_period is none)
     }
   }
 }
@@ -359,14 +404,23 @@ internal spec fn has_no_false_match(find: Find, reports: [LossReport]) -> Bool {
   }
 }
 
+internal spec fn is_of_open_report(pair: Match, reports: [LossReport], intake: Intake) -> Bool {
+  reports.get(pair.report.number - 1) is some(report)
+    and report.closed_on is none
+    and pair.claim_on == max(report.on, intake.on)
+}
+
 internal spec fn are_numbered(reports: [LossReport]) -> Bool {
   every at, report in reports { report.id.number == at + 1 }
 }
 
+// A pair is only recorded again after it has lapsed.
 internal spec fn are_distinct(matches: [Match]) -> Bool {
   every at, pair in matches {
     every earlier in 0..at {
-      matches[earlier].report != pair.report or matches[earlier].tag != pair.tag
+      matches[earlier].report != pair.report
+        or matches[earlier].tag != pair.tag
+        or matches[earlier].status is :lapsed(_)
     }
   }
 }
@@ -394,6 +448,16 @@ internal spec fn protects_personal(find: Find, rules: Rules) -> Bool {
   }
 }
 
+// What's packed travels with what it's directly in, and is inside all that this is.
+internal spec fn is_nested(object: Object, objects: [Object]) -> Bool {
+  opaque
+  if object.carrier == object.tag.position { return true }
+  position = object.found_in.last() else return false
+  objects.get(position) is some(outer)
+    and object.carrier == outer.carrier
+    and object.found_in[..object.found_in.size - 1] == outer.found_in
+}
+
 internal spec fn travels_alike(object: Object, bag: Object) -> Bool {
   object.trail == bag.trail
     and has_same_periods(object.rule, bag.rule)
@@ -403,6 +467,7 @@ internal spec fn travels_alike(object: Object, bag: Object) -> Bool {
 }
 
 internal spec fn has_same_periods(rule: Rule, other: Rule) -> Bool {
+  opaque
   made_personal(rule, other.disposal_route) == made_personal(other, other.disposal_route)
 }
 
