@@ -52,6 +52,19 @@ $ lost confirm r1 2 --on 2026-04-30
 Logged as claim 2-c1.
 ```
 
+`correct` gives a held object another category, and `show` lists its corrections. The new periods run from the find, but a correction never shortens an owner's time, and only a personal category takes away a finder's.
+
+```console
+$ lost found bag satchel --at Shibuya --on 2026-05-01
+Logged as 3.
+$ lost inside 3 book "student pass" --on 2026-05-01
+Logged as 3.1. Leave it packed.
+$ lost correct 3.1 id-card --on 2026-05-02
+3    bag      satchel       at Shibuya  its owner may claim it until 2026-08-01
+3.1  id-card  student pass  at Shibuya  its owner may claim it until 2026-08-01
+Take out 3.1.
+```
+
 `lost --help` lists the rest: `list`, `show`, `unpack`, `dismiss`, `waive`, `release` (to a finder) and `adopt` (new rules). Without `--on`, the day is today in Japan. The register is kept in lost-property.json, or the file that `--register` names, and several clerks can use it at once. Each command reads the whole file, which takes 0.1 to 0.2 s for 50,000 objects and 2,000 open reports.
 
 The exit code is 1 for a refusal, 2 for a bad command line or file, and 3 if the command was carried out but its output was lost, or 141 if that was to a closed pipe. Names, descriptions, contacts and search words have to be in UTF-8.
@@ -75,11 +88,12 @@ The library is the package in lostproperty/, and uses no files or clock. Make a 
 
 ## Limits
 
-- No entry can be edited or undone, for now. A find that's logged with last year's date may be due for disposal at once.
+- Only a category can be corrected, and no entry can be undone. A find that's logged with last year's date may be due for disposal at once.
+- Correcting an object back doesn't restore shorter deadlines, or pack it again. A personal mark can't be removed, even if it was a mistake.
 - The register isn't told of the police's public notice, from which the law counts. The railway's periods have to allow for that delay.
 - The register's file is trusted. Whoever can write it can change a deadline unnoticed.
 - A closed report stays in the file, with its reporter's contact, but no command prints it.
-- Older registers still open, with no reports. But once this version has saved one, an earlier build refuses it.
+- Older registers still open, with no corrections, and with no reports if they're from before those. But once this version has saved one, an earlier build refuses it.
 
 ## What's proved
 
@@ -87,16 +101,18 @@ The claims are on the library's own calls. [promises.stet](lostproperty/promises
 
 For every entry:
 - Each object keeps its one record and tag. What's packed has the same place, trail, forwarding dates and outcome as its bag.
-- An object's trail only grows, and its finder's deadline never moves earlier. Its owner's moves only if the police get it late, and then to that day. Its record never changes once it has an outcome.
+- An object's trail only grows, and neither its owner's deadline nor its finder's ever moves earlier. Its record never changes once it has an outcome.
+- Only a correction changes an object's category or periods. Otherwise its owner's deadline moves only if the police get it late, and then to that day.
+- No correction is ever erased or altered.
 - While a claim is pending, nothing from the same find is disposed of or handed over. Nor can that be dated before the decision on any claim that's been logged.
 - A claim that was upheld keeps the day of that, even once it's dismissed.
-- A claim never stops covering an object because the object has reached the police.
+- A claim never stops covering an object because the object has reached the police or been corrected.
 - Only a claim can be dated before the find's last entry. A report isn't an entry in a find.
-- The recorded matches stay the true ones, whether the report or the object came first: none is missing, false or there twice. Whether a description has a report's words is only tested.
+- The recorded matches stay the true ones, whether the report or the object came first: none is missing or false, and a pair is only recorded again after it has ended unchecked. Whether a description has a report's words is only tested.
 - Nothing is released or disposed of while a report matches anything in its find. Nor can that be dated before a check, or another entry that ended a match.
-- Only a check, a closing, a transfer or a return ends a match, and that pair never matches again.
-- A match that ends either becomes a pending claim, or leaves the finder a deadline that's after that entry, the claim's date and the owner's deadline, unless their time was over before the claim's date.
-- An object in a personal information category is never released to a finder, even inside a bag, or if the category became personal while it was held.
+- Only a check, a closing, a transfer, a return or a correction ends a match. A pair that was confirmed or ruled out never matches again.
+- A match that ends either becomes a pending claim, or leaves the finder a deadline that's after that entry, the claim's date and the owner's deadline, unless their time was over before the claim's date or the object has been corrected to a personal category.
+- An object in a personal information category is never released to a finder, even inside a bag, or if the category became personal while it was held, or it was corrected to that category. It never loses the mark.
 - What's in a category that today's rules mark personal is disposed of only by today's route for it, even inside a bag.
 - An object is returned only to a claimant whose claim on it was upheld, and the innermost such claim wins. It never leaves in a bag that this claim doesn't cover, even if the two claimants share a name.
 - It's released or disposed of only after its owner's deadline, with no upheld claim on it, and after any handover to the police that its rule calls for.
@@ -107,6 +123,7 @@ For each kind of entry:
 - It's accepted exactly when the rules allow it, unless a period would end after the year 9999. An entry about one find changes no other, and a report changes only by being closed.
 - A new find gets its category's rule. Contents get the one that their category had when their find was logged, whatever has been adopted since, or today's if it had none. If it's personal today, they get that mark and today's route.
 - A new object's deadlines are counted as NOTES.md says. Contents stay packed exactly if their rule is their bag's.
+- A correction records its day and the earlier category, and gives the rule and the deadlines that NOTES.md says. It unpacks just what it should, and lists that by tag. It ends just that object's matches, and changes nothing else about any object but the finder's time for those.
 - A transfer, an unpacking, a waiver and an outcome each reach just the contents that they should.
 - No claim is refused as too late while its object is still owed to the police.
 - Upholding a claim upholds that claim, and dismissing it dismisses it. Nothing else changes a claim.
@@ -140,7 +157,7 @@ For the command:
 - Reading the rules, tags and periods from text, and saving a register and reading it back.
 - Reading an older register. What it holds in a personal category is proved to get today's route, but that the rest is kept, and that its finds count as logged under its saved rules, are only tested.
 - Whether a description has a search's or a report's words.
-- The order of a search's rows, of the checks and of a new object's reports, and that none is listed twice.
+- The order of a search's rows, of the checks and of a new or corrected object's reports, and that none is listed twice.
 - Which reason is given for a refusal, or for a finder's having no dates.
 - The rest of the command: which call each word makes, its output, its date, clerks who act at once, and crashes while it saves.
 
@@ -148,4 +165,4 @@ Random histories are also compared with a plain model of NOTES.md, in case a cla
 
 ## What's checked at run time
 
-A saved register is checked as it's read. It's refused if it breaks the rules on objects' tags, packed contents or personal information, or has an intake, an arrival, an outcome, a claim or a check that's dated after its find's last entry, or if its past rules count more finds than it has. It's also refused if a match lacks its object or its report, has the wrong date, or is open when its report is closed or its claim would be refused. The rest is trusted, including its deadlines, its past rules, what was found in what, which objects fit each report, and which object each claim is for.
+A saved register is checked as it's read. It's refused if it breaks the rules on objects' tags, packed contents or personal information, or has an intake, an arrival, an outcome, a claim, a check or a correction that's dated after its find's last entry, or if its past rules count more finds than it has. It's also refused if a match lacks its object or its report, has the wrong date, or is open when its report is closed or its claim would be refused. The rest is trusted, including its deadlines, its past rules, what a loose object was found in, which objects fit each report, and which object each claim is for.
