@@ -52,7 +52,7 @@ $ lost confirm r1 2 --on 2026-04-30
 Logged as claim 2-c1.
 ```
 
-`correct` gives a held object another category, and `show` lists its corrections. The new periods run from the find, but a correction never shortens an owner's time, and only a personal category takes away a finder's.
+`correct` gives a held object another category, and `show` lists its corrections. The new periods run from the find, but a correction never brings an owner's or a finder's deadline forward, and only a personal category takes away a finder's right.
 
 ```console
 $ lost found bag satchel --at Shibuya --on 2026-05-01
@@ -79,7 +79,7 @@ A JSON file lists the stations and gives each category a rule. The periods in [e
 | `to_central_within` | When it's due at central storage, counted from the find. Optional |
 | `to_police_within` | When it's due at the police, counted from the find. Optional |
 | `owner_period` | How long its owner may claim it, counted from the find |
-| `finder_period` | How long its finder may collect it after that. If it's left out, they never may |
+| `finder_period` | How long its finder may collect it after that. If it's left out, they never may, unless the object was corrected from a category that has one |
 | `disposal_route` | Where it goes when nobody has a right to it |
 
 ## The library
@@ -101,21 +101,22 @@ The claims are on the library's own calls. [promises.stet](lostproperty/promises
 
 For every entry:
 - Each object keeps its one record and tag. What's packed has the same place, trail, forwarding dates and outcome as its bag.
-- An object's trail only grows, and neither its owner's deadline nor its finder's ever moves earlier. Its record never changes once it has an outcome.
+- An object's trail only grows, and its record never changes once it has an outcome.
+- Neither its owner's deadline nor its finder's ever moves earlier. An owner may claim past theirs while the police are owed the object, but a handover or a correction can end that, even if it's backdated.
 - Only a correction changes an object's category or periods. Otherwise its owner's deadline moves only if the police get it late, and then to that day.
 - No correction is ever erased or altered.
 - While a claim is pending, nothing from the same find is disposed of or handed over. Nor can that be dated before the decision on any claim that's been logged.
 - A claim that was upheld keeps the day of that, even once it's dismissed.
-- A claim never stops covering an object because the object has reached the police or been corrected.
+- A claim that's been logged never stops covering an object because the object has reached the police or been corrected.
 - Only a claim can be dated before the find's last entry. A report isn't an entry in a find.
-- The recorded matches stay the true ones, whether the report or the object came first: none is missing or false, and a pair is only recorded again after it has ended unchecked. Whether a description has a report's words is only tested.
+- No match is missed or false, whether the report or the object came first. A pair is only recorded again after it has ended unchecked.
 - Nothing is released or disposed of while a report matches anything in its find. Nor can that be dated before a check, or another entry that ended a match.
 - Only a check, a closing, a transfer, a return or a correction ends a match. A pair that was confirmed or ruled out never matches again.
-- A match that ends either becomes a pending claim, or leaves the finder a deadline that's after that entry, the claim's date and the owner's deadline, unless their time was over before the claim's date or the object has been corrected to a personal category.
+- When a match ends, either it becomes a pending claim, or the finder's deadline leaves them time to collect afterwards. That doesn't hold if they had no right to begin with, their time ran out before the match, or the object has since become personal information.
 - An object in a personal information category is never released to a finder, even inside a bag, or if the category became personal while it was held, or it was corrected to that category. It never loses the mark.
 - What's in a category that today's rules mark personal is disposed of only by today's route for it, even inside a bag.
-- An object is returned only to a claimant whose claim on it was upheld, and the innermost such claim wins. It never leaves in a bag that this claim doesn't cover, even if the two claimants share a name.
-- It's released or disposed of only after its owner's deadline, with no upheld claim on it, and after any handover to the police that its rule calls for.
+- An object is returned only on an upheld claim, for it or for a bag that it was found in. If there are several, the innermost wins. It never leaves in a bag that this claim doesn't cover, even if the two claimants share a name.
+- It's released or disposed of only after its owner's deadline, with no upheld claim on it, and after it has been to the police if its rule calls for that.
 - It's released only to its finder, by their deadline and without a waiver. It isn't disposed of while they have that right, and then only by its route.
 - A refused entry changes nothing.
 
@@ -135,9 +136,10 @@ For each kind of entry:
 For the answers:
 - An object's location and standing agree with its record, and with the rights above.
 - The dates that the library gives for a finder's right are exactly the days on which they have it, if nothing more is logged. An owner's right is reported as kept open by a claim exactly if a pending or upheld one covers the object, and as having no last day exactly if the police are owed it.
-- The day's list has each object that's due once, with the right task, due date and place. After those it has a check for each match, at its object's place, and nothing else. What's due at the police is sent there, even inside a bag, unless an upheld claim covers that bag.
+- The day's list has each loose object that's due once, with the right task, due date and place. After those it has a check for each match, packed or not, at its object's place, and nothing else.
+- What's due at the police is on that list, by itself or as the bag that it's packed in. It may be left off if an upheld claim covers the loose object or that bag.
 - A loose object that's due for disposal is on that list, unless the police hold it. It's listed for unpacking if something packed in it can't go the same way.
-- A search lists just the held objects that fit, and is refused just when a report would be. Here too the words are only tested.
+- A search lists just the held objects that fit, and is refused just when a report would be.
 
 No call of the library panics.
 
@@ -149,6 +151,7 @@ For the command:
 
 - They're about what staff have logged. A claim that's logged late can't undo an outcome that came first, so the record may then show that outcome after the claim's date.
 - They take an upheld claimant for the owner, even if that's the finder.
+- Any visit to the police in an object's trail counts, even if it was then logged under another category, or was in a bag and hadn't been noticed.
 - A deadline is proved right when it's set. One that's read from a file is trusted, and so are the rules that a find was logged under and the matches that it has.
 - They take Stet's calendar and other standard code as right, and don't cover running out of memory.
 
@@ -156,7 +159,7 @@ For the command:
 
 - Reading the rules, tags and periods from text, and saving a register and reading it back.
 - Reading an older register. What it holds in a personal category is proved to get today's route, but that the rest is kept, and that its finds count as logged under its saved rules, are only tested.
-- Whether a description has a search's or a report's words.
+- Whether a description has a search's or a report's words. What's proved about matches and searches relies on that.
 - The order of a search's rows, of the checks and of a new or corrected object's reports, and that none is listed twice.
 - Which reason is given for a refusal, or for a finder's having no dates.
 - The rest of the command: which call each word makes, its output, its date, clerks who act at once, and crashes while it saves.
