@@ -23,3 +23,27 @@ Each of these is as NOTES.md or README.md says, but could hurt someone. The rule
 7. **A verified owner who never comes keeps an id-card off the list for good.** Uphold a claim on the bag that it was found in, and on 12-01 `due` still prints `Nothing is due.`, though the police were owed it on 04-08.
 
 README.md doesn't mention one smaller thing. Clerks who reach the register by two hard links get two registers without warning, and both give out the same next tag. A symbolic link works.
+
+## 2027-01-08, at 8245537
+
+No bug found. This review looked where the one above didn't.
+
+### What I tried
+- About 5,700 random histories through the built command, to see that its answers agree with what it then accepts. Every task in `due` could be done. `list` and `show` foretold each claim, return, release and disposal. `reports`, `due` and `due --at` agreed, and `search` agreed with a plain filter. Following the lists then emptied every register, and nothing personal went to a finder.
+- The library, from a caller with 50,000 finds and 2,000 reports in memory. The register saved and read back the same. Closing a report was the slowest entry, at 11 ms.
+- Four clerks at once, with 195 of their 400 entries killed by a signal. No entry that had printed its tag was lost, and no stray file was left. Also a backup restored during an entry, a limit on file size, closed output, kept permissions, and a pipe, a folder or a dangling link as the register.
+- Twenty odd rules files, and one with a byte-order mark. Arguments that look like options, rare kanji, other time zones, and five earlier builds given this build's registers.
+
+### For the owner to decide
+These are also as NOTES.md or README.md says, but could hurt someone. The rules and finds are as above, and the numbers go on from there.
+
+8. **Renaming a category hides what's held from those who ring.** Adopt rules that call `umbrella` `傘`. A report of an `umbrella` is now refused, and one of a `傘` doesn't match the umbrella on the shelf. A report from before doesn't match a `傘` that's found afterwards. On 04-17 both can be sold, though both owners rang in time. `adopt` gives no warning.
+9. **Words that look the same don't match.** An umbrella is described as `JR ビニール傘 青`. The words `ＪＲ`, `ﾋﾞﾆｰﾙ` and `青、傘` each give `Nothing matches.`, and a Japanese keyboard gives all three. After a report on 04-02 with `ＪＲ`, it can be sold on 04-16.
+10. **One slip in a rules file takes finders' rights for good.** Adopt rules that mark `bag` as personal, with the route `shredding`, and then the right ones at once. Neither prints anything. On 07-02 Sato is refused the bag, and it's listed for shredding. `correct` can't mend it, and it reaches every bag that's held.
+11. **A handover that's logged on the wrong tag keeps a wallet from the police.** After `transfer 1 police` and `transfer 1 central` on 04-01, `due` prints `Nothing is due.` on 04-08. Sato gets the wallet on 07-02.
+12. **A verified owner can lose the rest of their find.** Suzuki's claim on a bag is logged and upheld on 04-16, and that day the umbrella from it can go to the finder. Or Suzuki's report of a wallet is confirmed and upheld, and on 07-02 the bag that it was in goes to the finder.
+13. **Closing a report hides the contact of an owner who has yet to be rung.** After `confirm r1 1`, `close r1` and `uphold 1-c1`, no command prints Suzuki's number. The object waits for them with no time limit.
+14. **New rules don't send what's held to the police.** Adopt rules that give `book` the id-card's rule. A diary that's already held is never listed for the police, and can be shredded on 07-02. One that's logged afterwards with the same date is listed on 04-08.
+15. **Last year's date, an easy slip in January, can't be undone.** On 2027-01-08, a bag that's logged with `--on 2026-01-08` prints only `Logged as 1.` It misses its owner's report of a loss on 2027-01-07, and can be donated that day.
+
+README.md says that an earlier build refuses a register that this one has saved. The build before corrections still opens one that has no finds, and loses nothing by it.
