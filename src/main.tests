@@ -17,6 +17,10 @@ const before_reports: [u8] = embed "before-reports.json"
 // The last build without corrections saved this one. Its packed book has become personal.
 const before_corrections: [u8] = embed "before-corrections.json"
 
+// The last build that told full-width words from half-width ones saved this one. Its umbrella is
+// "JR ビニール傘 青", and has no match with Suzuki's report of "ＪＲ".
+const before_widths: [u8] = embed "before-widths.json"
+
 // Runs a test on April 1, 2027, with a register that has the example rules and no finds.
 fn with_empty_register(scene: fn()) {
   scenarios.run(main, autostart: false, files: [("rules.json", example_rules)], () => {
@@ -437,6 +441,28 @@ test "a search goes by the category, the days, the station and the words" with s
   })
 }
 
+test "a search finds words of either width, and prints descriptions as typed" with scenarios {
+  with_empty_register(() => {
+    descriptions: List<Text> = ["JR ビニール傘 青", "ＪＲ ﾋﾞﾆｰﾙ傘 ２４本骨", "びにーる傘"]
+    for description in descriptions { hand_in("umbrella '{description}'") }
+
+    search = "search umbrella --lost 2026-04-01 --on 2026-04-02 --words"
+    for words in ["ＪＲ", "jr", "ｊｒ", "ﾋﾞﾆｰﾙ", "ビニール"] {
+      listed = output("{search} {words}")
+      expect tags(listed) == ["1", "2"]
+      expect listed.contains(descriptions[0]) and listed.contains(descriptions[1])
+    }
+
+    for words in ["青、傘", "青､傘", "青,傘", "青，傘"] {
+      expect tags(output("{search} {words}")) == ["1"]
+    }
+
+    expect tags(output("{search} 24")) == ["2"]
+    expect output("{search} ヒニール") == "Nothing matches."
+    expect tags(output("{search} 、")) == ["1", "2", "3"]
+  })
+}
+
 // Returns the first column of a list.
 fn tags(listed: Str) -> List<Text> { listed.lines().map(line => copy line.cut(' ').0) }
 
@@ -484,6 +510,25 @@ test "a report matches objects whichever was logged first, and under any later r
       r2  2026-04-01 by Tanaka (03-5678)   book  lost 2026-03-30 at Meguro  Comic  matches 2
       r3  2026-04-03 by Ito (090-1234)     bag   lost 2026-04-01                   no matches
       """
+  })
+}
+
+test "a report in full-width letters holds its umbrella, even in an older register" with scenarios {
+  is_older = each(false, true)
+  with_empty_register(() => {
+    if is_older {
+      write_file("lost-property.json", before_widths)
+    } else {
+      hand_in("umbrella 'JR ビニール傘 青'")
+      expect ring("umbrella --words ＪＲ", "Suzuki", "2026-04-02")
+        .starts_with("Logged as report r1.\n1  umbrella")
+    }
+
+    expect output("reports").ends_with("ＪＲ  matches 1")
+    expect run_command("dispose 1 --on 2026-04-16")
+      == refused("1 can't be disposed of: it's on hold while report r1 is checked")
+    expect output("confirm r1 1 --on 2026-04-16") == "Logged as claim 1-c1."
+    expect output("show 1").ends_with("2026-04-02 by Suzuki for 1, pending")
   })
 }
 
