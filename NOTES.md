@@ -20,6 +20,7 @@
 13. A finder never loses their chance to collect by waiting for a check.
 14. Once corrected to a personal category, an object never goes to its finder, even inside a bag.
 15. No correction is ever erased from an object's record.
+16. Whether words are typed full-width or half-width never makes a search or a report miss an object.
 
 ## Other rules
 Periods
@@ -47,7 +48,9 @@ Claims
 
 Loss reports
 - A held object fits a loss if it has that category, its find is dated from the day of the loss to 14 days after and was at the loss's station, if there's one, and each word occurs somewhere in its description. Where it is now, and whether it's packed, make no difference.
-- Only ordinary and full-width spaces separate words, and only A to Z ignore case. Blank words fit every description.
+- In words and descriptions alike, `！` to `～` count as their ordinary forms, and half-width katakana and punctuation as their full-width forms. Only A to Z ignore case. Hiragana and katakana differ, and so do other look-alikes such as ① and 1. Text is kept and printed as it was typed.
+- A katakana with a separate voicing mark counts as the voiced letter, so `ﾋﾞ` and `ヒ゛` are `ビ`. But a word may end before such a mark in a description: `ｶｰﾄ` and `カート` both fit `ｶｰﾄﾞ`, and neither fits `カード`.
+- Only spaces, `、` and `,` separate words, in either width. Words that are blank, or just those, fit every description.
 - A search or a report is refused for a category or a station that today's rules lack, or a loss that's after its own day. New rules change no report, even if they drop its category or station.
 - An open report matches each object that fits, whichever was logged first, if a claim would be in time and staff haven't checked that pair. That claim's date is the report's, or the find's if that's later.
 - A match pauses release and disposal for its whole find, but not forwarding or a return to a verified owner. What's held is on hold for the find's lowest matching report, unless a pending claim or a verified owner decides its standing. Its finder has no dates meanwhile.

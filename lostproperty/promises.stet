@@ -4,13 +4,14 @@
 import time { Date, epoch_day }
 import ./duty { Duty, Task }
 import ./find { Find, Intake }
-import ./loss_report { Loss, LossReport, has_words }
+import ./loss_report { Loss, LossReport }
 import ./matching { Match }
 import ./object { Ending, Object, Outcome, Place }
 import ./owner_claim { OwnerClaim }
 import ./rules { Name, Rule, Rules }
 import ./standing { Standing }
 import ./tag { ReportId, Tag }
+import ./words { has_words }
 
 // No object is dropped, turns into another, or loses any of its trail or of its owner's or its
 // finder's time. One that has an outcome never changes.
