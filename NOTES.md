@@ -53,6 +53,7 @@ Loss reports
 - Only spaces, `、` and `,` separate words, in either width. Words that are blank, or just those, fit every description.
 - A search or a report is refused for a category or a station that today's rules lack, or a loss that's after its own day. New rules change no report, even if they drop its category or station.
 - An open report matches each object that fits, whichever was logged first, if a claim would be in time and staff haven't checked that pair. That claim's date is the report's, or the find's if that's later.
+- An older register's open reports gain the matches that they missed for their words, as it's read. Nothing is done about what has gone.
 - A match pauses release and disposal for its whole find, but not forwarding or a return to a verified owner. What's held is on hold for the find's lowest matching report, unless a pending claim or a verified owner decides its standing. Its finder has no dates meanwhile.
 - Confirming a match logs that claim, pending, in the reporter's name. Ruling it out gives the finder time as if that claim were pending and dismissed that day. Either is an entry in the find on the day of the check, and the pair never matches again.
 - A handover to the police is accepted even if it's backdated to before a report, and makes that report too late. The match ends unchecked, and `show` records that.

@@ -1,4 +1,5 @@
 // What the library's tests share.
+import json
 import time { Date }
 import ./lostproperty { Intake, Label, Loss, Register, ReportId, Reporter, Rule, Rules, Tag }
 
@@ -53,4 +54,11 @@ pub fn ring(edit register: Register, category: Str, on: Int) -> ReportId {
 
 pub fn matching_reports(register: Register) -> List<ReportId> {
   register.open_matches().map(pair => pair.report)
+}
+
+// Saves a register so that it's read as an older one, whose reports are matched afresh.
+pub fn as_second_version(register: Register) -> Text {
+  saved = json.encode(register)
+  expect saved.contains(`"stet_version":3`)
+  saved.replace(`"stet_version":3`, `"stet_version":2`)
 }

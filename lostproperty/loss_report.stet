@@ -7,7 +7,7 @@ import ./rules { Name }
 import ./tag { ReportId }
 import ./words { has_words }
 
-const days_to_turn_up = 14
+internal const days_to_turn_up = 14
 
 pub data Loss { category: Name, on: Date, station: Name? = none, words: Text = "" }
 

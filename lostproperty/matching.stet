@@ -113,6 +113,25 @@ internal fn rematch(
   matches.append(candidates.filter(pair => not checked.any(other => other.report == pair.report)))
 }
 
+// Returns the match of a report with an object, unless these matches already record it.
+internal fn missed_match(
+  matches: [Match],
+  report: LossReport,
+  intake: Intake,
+  object: Object,
+) -> Match? {
+  claim if result is some(pair) {
+    is_new(pair, report, intake, object)
+      and not promises.is_recorded(matches, report.id, object.tag)
+  }
+
+  is_recorded = matches.any(pair => {
+    pair.report == report.id and pair.tag == object.tag and pair.status is not :lapsed(_)
+  })
+
+  if is_recorded { none } else { new_match(report, intake, object) }
+}
+
 spec fn is_new(pair: Match, report: LossReport, intake: Intake, object: Object) -> Bool {
   claim_on = max(report.on, intake.on)
   promises.could_match(report, intake, object)

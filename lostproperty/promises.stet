@@ -362,13 +362,18 @@ internal spec fn is_for(lodged: OwnerClaim, object: Object) -> Bool {
     and (claimed == object.tag.position or object.found_in.has(claimed))
 }
 
-// The test of the words is the code's own, and is only tested.
 internal spec fn fits(loss: Loss, intake: Intake, object: Object) -> Bool {
   object.outcome is none
     and object.label.category == loss.category
     and epoch_day(loss.on) <= epoch_day(intake.on) <= epoch_day(loss.on) + 14
     and (loss.station else intake.station) == intake.station
-    and has_words(object.label.description, loss.words)
+    and is_described(object.label.description, loss.words)
+}
+
+// The test of the words is the code's own, and is only tested.
+spec fn is_described(description: Str, words: Str) -> Bool {
+  opaque
+  has_words(description, words)
 }
 
 // Whether a report matches an object, unless staff have checked that pair.

@@ -38,6 +38,35 @@ fn Description.has(self, word: Str) -> Bool {
   @plain.contains(word) and @ends.any(end => @plain.bytes.first_items(end).ends_with(word))
 }
 
+// Has a bit for each pair of adjacent bytes in some plain text. Words can't be in a description
+// whose sketch doesn't cover theirs, and that's much quicker to test.
+internal type Sketch { bits: [u64; 4] = [0; 4] }
+
+internal fn Words.sketch(self) -> Sketch {
+  var sketch = Sketch {}
+  for word in @plain { sketch.add(word) }
+  sketch
+}
+
+internal fn Description.sketch(self) -> Sketch {
+  var sketch = Sketch {}
+  sketch.add(@plain)
+  sketch
+}
+
+fn Sketch.add(edit self, text: [u8]) {
+  for at in 1..text.size {
+    bit = Int(text[at - 1] *% 31 +% text[at])
+    @bits[bit / 64] |= u64(1) << (bit % 64)
+  }
+}
+
+internal fn Sketch.covers(self, other: Sketch) -> Bool {
+  var missing: u64 = 0
+  for at in 0..4 { missing |= other.bits[at] & ~@bits[at] }
+  missing == 0
+}
+
 // Plain form is Unicode's NFKD for just the characters that have two widths, so ビ and ﾋﾞ both
 // become ヒ and a mark. A to Z become lower case, and whatever separates words becomes a space.
 fn add_plain_form(edit plain: Text, letter: Char) {

@@ -55,6 +55,16 @@ for number in range(2, FINDS + 1):
 with open("lost-property.json", "w") as file:
     json.dump(register, file)
 
+# An older build missed every match, since the words were typed full-width.
+older = json.loads(json.dumps({**register, "stet_version": 2}))
+for find in older["finds"]:
+    find["matches"] = []
+for number, report in enumerate(older["reports"], 1):
+    report["loss"]["words"] = f"ＢＬＵＥ、ｆｏｌｄｉｎｇ、（{number}）"
+with open("older.json", "w") as file:
+    json.dump(older, file)
+assert lost("due", "--register", "older.json") == lost("due")
+
 assert lost("list").count("on hold") == MATCHES
 assert lost("due").count("check against report") == MATCHES
 assert lost("due", on="2020-07-01").count("dispose (sale)") == FINDS - MATCHES

@@ -1,8 +1,9 @@
 // What's proved about searches and matches relies on the test of the words, so these try that
 // against the ways in which a clerk could type each letter.
+import json
 import random
-import ../helpers { day, empty_register }
-import ../lostproperty { Intake, Label, Loss, Reporter }
+import ../helpers { as_second_version, day, empty_register }
+import ../lostproperty { Intake, Label, Loss, Register, Reporter }
 
 // Each row has the same letters, in full width and then in half width.
 const alphabet: List<(Text, Text)> = [
@@ -128,4 +129,53 @@ test "what's copied from a description finds it, even if that parts a letter fro
       expect is_found(description.join(""), description[start..end].join(""))
     }
   }
+}
+
+// The older register is made with numbers for its reports' words, which no description has.
+test "an older register gains just the matches that it would have if it were logged today" (
+  seed: u64,
+) {
+  var rng = random.new(seed), current = empty_register(), older = empty_register()
+  var all_words = List<Text>()
+  for at in 0..12 {
+    words = typed(edit rng, draw_letters(edit rng, close_letters, 3)) + separators[rng.below(6)]
+    all_words.push(if rng.below(4) == 0 { "、" } else { words })
+    loss = Loss {
+      category: categories[rng.below(categories.size)],
+      on: day(-rng.below(17)),
+      station: if rng.below(4) == 0 { "Meguro" } else { none },
+    }
+
+    (reporter, on) = (Reporter { name: "Suzuki", contact: "090-1234" }, day(rng.below(12)))
+    id = current.log_report(Loss { ..loss, words: all_words[at] }, reporter, on)
+    _ = older.log_report(Loss { ..loss, words: "<{at}>" }, reporter, on)
+    if rng.below(6) == 0 {
+      current.close_report(id, on)
+      older.close_report(id, on)
+    }
+  }
+
+  log_drawn_finds(edit current, seed)
+  log_drawn_finds(edit older, seed)
+  expect older.open_matches().is_empty()
+
+  var saved = as_second_version(older)
+  for at, words in all_words { saved = saved.replace("<{at}>", words) }
+  expect json.decode_saved<Register>(saved) == current
+}
+
+const categories: List<Text> = ["bag", "wallet"]
+
+fn log_drawn_finds(edit register: Register, seed: u64) {
+  var rng = random.new(~seed)
+  for _ in 0..6 {
+    on = day(rng.below(3) - 2)
+    tag = register.log_find(draw_label(edit rng), Intake { on, station: "Shibuya" })
+    _ = register.log_content(tag, draw_label(edit rng), on)
+  }
+}
+
+fn draw_label(edit rng: random.Rng) -> Label {
+  description = typed(edit rng, draw_letters(edit rng, close_letters, 12))
+  Label { category: categories[rng.below(categories.size)], description }
 }
