@@ -21,6 +21,11 @@ const before_corrections: [u8] = embed "before-corrections.json"
 // "JR ビニール傘 青", and has no match with Suzuki's report of "ＪＲ".
 const before_widths: [u8] = embed "before-widths.json"
 
+// The last build that counted every visit to the police saved this one. Books 1 and 2 went there on
+// 2026-04-02, and became wallets: 1 after it came back, and 2 there on 2026-10-01. The rules then
+// renamed the category of umbrella 3.
+const before_second_visits: [u8] = embed "before-second-visits.json"
+
 // Runs a test on April 1, 2027, with a register that has the example rules and no finds.
 fn with_empty_register(scene: fn()) {
   scenarios.run(main, autostart: false, files: [("rules.json", example_rules)], () => {
@@ -863,7 +868,7 @@ test "a refused correction changes nothing, and an accepted one is an entry" wit
   })
 }
 
-test "a corrected object keeps its claim, and isn't owed to police who've had it" with scenarios {
+test "a corrected object keeps its claim, and goes to its owner without the police" with scenarios {
   with_empty_register(() => {
     hand_in("book brown")
     _ = output("transfer 1 police --on 2026-04-02")
@@ -872,9 +877,61 @@ test "a corrected object keeps its claim, and isn't owed to police who've had it
 
     expect output("correct 1 wallet --on 2026-04-10")
       == "1  wallet  brown  at central  it's on hold while claim 1-c1 is checked"
-    expect output("due --on 2026-04-10") == "Nothing is due."
+    expect output("due --on 2026-04-10")
+      == "1  wallet  brown  at central  forward to police (was due on 2026-04-08)"
     _ = output("uphold 1-c1 --on 2026-04-10")
     expect output("return 1 --on 2026-04-10").ends_with("to its owner (Suzuki) on 2026-04-10")
+  })
+}
+
+test "a pass that's corrected after its bag came back from the police goes to them" with scenarios {
+  with_empty_register(() => {
+    hand_in("bag red --finder Sato")
+    _ = output("transfer 1 police --on 2026-04-02")
+    _ = output("transfer 1 central --on 2026-04-05")
+    _ = output("inside 1 book pass --on 2026-04-10")
+    _ = output("correct 1.1 id-card --on 2026-04-10")
+
+    expect output("due --on 2026-04-10")
+      == "1.1  id-card  pass  at central  forward to police (was due on 2026-04-08)"
+    expect output("show 1.1").count("arrived") == 3
+    expect run_command("dispose 1.1 --on 2026-07-02")
+      == refused("1.1 can't be disposed of: it has to go to the police first")
+    expect output("transfer 1.1 police --on 2026-07-10")
+      .ends_with("at police   its owner may claim it until 2026-07-10")
+    expect output("dispose 1.1 --on 2026-07-11").ends_with("disposed of (shredding) on 2026-07-11")
+  })
+}
+
+test "a visit to the police counts only if the earlier rule called for one too" with scenarios {
+  with_empty_register(() => {
+    for found in ["book purse", "wallet pass"] { hand_in(found) }
+    for tag in ["1", "2"] {
+      _ = output("transfer {tag} police --on 2026-04-02")
+      _ = output("transfer {tag} central --on 2026-04-05")
+    }
+
+    _ = output("correct 1 wallet --on 2026-04-10")
+    _ = output("correct 2 id-card --on 2026-04-10")
+    expect output("due --on 2026-04-10")
+      == "1  wallet  purse  at central  forward to police (was due on 2026-04-08)"
+    for place in ["police", "central"] { _ = output("transfer 1 {place} --on 2026-04-11") }
+    expect output("due --on 2026-04-11") == "Nothing is due."
+
+    for category in ["book", "wallet"] { _ = output("correct 1 {category} --on 2026-04-11") }
+    expect tags(output("due --on 2026-04-11")) == ["1"]
+  })
+}
+
+test "corrections in an older register keep the effect that they had" with scenarios {
+  with_empty_register(() => {
+    write_file("lost-property.json", before_second_visits)
+    _ = output("transfer 3 central --on 2026-04-03")
+    expect output("due --on 2026-04-10") == "Nothing is due."
+    expect rights(each("1", "2")) == """
+      owner's right   from 2026-04-01 until 2026-07-01
+      finder's right  after 2026-07-01 until 2026-09-01
+      """
   })
 }
 
