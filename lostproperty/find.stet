@@ -274,6 +274,7 @@ internal fn Find.correct(
   claim if succeeds { entries.ends_matches_of(old @matches, @matches, tag, on) }
   claim if succeeds { @last_entry_on == on }
   claim promises.keeps_cover(old self, self) and promises.waits_for_police(old self, self)
+  claim promises.owes_police(old self, self)
   claim every at in old @matches.size..@matches.size {
     promises.is_of_open_report(@matches[at], reports, @intake)
   }

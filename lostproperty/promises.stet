@@ -236,6 +236,17 @@ internal spec fn has_day_after(object: Object, day: Date) -> Bool {
   object.deadlines.finder is some(last_day) and max(day, object.deadlines.owner) < last_day
 }
 
+// If an object's rule sends it to the police, and they hadn't had it under such a rule, then it's
+// still owed to them unless they hold it now.
+internal spec fn owes_police(was: Find, now: Find) -> Bool {
+  every at, object in was.objects {
+    was_unseen = object.deadlines.police is none or skips_police(object)
+    if was_unseen and now.objects.get(at) is some(later) and later.deadlines.police is not none {
+      skips_police(later) or place_of(later) is :police
+    }
+  }
+}
+
 // Whatever an entry first brings to the police, under a rule that sends it there, may be claimed on
 // the day that it arrives. That goes for new contents too, unless they're packed.
 internal spec fn waits_for_police(was: Find, now: Find) -> Bool {

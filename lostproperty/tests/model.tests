@@ -360,6 +360,9 @@ fn Model.correct(edit self, index: Size, category: Category) {
   var item = Item { ..was, category, treatment: @new_treatment(category) }
   item.has_finder_period =
     category.has_finder_period or (was.has_finder_period and not item.treatment.is_personal)
+  is_newly_sent = was.category.police is none and category.police is not none
+  if is_newly_sent { item.has_seen_police = was.place is :police }
+
   if category.group != was.category.group {
     item.owner_until = max(was.owner_until, category.owner)
     if was.is_owed() and not item.is_owed() { item.owner_until = max(item.owner_until, @today) }
