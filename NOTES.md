@@ -21,6 +21,7 @@
 14. Once corrected to a personal category, an object never goes to its finder, even inside a bag.
 15. No correction is ever erased from an object's record.
 16. Whether words are typed full-width or half-width never makes a search or a report miss an object.
+17. An object that's corrected from a rule without the police to one with them is never released or disposed of until they've held it since. A later correction that ends that need counts as the handover.
 
 ## Other rules
 Periods
@@ -66,7 +67,7 @@ Forwarding
 - If it first reaches the police after its owner's deadline, that day becomes the deadline, so the finder's right, or disposal, begins the next day. Only that and a correction move an owner's deadline. Handovers in an older register keep their saved deadlines.
 - An object has one task at a time: the police come first, then disposal or the unpacking that has to come before it, then central storage. Checks are extra: every match is listed after all other tasks, by tag and then by report, at its object's place.
 - Nothing but a check is listed for what the police hold, or what a verified owner is coming for. A pending claim doesn't stop forwarding, and while there's one in the find, no owner counts as coming. What has a verified owner still travels in a bag that's listed.
-- What goes back to a station after its day for central storage is listed for central storage again. The police are owed an object only once.
+- What goes back to a station after its day for central storage is listed for central storage again. The police are owed an object only once, unless it's corrected.
 - Staff may log a transfer between any two places, whether or not it's due.
 
 Corrections
@@ -74,7 +75,9 @@ Corrections
 - A correction is refused for a category that today's rules lack, for the one that the object has, and if the object would lose its mark as personal information. A pending claim or a match doesn't stop it.
 - If the new rule has the same periods, no deadline moves. Otherwise they're counted from the find, but the owner and the finder each keep their deadline if it's later. The finder has a whole new period after the owner's deadline, and after earlier claims and matches as for contents that are logged late.
 - If the new rule has no finder's period and isn't personal, the object keeps the finder's period that it had, as part of its rule.
-- If the police were owed the object and no longer are, the correction counts as a handover on that day, for both deadlines. If it has ever been to the police, they aren't owed it, and that visit moves no deadline afresh.
+- If the police were owed the object and no longer are, the correction counts as a handover on that day, for both deadlines.
+- If the new rule sends the object to the police and its earlier rule didn't, its earlier visits don't count, even if it's being corrected back. They stay in its trail, and it's owed to the police like any other, counted from the find. So is what's later logged in it and stays packed. If both rules send it there, a visit that counted still does.
+- Corrections in an older register keep the effect that they had.
 - A packed object is unpacked if its new category's rule differs from that of what it's directly in. So is anything packed directly in it whose rule differs from that one. Each keeps what else is packed in it.
 - The object's open matches end unchecked, and it's matched under its new category. A pair that ended unchecked can match again if the object is corrected back.
 

@@ -201,14 +201,17 @@ internal spec fn under_rule(find: Find, object: Object, given: Rule, on: Date) -
 
   plain = try given.deadlines(find.intake.on)
   promised = max(object.deadlines.owner, plain.owner)
+  is_newly_sent = object.deadlines.police is none and plain.police is not none
   is_like_handover = promises.skips_police(object) and plain.police is none
   owner = if is_like_handover { max(promised, on) } else { promised }
   kept = Deadlines { ..plain, owner, finder: object.deadlines.finder else plain.finder }
-  period = rule.finder_period else return Object { ..object, rule, deadlines: kept }
+  visits_from = if is_newly_sent { object.trail.size - 1 } else { object.visits_from }
+  changed = Object { ..object, rule, deadlines: kept, visits_from }
+  period = rule.finder_period else return changed
 
   unheld = try with_period_after(kept, period, owner)
-  day = checked_until(find, unheld) else return Object { ..object, rule, deadlines: unheld }
-  Object { ..object, rule, deadlines: try with_period_after(unheld, period, max(day, owner)) }
+  day = checked_until(find, unheld) else return Object { ..changed, deadlines: unheld }
+  Object { ..changed, deadlines: try with_period_after(unheld, period, max(day, owner)) }
 }
 
 spec fn with_period_after(deadlines: Deadlines, period: Period, day: Date) -> Deadlines? {

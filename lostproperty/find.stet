@@ -38,6 +38,9 @@ pub type Find {
 
   claim every object in @objects { promises.is_nested(object, @objects) }
 
+  // Wherever an object is now counts, so a handover always settles what the police are owed.
+  claim every object in @objects { object.visits_from < object.trail.size }
+
   // **One location.** What's packed is where its bag is, and leaves when that does.
   claim every object in @objects {
     bag = @objects[object.carrier]
@@ -154,6 +157,7 @@ internal fn Find.log_content(
     rule,
     deadlines: if stays_packed { bag.deadlines } else { deadlines },
     trail: if stays_packed { bag.trail } else { [Arrival { on, place: bag.place() }] },
+    visits_from: if stays_packed { bag.visits_from } else { 0 },
     is_waived: bag.is_waived,
     found_in: bag.found_in + [bag_tag.position],
     carrier: if stays_packed { bag.carrier } else { tag.position },
@@ -311,6 +315,7 @@ fn Find.repacked(self, corrected: Object, change: RuleChange) -> List<Object> {
       rule: corrected.rule,
       deadlines: corrected.deadlines,
       corrections: corrected.corrections,
+      visits_from: corrected.visits_from,
     }
     and if promises.has_same_periods(change.rule, was.rule) {
       promises.travels_alike(corrected, was)
@@ -352,7 +357,12 @@ fn Find.under_rule(self, object: Object, rule: Rule, on: Date) -> Object {
   }
 
   claim if succeeds {
-    result == Object { ..object, rule: result.rule, deadlines: result.deadlines }
+    result == Object {
+      ..object,
+      rule: result.rule,
+      deadlines: result.deadlines,
+      visits_from: result.visits_from,
+    }
       and result.rule == Rule { ..rule, finder_period: result.rule.finder_period }
       and promises.keeps_time(object, result)
       and (promises.skips_police(result)
@@ -374,6 +384,10 @@ fn Find.under_rule(self, object: Object, rule: Rule, on: Date) -> Object {
     owner: max(plain.owner, object.deadlines.owner),
     finder: object.deadlines.finder else plain.finder,
   }
+
+  // On an earlier visit, the police didn't know what it was. Only where it is now counts.
+  is_newly_sent = object.deadlines.police is none and plain.police is not none
+  if is_newly_sent { changed.visits_from = object.trail.size - 1 }
 
   // The owner could claim it until now, and the finder had to wait, so this is like a handover.
   if object.is_owed_to_police() and not changed.is_owed_to_police() {

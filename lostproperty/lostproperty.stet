@@ -120,8 +120,8 @@ pub type Register {
     every at, was in old @finds { promises.respects_personal_routes(was, @finds[at], @rules) }
   }
 
-  // **What's corrected to a rule with the police is never released or disposed of until they've held
-  // it since,** because `respects_rights` forbids that while they're owed it.
+  // **What's corrected to a rule with the police is never released or disposed of until they've
+  // held it since,** because `respects_rights` forbids that while they're owed it.
   claim every method {
     every at, was in old @finds { promises.owes_police(was, @finds[at]) }
   }

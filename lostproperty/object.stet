@@ -64,6 +64,10 @@ pub data Object {
   outcome: Outcome? = none,
   corrections: List<Correction> = [],  // The oldest are first.
 
+  // The position in the trail from which visits to the police count. Earlier ones were over before
+  // a correction gave the object a rule that sends it there.
+  visits_from: Size = 0,
+
   // The positions in the find of everything that this was found inside, outermost first.
   // Unpacking doesn't change them.
   found_in: List<Size> = [],
@@ -106,9 +110,13 @@ internal fn Object.is_part_of(self, position: Size) -> Bool {
   @tag.position == position or @found_in.has(position)
 }
 
-// Whether the object's rule sends it to the police, and it hasn't been there yet.
+// Whether the object's rule sends it to the police, and it has made no visit that counts.
 internal fn Object.is_owed_to_police(self) -> Bool {
-  @deadlines.police is not none and not @trail.any(arrival => arrival.place is :police)
+  claim result == promises.skips_police(self)
+
+  if @deadlines.police is none { return false }
+  last_visit = @trail.find_last_where(arrival => arrival.place is :police) else return true
+  last_visit < @visits_from
 }
 
 // Returns the last day on which an owner may claim the object. There's none while the police are

@@ -62,6 +62,7 @@ spec fn is_uncorrected(was: Object, now: Object) -> Bool {
 
   now.label == was.label
     and now.corrections == was.corrections
+    and now.visits_from == was.visits_from
     and now.deadlines.owner
       == if is_handed_over { max(owner_deadline, arrived_on(now)) } else { owner_deadline }
     and now.deadlines.central == was.deadlines.central
@@ -357,10 +358,12 @@ spec fn is_owner(find: Find, object: Object, name: Name) -> Bool {
   }
 }
 
-// Whether an object is meant for the police, and its trail doesn't show them.
+// Whether an object is meant for the police, and the part of its trail that counts doesn't show
+// them.
 internal spec fn skips_police(object: Object) -> Bool {
-  object.deadlines.police is not none
-    and every arrival in object.trail { arrival.place is not :police }
+  object.deadlines.police is not none and every at, arrival in object.trail {
+    at < object.visits_from or arrival.place is not :police
+  }
 }
 
 internal spec fn is_upheld_for(lodged: OwnerClaim, object: Object) -> Bool {
@@ -477,6 +480,7 @@ internal spec fn is_nested(object: Object, objects: [Object]) -> Bool {
 
 internal spec fn travels_alike(object: Object, bag: Object) -> Bool {
   object.trail == bag.trail
+    and object.visits_from == bag.visits_from
     and has_same_periods(object.rule, bag.rule)
     and object.deadlines.central == bag.deadlines.central
     and object.deadlines.police == bag.deadlines.police

@@ -1,6 +1,6 @@
 import time { Date }
 import ../helpers { day, empty_register, hand_in, matching_reports, put_in, ring, sample_rules }
-import ../lostproperty { Correction, Deadlines, Register, Rule }
+import ../lostproperty { Correction, Deadlines, Place, Register, Rule }
 
 // Its rules also have a coat, which an owner has 20 days to claim and a finder 2, and an id-card.
 fn wider_register() -> Register {
@@ -69,6 +69,18 @@ test "a correction that ends a late wait for the police counts as the handover" 
   expect register.standing(unclaimed, day(30)) == :awaiting_owner(day(30))
   expect register.standing(unclaimed, day(31)) == :finder_may_collect("Sato", day(35))
   expect register.standing(claimed, day(99)) == :owner_may_collect("Suzuki")
+}
+
+test "what's packed in a corrected object later is owed to the police with it" {
+  var register = empty_register()
+  purse = hand_in(edit register, "bag")
+  for place in [Place.police, :central] { register.transfer(purse, place, day(0)) }
+  _ = register.correct(purse, "wallet", day(0))
+  inner = put_in(edit register, purse, "wallet")
+  expect register.object(inner).packed_in() == purse
+
+  register.unpack(inner, day(0))
+  expect register.standing(each(purse, inner), day(11)) == :awaiting_police
 }
 
 test "what's corrected to a personal category stays personal, whatever is adopted later" {
