@@ -923,6 +923,22 @@ test "a visit to the police counts only if the earlier rule called for one too" 
   })
 }
 
+test "a wallet that's corrected at the police reaches them that day" with scenarios {
+  with_empty_register(() => {
+    hand_in("bag red --finder Sato")
+    _ = output("transfer 1 police --on 2026-04-02")
+    _ = output("inside 1 book purse --on 2026-10-01")
+
+    row = "1.1  wallet  purse  at police  its owner may claim it until 2026-10-01"
+    expect output("correct 1.1 wallet --on 2026-10-01").lines().has(row)
+    expect run_command("dispose 1.1 --on 2026-10-01")
+      == refused("1.1 can't be disposed of: its owner may claim it until 2026-10-01")
+    expect output("due --on 2026-10-01") == "Nothing is due."
+    expect output("list --on 2026-10-02").ends_with("(Sato) may collect it until 2026-12-01")
+    expect output("claim 1.1 Suzuki --on 2026-10-01") == "Logged as claim 1-c1."
+  })
+}
+
 test "corrections in an older register keep the effect that they had" with scenarios {
   with_empty_register(() => {
     write_file("lost-property.json", before_second_visits)
