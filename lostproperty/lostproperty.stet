@@ -126,7 +126,8 @@ pub type Register {
     every at, was in old @finds { promises.owes_police(was, @finds[at]) }
   }
 
-  // An owner's time isn't over on the day that the police get what they were owed.
+  // Neither an owner's time nor a finder's is over on the day that an object counts as reaching the
+  // police.
   claim every method {
     every at, was in old @finds { promises.waits_for_police(was, @finds[at]) }
   }

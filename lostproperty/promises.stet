@@ -248,18 +248,26 @@ internal spec fn owes_police(was: Find, now: Find) -> Bool {
   }
 }
 
-// Whatever an entry first brings to the police, under a rule that sends it there, may be claimed on
-// the day that it arrives. That goes for new contents too, unless they're packed.
+// Whenever an entry settles what the police are owed, even as it makes that debt, the owner has the
+// day of the entry and the finder has time after it. That goes for new contents, unless they're
+// packed.
 internal spec fn waits_for_police(was: Find, now: Find) -> Bool {
   every at, object in now.objects {
     was_owed = if at < was.objects.size {
-      skips_police(was.objects[at])
+      earlier = was.objects[at]
+      skips_police(earlier)
+        or (earlier.deadlines.police is none and object.deadlines.police is not none)
     } else {
       object.deadlines.police is not none and object.carrier == at
     }
 
-    if was_owed and not skips_police(object) { arrived_on(object) <= object.deadlines.owner }
+    if was_owed and not skips_police(object) { has_time_from(object, now.last_entry_on) }
   }
+}
+
+internal spec fn has_time_from(object: Object, day: Date) -> Bool {
+  has_finder_period = object.rule.finder_period is not none and object.deadlines.finder is not none
+  day <= object.deadlines.owner and if has_finder_period { has_day_after(object, day) }
 }
 
 spec fn arrived_on(object: Object) -> Date { object.trail[object.trail.size - 1].on }

@@ -1,5 +1,7 @@
 import time { Date }
-import ../helpers { day, empty_register, hand_in, matching_reports, put_in, ring, sample_rules }
+import ../helpers {
+  day, empty_register, hand_in, label, matching_reports, put_in, ring, sample_rules,
+}
 import ../lostproperty { Correction, Deadlines, Place, Register, Rule }
 
 // Its rules also have a coat, which an owner has 20 days to claim and a finder 2, and an id-card.
@@ -81,6 +83,18 @@ test "what's packed in a corrected object later is owed to the police with it" {
 
   register.unpack(inner, day(0))
   expect register.standing(each(purse, inner), day(11)) == :awaiting_police
+}
+
+test "a wallet that's corrected at the police leaves everyone the time of one that's logged rightly" {
+  (mistaken, on) = (each("bag", "food"), day(each(0..20)))
+  var register = empty_register()
+  bag = hand_in(edit register, "bag")
+  register.transfer(bag, :police, day(0))
+  logged = register.log_content(bag, label("wallet"), on)
+  corrected = register.log_content(bag, label(mistaken), on)
+
+  _ = register.correct(corrected, "wallet", on)
+  expect register.object(corrected).deadlines == register.object(logged).deadlines
 }
 
 test "what's corrected to a personal category stays personal, whatever is adopted later" {

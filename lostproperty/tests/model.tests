@@ -366,6 +366,7 @@ fn Model.correct(edit self, index: Size, category: Category) {
   if category.group != was.category.group {
     item.owner_until = max(was.owner_until, category.owner)
     if was.is_owed() and not item.is_owed() { item.owner_until = max(item.owner_until, @today) }
+    if is_newly_sent and was.place is :police { item.owner_until = max(item.owner_until, @today) }
 
     item.finder_until = item.owner_until + finder_days
     if was.has_finder_period { item.finder_until = max(item.finder_until, was.finder_until) }
