@@ -77,6 +77,7 @@ Corrections
 - If the new rule has no finder's period and isn't personal, the object keeps the finder's period that it had, as part of its rule.
 - If the police were owed the object and no longer are, the correction counts as a handover on that day, for both deadlines.
 - If the new rule sends the object to the police and its earlier rule didn't, its earlier visits don't count, even if it's being corrected back. They stay in its trail, and it's owed to the police like any other, counted from the find. So is what's later logged in it and stays packed. If both rules send it there, a visit that counted still does.
+- If the police hold the object during such a correction, it counts as reaching them that day, for both deadlines.
 - Corrections in an older register keep the effect that they had.
 - A packed object is unpacked if its new category's rule differs from that of what it's directly in. So is anything packed directly in it whose rule differs from that one. Each keeps what else is packed in it.
 - The object's open matches end unchecked, and it's matched under its new category. A pair that ended unchecked can match again if the object is corrected back.

@@ -202,7 +202,8 @@ internal spec fn under_rule(find: Find, object: Object, given: Rule, on: Date) -
   plain = try given.deadlines(find.intake.on)
   promised = max(object.deadlines.owner, plain.owner)
   is_newly_sent = object.deadlines.police is none and plain.police is not none
-  is_like_handover = promises.skips_police(object) and plain.police is none
+  is_like_handover = (promises.skips_police(object) and plain.police is none)
+    or (is_newly_sent and promises.place_of(object) is :police)
   owner = if is_like_handover { max(promised, on) } else { promised }
   kept = Deadlines { ..plain, owner, finder: object.deadlines.finder else plain.finder }
   visits_from = if is_newly_sent { object.trail.size - 1 } else { object.visits_from }

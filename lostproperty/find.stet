@@ -389,8 +389,9 @@ fn Find.under_rule(self, object: Object, rule: Rule, on: Date) -> Object {
   is_newly_sent = object.deadlines.police is none and plain.police is not none
   if is_newly_sent { changed.visits_from = object.trail.size - 1 }
 
-  // The owner could claim it until now, and the finder had to wait, so this is like a handover.
-  if object.is_owed_to_police() and not changed.is_owed_to_police() {
+  // This counts as a handover if it ends the need for the police, or makes one that they meet by
+  // holding the object.
+  if (object.is_owed_to_police() or is_newly_sent) and not changed.is_owed_to_police() {
     changed.deadlines.owner = max(changed.deadlines.owner, on)
   }
 
