@@ -305,6 +305,54 @@ fn shorten_books(edit rules: Rules) {
   book.finder_period = :days(7)
 }
 
+const umbrella_in_use =
+  "the rules leave out the category umbrella, which a held object or an open report has"
+
+fn write_renamed_rules() {
+  write_file("renamed.json", example_rules.replace("umbrella", "傘"))
+}
+
+test "a category is renamed only once what's held has been corrected" with scenarios {
+  with_empty_register(() => {
+    hand_in("umbrella blue")
+    write_renamed_rules()
+    saved = read_file("lost-property.json")
+    expect run_command("adopt renamed.json") == refused(umbrella_in_use)
+    expect read_file("lost-property.json") == saved
+
+    adopt((edit rules) => {
+      rules.categories["傘"] = rules.categories.get("umbrella") else panic("it's in the example")
+    })
+
+    _ = output("correct 1 傘 --on 2026-04-02")
+    expect output("adopt renamed.json") == ""
+    expect ring("傘", "Suzuki", "2026-04-02").starts_with("Logged as report r1.\n1  傘")
+  })
+}
+
+test "a category can't be dropped while an open report names it" with scenarios {
+  with_empty_register(() => {
+    hand_in("umbrella blue")
+    _ = output("dispose 1 --on 2026-04-16")
+    expect ring("umbrella", "Suzuki", "2026-04-16") == "Logged as report r1.\nNothing matches."
+
+    write_renamed_rules()
+    expect run_command("adopt renamed.json") == refused(umbrella_in_use)
+    _ = output("close r1 --on 2026-04-16")
+    expect output("adopt renamed.json") == ""
+  })
+}
+
+test "a category that an older register has already dropped stops no rules, and can come back"
+    with scenarios {
+  with_empty_register(() => {
+    write_file("lost-property.json", before_second_visits)
+    write_renamed_rules()
+    for file in ["renamed.json", "rules.json"] { expect output("adopt {file}") == "" }
+    expect tags(output("search umbrella --lost 2026-04-01")) == ["3"]
+  })
+}
+
 test "an address book is shredded once books are personal" with scenarios {
   with_empty_register(() => {
     hand_in("book addresses")
