@@ -581,6 +581,21 @@ spec fn as_protected(earlier: Rule, current: Rule?) -> Rule {
   }
 }
 
+// A search of all stations that would list an object under the earlier rules still would.
+internal spec fn stays_in_reach(was: Find, now: Find, earlier: Rules, rules: Rules) -> Bool {
+  every loss: Loss, day: Date {
+    if loss.station is none and may_look_for(loss, earlier, day) {
+      every at, object in was.objects {
+        if promises.fits(loss, was.intake, object) {
+          may_look_for(loss, rules, day)
+            and now.objects.get(at) is some(later)
+            and promises.fits(loss, now.intake, later)
+        }
+      }
+    }
+  }
+}
+
 internal spec fn is_stranded(object: Object, rules: Rules) -> Bool {
   object.outcome is none
     and promises.place_of(object) is :station(name)

@@ -265,6 +265,16 @@ pub fn Register.adopt_rules(edit self, take rules: Rules) fails Refusal {
       and every at, was in old @finds { entries.adopts(was, @finds[at], @rules) }
   }
 
+  // **Adopting rules never puts a held object out of reach of a search.**
+  claim every at, was in old @finds { entries.stays_in_reach(was, @finds[at], old @rules, @rules) }
+
+  // What an open report asks for can still be logged, so it can still be matched.
+  claim every report in @reports {
+    if report.closed_on is none and (old @rules).categories.has(report.loss.category) {
+      @rules.categories.has(report.loss.category)
+    }
+  }
+
   for find in @finds {
     for object in find.objects {
       if object.location() is :loose(:station(name)) and not rules.stations.has(name) {
