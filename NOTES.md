@@ -22,6 +22,7 @@
 15. No correction is ever erased from an object's record.
 16. Whether words are typed full-width or half-width never makes a search or a report miss an object.
 17. An object that's corrected from a rule without the police to one with them is never released or disposed of until they've held it since. A later correction that ends that need counts as the handover.
+18. Adopting rules never puts a held object out of reach of a search.
 
 ## Other rules
 Periods
@@ -52,7 +53,7 @@ Loss reports
 - In words and descriptions alike, `！` to `～` count as their ordinary forms, and half-width katakana and punctuation as their full-width forms. Only A to Z ignore case. Hiragana and katakana differ, and so do other look-alikes such as ① and 1. Text is kept and printed as it was typed.
 - A katakana with a separate voicing mark counts as the voiced letter, so `ﾋﾞ` and `ヒ゛` are `ビ`. But a word may end before such a mark in a description: `ｶｰﾄ` and `カート` both fit `ｶｰﾄﾞ`, and neither fits `カード`.
 - Only spaces, `、` and `,` separate words, in either width. Words that are blank, or just those, fit every description.
-- A search or a report is refused for a category or a station that today's rules lack, or a loss that's after its own day. New rules change no report, even if they drop its category or station.
+- A search or a report is refused for a category or a station that today's rules lack, or a loss that's after its own day. New rules change no report, even if they drop its station.
 - An open report matches each object that fits, whichever was logged first, if a claim would be in time and staff haven't checked that pair. That claim's date is the report's, or the find's if that's later.
 - An older register's open reports gain the matches that they missed for their words, as it's read. Nothing is done about what has gone.
 - A match pauses release and disposal for its whole find, but not forwarding or a return to a verified owner. What's held is on hold for the find's lowest matching report, unless a pending claim or a verified owner decides its standing. Its finder has no dates meanwhile.
@@ -90,3 +91,4 @@ Dates and new rules
 - Contents get the rule that their category had when their find was logged, whether today's periods are shorter or longer. If those rules lacked the category, they get today's. If it's personal today, they're also protected and take today's route. The resulting rule decides whether they stay packed.
 - A category that today's rules lack is refused, even for contents. Finds in an older register count as logged under the rules that it was saved with.
 - New rules can't leave out a station that still holds something.
+- Nor can they drop one of today's categories while anything held has it, packed or not, or an open report names it. The refusal names such a category. One that an older register has already lost doesn't stop new rules, and adopting it again brings its objects back in reach.

@@ -82,6 +82,12 @@ A JSON file lists the stations and gives each category a rule. The periods in [e
 | `finder_period` | How long its finder may collect it after that. If it's left out, they never may, unless the object was corrected from a category that has one |
 | `disposal_route` | Where it goes when nobody has a right to it |
 
+Two categories never match each other, even if they have the same rule, so `adopt` refuses rules that drop a category while anything held has it or an open report names it. To rename one:
+1. Adopt rules that have both names, with the same rule.
+2. Log each open report of the old name again under the new one. Give `--on` its first date, so that it's still in time.
+3. `correct` each held object to the new name, packed or not. Until that's done, search under both names.
+4. `close` the old reports, and adopt rules that have only the new name.
+
 ## The library
 
 The library is the package in lostproperty/, and uses no files or clock. Make a `Register` from the `Rules`, log entries in it, and ask it for an `object`'s `location`, its `standing`, the `open_matches` or the day's `duties`. A register can be saved as JSON. [lostproperty.stet](lostproperty/lostproperty.stet) has the calls, and [demo/main.stet](demo/main.stet) is a short program to start from.

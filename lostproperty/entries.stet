@@ -601,3 +601,24 @@ internal spec fn is_stranded(object: Object, rules: Rules) -> Bool {
     and promises.place_of(object) is :station(name)
     and not rules.stations.has(name)
 }
+
+internal spec fn drops_used_category(
+  finds: [Find],
+  reports: [LossReport],
+  today: Rules,
+  rules: Rules,
+) -> Bool {
+  hides_object = any find in finds {
+    any object in find.objects {
+      object.outcome is none and is_dropped(object.label.category, today, rules)
+    }
+  }
+
+  hides_object or any report in reports {
+    report.closed_on is none and is_dropped(report.loss.category, today, rules)
+  }
+}
+
+spec fn is_dropped(category: Name, today: Rules, rules: Rules) -> Bool {
+  today.categories.has(category) and not rules.categories.has(category)
+}

@@ -254,10 +254,13 @@ pub fn Register.new(take rules: Rules) -> Register { Register { rules, finds: []
 // Uses new rules for the finds that are logged from now on. What's already held keeps its periods.
 // If they mark its category as personal, it's kept from finders and takes their route.
 pub fn Register.adopt_rules(edit self, take rules: Rules) fails Refusal {
-  // They're refused just if they leave out a station that still holds something.
-  claim fails == any find in old @finds {
+  spec strands = any find in old @finds {
     any object in find.objects { entries.is_stranded(object, old rules) }
   }
+
+  // They're refused just if they leave out a station or a category that's still in use.
+  claim fails
+    == (strands or entries.drops_used_category(old @finds, @reports, old @rules, old rules))
 
   claim if succeeds {
     identical(@rules, old rules)
@@ -287,6 +290,8 @@ pub fn Register.adopt_rules(edit self, take rules: Rules) fails Refusal {
     every object in find.objects { not entries.is_stranded(object, rules) }
   }
 
+  if @dropped_category(rules) is some(name) { fail :category_in_use(name) }
+
   for at, edit find in @finds {
     invariant every done in 0..at { promises.protects_personal(@finds[done], rules) }
 
@@ -295,6 +300,27 @@ pub fn Register.adopt_rules(edit self, take rules: Rules) fails Refusal {
 
   @past_rules.push(PastRules { rules: @rules, find_count: @finds.size })
   @rules = rules
+}
+
+// Returns one of today's categories that new rules lack, though something held or an open report
+// has it. One that an earlier version dropped doesn't count, or no rules could be adopted without
+// it.
+fn Register.dropped_category(self, rules: Rules) -> Name? {
+  claim (result is not none) == entries.drops_used_category(@finds, @reports, @rules, rules)
+
+  for find in @finds {
+    for object in find.objects {
+      name = object.label.category
+      if object.outcome is none and @rules.loses(name, rules) { return name }
+    }
+  }
+
+  for report in @reports {
+    name = report.loss.category
+    if report.closed_on is none and @rules.loses(name, rules) { return name }
+  }
+
+  none
 }
 
 // Records an object that was handed in at a station, and returns its tag.

@@ -8,6 +8,7 @@ pub type Refusal =
   | unknown_station(Text)
   | station_in_use(Text)
   | unknown_category(Text)
+  | category_in_use(Text)
   | unknown_tag(Tag)
   | before_last_entry(Date)
   | past_end_of_calendar
@@ -37,6 +38,8 @@ pub Refusal is Shown {
       :unknown_station(name) => "the rules have no station called {name}"
       :station_in_use(name) => "the rules leave out {name}, which still holds objects"
       :unknown_category(name) => "the rules have no category called {name}"
+      :category_in_use(name) =>
+        "the rules leave out the category {name}, which a held object or an open report has"
       :unknown_tag(tag) => "no object has the tag {tag}"
       :before_last_entry(date) => "this find already has an entry dated {date}, which is later"
       :past_end_of_calendar => "a holding period would end after the year 9999"

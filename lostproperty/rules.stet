@@ -35,6 +35,11 @@ internal fn Rules.protect(self, category: Str, earlier: Rule) -> Rule {
   Rule { ..earlier, personal_information: true, disposal_route: rule.disposal_route }
 }
 
+// Whether these rules have a category that later ones lack.
+internal fn Rules.loses(self, category: Str, later: Rules) -> Bool {
+  @categories.has(category) and not later.categories.has(category)
+}
+
 internal fn Rule.has_periods_of(self, other: Rule) -> Bool {
   @to_central_within == other.to_central_within
     and @to_police_within == other.to_police_within

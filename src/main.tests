@@ -553,10 +553,7 @@ test "a report matches objects whichever was logged first, and under any later r
     _ = ring("bag", "Ito", "2026-04-03")
 
     _ = output("transfer 2 central --on 2026-04-03")
-    adopt((edit rules) => {
-      rules.stations = ["Shibuya"]
-      _ = rules.categories.swap_remove("book")
-    })
+    adopt((edit rules) => { rules.stations = ["Shibuya"] })
 
     expect output("reports") == """
       r1  2026-04-02 by Suzuki (090-1234)  book  lost 2026-04-01                   matches 1, 1.1, 2, 2.1

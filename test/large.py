@@ -51,6 +51,10 @@ assert lost("due", on="2020-07-01").count("dispose (sale)") == FINDS
 assert lost("found", "bag", "red", "--at", "Shibuya") == f"Logged as {FINDS + 1}.\n"
 assert lost("inside", "1", "book", "comic") == f"Logged as 1.{BOOKS + 1}. Leave it packed.\n"
 lost("adopt", "rules.json")
+with open("no-books.json", "w") as file:
+    json.dump({"stations": ["Shibuya"], "categories": {"bag": rule}}, file)
+refusal = subprocess.run([os.environ["PROGRAM"], "adopt", "no-books.json"], capture_output=True)
+assert refusal.returncode == 1 and b"category book" in refusal.stderr
 assert "Take out" not in lost("correct", "1.2", "bag")
 assert "Take out" not in lost("correct", "1.2", "book")
 

@@ -1,5 +1,5 @@
 import ../helpers { day, empty_register, hand_in, label, put_in, sample_rules }
-import ../lostproperty { Rule, Tag }
+import ../lostproperty { Register, Rule, Tag }
 
 test "a shorter period doesn't cut a right that has begun" {
   var register = empty_register(), rules = sample_rules()
@@ -35,6 +35,18 @@ test "a station can't close until it's empty" {
   register.adopt_rules(rules)
 }
 
+test "a category can't be dropped while something packed has it, even at the police" {
+  var register = empty_register(), rules = sample_rules()
+  bag = hand_in(edit register, "bag")
+  _ = put_in(edit register, bag, "book")
+  register.transfer(bag, each(:central, :police), day(1))
+  _ = rules.categories.swap_remove("book")
+
+  expect register.adopt_rules(rules) fails :category_in_use("book")
+  register.end(bag, :released, day(11))
+  register.adopt_rules(rules)
+}
+
 type Days = Int where 1 <= it <= 20
 
 // What one edition of the rules says about books, unless it leaves them out.
@@ -57,13 +69,25 @@ fn BookRule.rule(self, edition: Size) -> Rule? {
   }
 }
 
-// A bag is found under each edition, and a book is then noticed in every bag so far.
+fn correct_books(edit register: Register, on: Int) {
+  for object in register.finds.flat_map(find => find.objects) {
+    if object.label.category == "book" { _ = register.correct(object.tag, "diary", day(on)) }
+  }
+}
+
+// A bag is found under each edition, and a book is then noticed in every bag so far. Before an
+// edition that lacks books, those that are held are corrected to diaries.
 test "contents have the periods that their find was logged under" (editions: List<BookRule>) {
   var register = empty_register()
   for latest, edition in editions.first_items(8) {
     var rules = sample_rules()
     _ = rules.categories.swap_remove("book")
-    if edition.rule(latest) is some(rule) { rules.categories["book"] = rule }
+    if edition.rule(latest) is some(rule) {
+      rules.categories["book"] = rule
+    } else {
+      correct_books(edit register, latest)
+    }
+
     register.adopt_rules(rules)
     _ = hand_in(edit register, "bag")
 
