@@ -641,6 +641,29 @@ test "an owner who rang in time gets their umbrella, however late staff check" w
   })
 }
 
+test "a verified owner can be rung until their whole find has gone" with scenarios {
+  with_empty_register(() => {
+    hand_in("bag red")
+    _ = output("inside 1 id-card pass --on 2026-04-01")
+    for reporter in ["Suzuki 090-1111-1111", "Tanaka 080-2222-2222"] {
+      _ = output("report bag {reporter} --lost 2026-04-01 --on 2026-04-02")
+    }
+
+    for entry in ["confirm r1 1", "close r1", "close r2", "uphold 1-c1"] {
+      _ = output("{entry} --on 2026-04-02")
+    }
+
+    show = each("show 1", "show 1.1")
+    for leaving in ["1", "1.1"] {
+      record = output(show)
+      expect record.contains("Suzuki (090-1111-1111)") and not record.contains("080-2222-2222")
+      _ = output("return {leaving} --on 2026-04-03")
+    }
+
+    expect not output(show).contains("090-1111-1111") and not output(show).contains("080-2222-2222")
+  })
+}
+
 test "a finder has a whole period after a match is ruled out" with scenarios {
   with_empty_register(() => {
     hand_in("umbrella red --finder Sato")
