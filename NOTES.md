@@ -61,6 +61,7 @@ Loss reports
 - A handover to the police is accepted even if it's backdated to before a report, and makes that report too late. The match ends unchecked, and `show` records that.
 - A return, a handover or a correction that ends a match gives the finder time in the same way. If it's backdated to before the claim's date of a match that it ends, that time runs from the latest such date.
 - Closing a report rules out all its matches, or is refused whole. Nothing else closes one, and it can't be opened again. No check or closing can be dated before its report.
+- While anything in a find is held, `show` on any of its tags gives the name and contact of each report that was confirmed in that find, open or closed, even if its claim was dismissed. Once the whole find has gone, it gives none.
 
 Forwarding
 - The police are a location, and not an outcome. Rights go on running there, and staff log the outcome that the police report, or the object's return to the railway.

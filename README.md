@@ -98,7 +98,7 @@ The library is the package in lostproperty/, and uses no files or clock. Make a 
 - Correcting an object back doesn't restore shorter deadlines, or pack it again. A personal mark can't be removed, even if it was a mistake.
 - The register isn't told of the police's public notice, from which the law counts. The railway's periods have to allow for that delay.
 - The register's file is trusted. Whoever can write it can change a deadline unnoticed.
-- A closed report stays in the file, with its reporter's contact, but no command prints it.
+- A closed report stays in the file, with its reporter's contact. Only `show` prints that, for a find in which the report was confirmed, until the whole find has gone.
 - Older registers still open, with no corrections, and with no reports if they're from before those. But once this version has saved one, an earlier build refuses it.
 
 ## What's proved

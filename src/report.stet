@@ -1,6 +1,7 @@
 // Words what the register says, for staff to read.
 import lostproperty {
-  ClaimId, Duty, Find, Loss, Match, Object, OwnerClaim, Place, Register, ReportId, Tag,
+  ClaimId, Duty, Find, Loss, LossReport, Match, Object, OwnerClaim, Place, Register, ReportId,
+  Reporter, Tag,
 }
 import time { Date }
 import unicode
@@ -45,7 +46,7 @@ pub fn open_reports(register: Register) -> Text {
     loss = report.loss
     rows.push([
       "{report.id}",
-      "{report.on} by {report.reporter.name} ({report.reporter.contact})",
+      "{report.on} by {name_and_contact(report.reporter)}",
       loss.category,
       "lost {loss.on}" + (loss.station.map(station => " at {station}") else ""),
       loss.words,
@@ -146,6 +147,10 @@ pub fn record(register: Register, tag: Tag, today: Date) -> Text {
     rows.push(["finder's right", finder_right(found, object)])
   }
 
+  for report in reports_to_ring(register, found) {
+    rows.push(["reporter {report.id}", name_and_contact(report.reporter)])
+  }
+
   if object.found_in.last() is some(position) {
     rows.push(["found in", "{Tag { ..tag, position }}"])
   }
@@ -162,6 +167,16 @@ pub fn record(register: Register, tag: Tag, today: Date) -> Text {
   for lodged in found.claims { rows.push(["claim {lodged.id}", describe(lodged)]) }
   lay_out(rows)
 }
+
+// Lists the reports that were confirmed in a find, open or closed, until all of it has gone.
+fn reports_to_ring(register: Register, found: Find) -> List<LossReport> {
+  if found.objects.all(object => object.outcome is not none) { return [] }
+
+  confirmed = found.matches.filter(pair => pair.status is :confirmed(_))
+  register.reports.filter(report => confirmed.any(pair => pair.report == report.id))
+}
+
+fn name_and_contact(reporter: Reporter) -> Text { "{reporter.name} ({reporter.contact})" }
 
 fn owner_right(found: Find, object: Object) -> Text {
   period = "from {found.intake.on}" + match object.last_day_to_claim() {

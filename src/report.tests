@@ -1,4 +1,4 @@
-import lostproperty { Intake, Label, Reporter, Rules }
+import lostproperty { Intake, Label, Rules }
 import random
 
 const example_rules: [u8] = embed "../example-rules.json"

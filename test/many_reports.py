@@ -79,6 +79,7 @@ assert lost("correct", "4", "umbrella").endswith("checked\nIt matches report r2.
 assert "on hold" in lost("transfer", "1", "central")
 assert lost("confirm", "r1", "1") == "Logged as claim 1-c1.\n"
 lost("uphold", "1-c1")
+assert "Suzuki (090-1234)" in lost("show", "1.1")
 assert lost("return", "1").count("returned to its owner (Suzuki)") == 2
 assert "its owner may claim it" in lost("rule-out", "r1", "2")
 assert lost("close", "r1") == "Closed report r1.\n"
