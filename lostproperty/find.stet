@@ -145,6 +145,10 @@ internal fn Find.log_content(
     entries.logs_content(old self, self, bag_tag, label, rule, on)
   }
 
+  claim every at in old @matches.size..@matches.size {
+    promises.is_of_open_report(@matches[at], reports, @intake)
+  }
+
   @check_date(on)
   bag = @held(bag_tag)
   deadlines = rule.deadlines(@intake.on) else fail Refusal.past_end_of_calendar
@@ -365,10 +369,16 @@ fn Find.under_rule(self, object: Object, rule: Rule, on: Date) -> Object {
     }
       and result.rule == Rule { ..rule, finder_period: result.rule.finder_period }
       and promises.keeps_time(object, result)
-      and (promises.skips_police(result)
-        or not promises.skips_police(object)
-        or on <= result.deadlines.owner)
       and if promises.has_same_periods(rule, object.rule) { promises.travels_alike(result, object) }
+  }
+
+  claim if succeeds {
+    is_newly_sent = object.deadlines.police is none and result.deadlines.police is not none
+    result.visits_from == if is_newly_sent { object.trail.size - 1 } else { object.visits_from }
+      and if (promises.skips_police(object) or is_newly_sent)
+          and not promises.skips_police(result) {
+            promises.has_time_from(result, on)
+          }
   }
 
   var changed = Object { ..object, rule }
@@ -408,6 +418,7 @@ internal fn Find.transfer(edit self, tag: Tag, to: Place, on: Date) {
   claim if succeeds { entries.transfers(old self, self, tag, to, on) }
   claim if succeeds { entries.lapses(old @matches, @matches, @objects, on) }
   claim if succeeds { entries.makes_up_for_police(old self, self, tag, to, on) }
+  claim promises.waits_for_police(old self, self)
 
   @check_date(on)
   if @loose(tag).place() == to { fail Refusal.already_there(tag, to) }
@@ -425,6 +436,10 @@ fn transferred(object: Object, tag: Tag, to: Place, on: Date) -> Object {
     result.trail == if object.carrier == tag.position { longer } else { object.trail }
       and result
         == Object { ..entries.with_time_for_police(object, tag, to, on), trail: result.trail }
+  }
+
+  claim if succeeds and promises.skips_police(object) and not promises.skips_police(result) {
+    promises.has_time_from(result, on)
   }
 
   claim if fails {
@@ -680,6 +695,19 @@ fn with_time_for_matches(objects: [Object], ended: [Match], on: Date) -> List<Ob
 
 // Gives an object, and all that's packed in it, their final outcome. Nothing else sets one.
 internal fn Find.end(edit self, tag: Tag, ending: Ending, on: Date) {
+  claim if entries.may_end(old self, tag, ending, on) {
+    succeeds or fails Refusal.past_end_of_calendar
+  } else {
+    fails
+  }
+
+  claim if fails Refusal.past_end_of_calendar { entries.is_too_late_to_end_matches(old self, on) }
+  claim if succeeds {
+    entries.ends(old self, self, tag, ending, on) and @last_entry_on == on
+  }
+
+  claim if succeeds { entries.lapses(old @matches, @matches, @objects, on) }
+
   @check_date(on)
   object = @loose(tag)
   standing = @standing(object, on)
@@ -689,9 +717,13 @@ internal fn Find.end(edit self, tag: Tag, ending: Ending, on: Date) {
     fail Refusal.content_differs(content.tag, @standing(content, on))
   }
 
-  // Without this step, the rule on personal information needs a long search.
+  // Without these steps, the rules on personal information and on rights need long searches.
   prove every leaving in @objects {
     if leaving.carrier == tag.position { promises.is_rightful(self, leaving, outcome) }
+  }
+
+  prove every leaving in @objects {
+    if leaving.carrier == tag.position { not promises.is_claimed_apart(self, leaving) }
   }
 
   var objects = copy @objects
