@@ -1,8 +1,7 @@
 # Notes
 
 ## Open questions
-- Should a correction be able to shorten anyone's time? Its ticket counts the new periods from the find, but rules 7 and 13 forbid the loss, so for now the correction is accepted and the later deadlines stay. A bag that's corrected to food is therefore kept for the bag's three months, and its finder may then still collect it.
-- Should a correction that ends the need to go to the police count as a handover? For now it does, since the owner could claim until then and the finder was kept waiting. Counting only from the find would cut off a late claim that was already accepted.
+None.
 
 ## Rules that must always hold
 1. Every recorded object is in exactly one place, even after its bag is unpacked. What's packed is where its bag is.
@@ -75,9 +74,9 @@ Forwarding
 Corrections
 - A held object, packed or not, gets the rule that new contents of its new category would get in its find. It keeps its tag, description, place, trail, waiver and claims, and records the day and its earlier category.
 - A correction is refused for a category that today's rules lack, for the one that the object has, and if the object would lose its mark as personal information. A pending claim or a match doesn't stop it.
-- If the new rule has the same periods, no deadline moves. Otherwise they're counted from the find, but the owner and the finder each keep their deadline if it's later. The finder has a whole new period after the owner's deadline, and after earlier claims and matches as for contents that are logged late.
+- A correction never shortens anyone's time. If the new rule has the same periods, no deadline moves. Otherwise they're counted from the find, but the owner and the finder each keep their deadline if it's later. The finder has a whole new period after the owner's deadline, and after earlier claims and matches as for contents that are logged late.
 - If the new rule has no finder's period and isn't personal, the object keeps the finder's period that it had, as part of its rule.
-- If the police were owed the object and no longer are, the correction counts as a handover on that day, for both deadlines.
+- If the police were owed the object and no longer are, the correction counts as a handover on that day, for both deadlines, even if it's backdated.
 - If the new rule sends the object to the police and its earlier rule didn't, its earlier visits don't count, even if it's being corrected back. They stay in its trail, and it's owed to the police like any other, counted from the find. So is what's later logged in it and stays packed. If both rules send it there, a visit that counted still does.
 - If the police hold the object during such a correction, it counts as reaching them that day, for both deadlines.
 - Corrections in an older register keep the effect that they had.

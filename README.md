@@ -35,7 +35,7 @@ $ lost return 1 --on 2026-04-09
 1.2  id-card  student pass  at Shibuya  its owner (Suzuki) may collect it
 ```
 
-When a passenger rings, `search` looks for what they lost and logs nothing. `report` takes the same options and notes the call. What it matches, then or later, is on hold until staff `confirm` or `rule-out` the match, or `close` the report.
+When a passenger rings, `search` looks for what they lost and logs nothing. `report` takes the same options and notes the call. What it matches, then or later, is on hold until staff `confirm` or `rule-out` the match, or `close` the report. Spaces, `、` and `,` separate words, and it makes no difference whether they're typed full-width or half-width. After a `confirm`, `show` gives the reporter's contact for as long as anything in that find is held.
 
 ```console
 $ lost report umbrella Tanaka 090-1234-5678 --lost 2026-04-09 --words blue --on 2026-04-09
@@ -52,7 +52,7 @@ $ lost confirm r1 2 --on 2026-04-30
 Logged as claim 2-c1.
 ```
 
-`correct` gives a held object another category, and `show` lists its corrections. The new periods run from the find, but a correction never brings an owner's or a finder's deadline forward, and only a personal category takes away a finder's right.
+`correct` gives a held object another category, and `show` lists its corrections. The new periods run from the find, but a correction never brings an owner's or a finder's deadline forward, and only a personal category takes away a finder's right. What's corrected from a rule without the police to one with them has to go there, even if it has been before. If they hold it then, it counts as reaching them that day.
 
 ```console
 $ lost found bag satchel --at Shibuya --on 2026-05-01
@@ -95,11 +95,18 @@ The library is the package in lostproperty/, and uses no files or clock. Make a 
 ## Limits
 
 - Only a category can be corrected, and no entry can be undone. A find that's logged with last year's date may be due for disposal at once.
-- Correcting an object back doesn't restore shorter deadlines, or pack it again. A personal mark can't be removed, even if it was a mistake.
+- **A correction never shortens anyone's time, so food that was logged as a bag is kept for months,** and its finder may then collect it. Correcting an object back doesn't restore shorter deadlines either, or pack it again.
+- A correction ends the object's matches without a warning, so a mistaken one can let it go unchecked. One that ends the need for the police counts as the handover, so backdating it can make an owner too late.
+- A personal mark can't be removed, even if it was a mistake. Adopting rules that mark a category personal takes the finders' rights to all that's held in it, for good and without a warning.
+- A handover that's logged on the wrong tag counts, so that object is no longer listed for the police. Nor do new rules send what's already held to them.
+- A verified owner who never comes keeps what they claimed off the day's list, even for the police, until staff dismiss the claim.
+- An upheld claim doesn't cover the bag that its object was in, or contents that were past their own deadline. Those can still go to the finder.
+- Once new rules have dropped a station, a search for what was found there has to leave out `--at`.
+- Clerks who reach the register by two hard links get two registers, without a warning. A symbolic link works.
 - The register isn't told of the police's public notice, from which the law counts. The railway's periods have to allow for that delay.
 - The register's file is trusted. Whoever can write it can change a deadline unnoticed.
 - A closed report stays in the file, with its reporter's contact. Only `show` prints that, for a find in which the report was confirmed, until the whole find has gone.
-- Older registers still open, with no corrections, and with no reports if they're from before those. But once this version has saved one, an earlier build refuses it.
+- Older registers still open, with no corrections, and with no reports if they're from before those. Their open reports are matched afresh each time that they're read, which can take half a second more at the size above, until an entry saves them. An earlier build then refuses them.
 
 ## What's proved
 
@@ -123,6 +130,8 @@ For every entry:
 - What's in a category that today's rules mark personal is disposed of only by today's route for it, even inside a bag.
 - An object is returned only on an upheld claim, for it or for a bag that it was found in. If there are several, the innermost wins. It never leaves in a bag that this claim doesn't cover, even if the two claimants share a name.
 - It's released or disposed of only after its owner's deadline, with no upheld claim on it, and after it has been to the police if its rule calls for that.
+- What's corrected from a rule without the police to one with them isn't released or disposed of until they've held it since, unless another correction ends that need.
+- Whenever an object reaches the police who were owed it, or a correction counts as that, its owner has that day. Its finder, if it has a period for one, has time afterwards.
 - It's released only to its finder, by their deadline and without a waiver. It isn't disposed of while they have that right, and then only by its route.
 - A refused entry changes nothing.
 
@@ -138,6 +147,7 @@ For each kind of entry:
 - A check reaches just its own match, and a closing just its report's.
 - A decision on a claim, the end of a match, or the handover that the police are owed, gives the finder the further time that NOTES.md says, also for contents that are logged later.
 - New rules change nothing about what's held, except that what's in a category that they call personal gets that mark and their route.
+- After new rules, a search without a station still lists every held object that it did, and no open report has lost its category.
 
 For the answers:
 - An object's location and standing agree with its record, and with the rights above.
@@ -157,21 +167,21 @@ For the command:
 
 - They're about what staff have logged. A claim that's logged late can't undo an outcome that came first, so the record may then show that outcome after the claim's date.
 - They take an upheld claimant for the owner, even if that's the finder.
-- Any visit to the police in an object's trail counts, even if it was then logged under another category, or was in a bag and hadn't been noticed.
+- Contents that are logged late and stay packed count their bag's visit to the police, though they hadn't been noticed then. What was corrected in an older register still counts its earlier visits.
 - A deadline is proved right when it's set. One that's read from a file is trusted, and so are the rules that a find was logged under and the matches that it has.
 - They take Stet's calendar and other standard code as right, and don't cover running out of memory.
 
 ## What's only tested
 
 - Reading the rules, tags and periods from text, and saving a register and reading it back.
-- Reading an older register. What it holds in a personal category is proved to get today's route, but that the rest is kept, and that its finds count as logged under its saved rules, are only tested.
-- Whether a description has a search's or a report's words. What's proved about matches and searches relies on that.
+- Reading an older register. What it holds in a personal category is proved to get today's route, but that the rest is kept, that its finds count as logged under its saved rules, and that its reports gain the right matches, are only tested.
+- Whether a description has a search's or a report's words, in either width. What's proved about matches and searches relies on that.
 - The order of a search's rows, of the checks and of a new or corrected object's reports, and that none is listed twice.
 - Which reason is given for a refusal, or for a finder's having no dates.
-- The rest of the command: which call each word makes, its output, its date, clerks who act at once, and crashes while it saves.
+- The rest of the command: which call each word makes, its output, whose contacts `show` gives, its date, clerks who act at once, and crashes while it saves.
 
 Random histories are also compared with a plain model of NOTES.md, in case a claim misstates a rule.
 
 ## What's checked at run time
 
-A saved register is checked as it's read. It's refused if it breaks the rules on objects' tags, packed contents or personal information, or has an intake, an arrival, an outcome, a claim, a check or a correction that's dated after its find's last entry, or if its past rules count more finds than it has. It's also refused if a match lacks its object or its report, has the wrong date, or is open when its report is closed or its claim would be refused. The rest is trusted, including its deadlines, its past rules, what a loose object was found in, which objects fit each report, and which object each claim is for.
+A saved register is checked as it's read. It's refused if it breaks the rules on objects' tags, packed contents or personal information, or has an intake, an arrival, an outcome, a claim, a check or a correction that's dated after its find's last entry, if its past rules count more finds than it has, or if an object's visits to the police count from beyond its trail. It's also refused if a match lacks its object or its report, has the wrong date, or is open when its report is closed or its claim would be refused. The rest is trusted, including its deadlines, its past rules, what a loose object was found in, which objects fit each report, and which object each claim is for.
