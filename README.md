@@ -131,7 +131,7 @@ For every entry:
 - An object is returned only on an upheld claim, for it or for a bag that it was found in. If there are several, the innermost wins. It never leaves in a bag that this claim doesn't cover, even if the two claimants share a name.
 - It's released or disposed of only after its owner's deadline, with no upheld claim on it, and after it has been to the police if its rule calls for that.
 - What's corrected from a rule without the police to one with them isn't released or disposed of until they've held it since, unless another correction ends that need.
-- Whenever an object reaches the police who were owed it, or a correction counts as that, its owner has that day. Its finder, if it has a period for one, has time afterwards.
+- Whenever an object reaches the police who were owed it, or a correction counts as that, its owner has that day. If it has a finder's period, that ends later.
 - It's released only to its finder, by their deadline and without a waiver. It isn't disposed of while they have that right, and then only by its route.
 - A refused entry changes nothing.
 

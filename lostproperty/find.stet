@@ -420,6 +420,15 @@ internal fn Find.transfer(edit self, tag: Tag, to: Place, on: Date) {
   claim if succeeds { entries.makes_up_for_police(old self, self, tag, to, on) }
   claim promises.waits_for_police(old self, self)
 
+  // A move begins no match.
+  claim every report: LossReport {
+    every at, object in @objects {
+      if promises.could_match(report, @intake, object) {
+        promises.could_match(report, @intake, old @objects[at])
+      }
+    }
+  }
+
   @check_date(on)
   if @loose(tag).place() == to { fail Refusal.already_there(tag, to) }
 
@@ -717,7 +726,9 @@ internal fn Find.end(edit self, tag: Tag, ending: Ending, on: Date) {
     fail Refusal.content_differs(content.tag, @standing(content, on))
   }
 
-  // Without these steps, the rules on personal information and on rights need long searches.
+  // Without these steps, the claims on refusals, rights and personal information need long
+  // searches.
+  prove entries.may_end(self, tag, ending, on)
   prove every leaving in @objects {
     if leaving.carrier == tag.position { promises.is_rightful(self, leaving, outcome) }
   }
