@@ -281,10 +281,13 @@ internal spec fn ends_matches_of(was: [Match], now: [Match], tag: Tag, on: Date)
 }
 
 internal spec fn may_transfer(find: Find, rules: Rules, tag: Tag, to: Place, on: Date) -> Bool {
+  may_move(find, tag, to, on) and if to is :station(name) { rules.stations.has(name) }
+}
+
+internal spec fn may_move(find: Find, tag: Tag, to: Place, on: Date) -> Bool {
   find.last_entry_on <= on
     and is_loose(find, tag)
     and promises.place_of(find.objects[tag.position]) != to
-    and if to is :station(name) { rules.stations.has(name) }
 }
 
 // The object and what's packed in it each get one more arrival. All else stays as it is, apart
@@ -429,12 +432,17 @@ internal spec fn may_end(find: Find, tag: Tag, ending: Ending, on: Date) -> Bool
   find.last_entry_on <= on
     and is_loose(find, tag)
     and find.standing(find.objects[tag.position], on).recipient(ending) is some(to)
-    and every object in find.objects {
-      if object.carrier == tag.position {
-        find.standing(object, on).recipient(ending) == to
-          and not promises.is_claimed_apart(find, object)
-      }
+    and stand_alike(find, tag, ending, to, on)
+}
+
+internal spec fn stand_alike(find: Find, bag: Tag, ending: Ending, to: Name, on: Date) -> Bool {
+  opaque
+  every object in find.objects {
+    if object.carrier == bag.position {
+      find.standing(object, on).recipient(ending) == to
+        and not promises.is_claimed_apart(find, object)
     }
+  }
 }
 
 // The object and what's packed in it end as staff said, on that day. Nothing else does, but the

@@ -411,6 +411,12 @@ fn Find.under_rule(self, object: Object, rule: Rule, on: Date) -> Object {
 }
 
 internal fn Find.transfer(edit self, tag: Tag, to: Place, on: Date) {
+  claim if entries.may_move(old self, tag, to, on) {
+    succeeds or fails Refusal.past_end_of_calendar
+  } else {
+    fails
+  }
+
   claim if fails Refusal.past_end_of_calendar {
     entries.is_too_late_to_extend(old self, on) or entries.is_too_late_to_end_matches(old self, on)
   }
@@ -726,17 +732,6 @@ internal fn Find.end(edit self, tag: Tag, ending: Ending, on: Date) {
     fail Refusal.content_differs(content.tag, @standing(content, on))
   }
 
-  // Without these steps, the claims on refusals, rights and personal information need long
-  // searches.
-  prove entries.may_end(self, tag, ending, on)
-  prove every leaving in @objects {
-    if leaving.carrier == tag.position { promises.is_rightful(self, leaving, outcome) }
-  }
-
-  prove every leaving in @objects {
-    if leaving.carrier == tag.position { not promises.is_claimed_apart(self, leaving) }
-  }
-
   var objects = copy @objects
   for edit leaving in objects {
     if leaving.carrier == tag.position { leaving.outcome = outcome }
@@ -744,6 +739,11 @@ internal fn Find.end(edit self, tag: Tag, ending: Ending, on: Date) {
 
   @objects = lapse_matches(edit @matches, objects, on)
   @last_entry_on = on
+
+  // Without this step, the rules on rights and personal information need a long search.
+  prove every at, was in old @objects {
+    @objects[at].outcome == if was.carrier == tag.position { outcome } else { was.outcome }
+  }
 }
 
 // Returns something that's packed in a bag, and may not share its outcome.
@@ -754,6 +754,15 @@ internal fn Find.obstacle(self, bag: Tag, outcome: Outcome) -> read Object? {
 
   claim if is_disposable {
     (result is none) == promises.is_rightful_for_bag(self, bag.position, outcome)
+  }
+
+  claim (result is none) == entries.stand_alike(self, bag, outcome.ending, outcome.to, outcome.on)
+  claim if result is none {
+    every object in @objects {
+      if object.carrier == bag.position {
+        promises.is_rightful(self, object, outcome) and not promises.is_claimed_apart(self, object)
+      }
+    }
   }
 
   @objects.first_where(object => {
