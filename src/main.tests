@@ -1156,3 +1156,118 @@ test "a reader that goes away ends the command with 141" with scenarios {
     expect process.wait_for_exit(1m) == 141
   })
 }
+
+test "a move, a correction and late contents all reach the police alike" with scenarios {
+  with_empty_register(() => {
+    hand_in("bag red --finder Sato")
+    for content in ["wallet brown", "book purse"] {
+      _ = output("inside 1 {content} --on 2026-04-01")
+    }
+
+    _ = output("transfer 1 police --on 2026-04-02")
+    for entry in ["transfer 1.1 police", "correct 1.2 wallet", "inside 1 wallet black"] {
+      _ = output("{entry} --on 2026-10-31")
+    }
+
+    expect output("list --on 2026-10-31") == """
+      1    bag     red    at police  it's due for disposal (donation)
+      1.1  wallet  brown  at police  its owner may claim it until 2026-10-31
+      1.2  wallet  purse  at police  its owner may claim it until 2026-10-31
+      1.3  wallet  black  at police  its owner may claim it until 2026-10-31
+      """
+    expect output("list --on 2026-11-01") == """
+      1    bag     red    at police  it's due for disposal (donation)
+      1.1  wallet  brown  at police  its finder (Sato) may collect it until 2026-12-31
+      1.2  wallet  purse  at police  its finder (Sato) may collect it until 2026-12-31
+      1.3  wallet  black  at police  its finder (Sato) may collect it until 2026-12-31
+      """
+  })
+}
+
+test "late contents give the finder time from the last hold, whether a claim or a match"
+    with scenarios {
+  (first, second) = each(("dismiss 1-c1", "rule-out r1 1"), ("rule-out r1 1", "dismiss 1-c1"))
+  with_empty_register(() => {
+    hand_in("bag red --finder Sato")
+    _ = output("claim 1 Tanaka --on 2026-04-10")
+    _ = ring("bag", "Suzuki", "2026-04-12")
+    _ = output("{first} --on 2026-04-20")
+    _ = output("{second} --on 2026-04-25")
+
+    _ = output("inside 1 umbrella folding --on 2026-04-26")
+    expect output("list --on 2026-04-26").ends_with(
+      "1.1  umbrella  folding  at Shibuya  its finder (Sato) may collect it until 2026-05-02"
+    )
+  })
+}
+
+test "a book that's corrected to a wallet and back needn't go to the police" with scenarios {
+  with_empty_register(() => {
+    hand_in("book atlas --finder Sato")
+    _ = output("correct 1 wallet --on 2026-04-02")
+    expect output("due --on 2026-04-08") == "1  wallet  atlas  at Shibuya  forward to police"
+
+    _ = output("correct 1 book --on 2026-04-08")
+    expect output("due --on 2026-04-08")
+      == "1  book  atlas  at Shibuya  forward to central (was due on 2026-04-04)"
+    expect output("release 1 --on 2026-07-02")
+      == "1  book  atlas  gone  it was released to its finder (Sato) on 2026-07-02"
+  })
+}
+
+test "a report that's logged again under a category's new name keeps its date" with scenarios {
+  with_empty_register(() => {
+    hand_in("umbrella blue")
+    _ = ring("umbrella", "Suzuki", "2026-04-02")
+    adopt((edit rules) => {
+      rules.categories["傘"] = rules.categories.get("umbrella") else panic("it's in the example")
+    })
+
+    expect ring("傘", "Suzuki", "2026-04-02") == "Logged as report r2.\nNothing matches."
+    expect output("correct 1 傘 --on 2026-04-20").ends_with("\nIt matches report r2.")
+
+    write_renamed_rules()
+    expect run_command("adopt renamed.json") == refused(umbrella_in_use)
+    _ = output("close r1 --on 2026-04-20")
+    expect output("adopt renamed.json") == ""
+
+    expect output("confirm r2 1 --on 2026-04-20") == "Logged as claim 1-c1."
+    expect output("show 1").ends_with("""
+      report r1       lapsed unchecked on 2026-04-20
+      report r2       confirmed on 2026-04-20
+      claim 1-c1      2026-04-02 by Suzuki for 1, pending
+      """)
+  })
+}
+
+test "what was found at a station that's been dropped is found by searching everywhere"
+    with scenarios {
+  with_empty_register(() => {
+    _ = output("found umbrella blue --at Meguro --on 2026-04-01")
+    _ = output("transfer 1 central --on 2026-04-02")
+    adopt((edit rules) => rules.stations.retain(station => station != "Meguro"))
+
+    search = "search umbrella --lost 2026-04-01 --on 2026-04-02"
+    expect run_command("{search} --at Meguro") == refused("the rules have no station called Meguro")
+    expect output(search)
+      == "1  umbrella  blue  found 2026-04-01 at Meguro  at central  "
+        + "its owner may claim it until 2026-04-15"
+  })
+}
+
+test "a record gives a dismissed reporter's number until the object has gone" with scenarios {
+  with_empty_register(() => {
+    hand_in("umbrella blue")
+    _ = output("report umbrella Suzuki 090-1111-1111 --lost 2026-04-01 --on 2026-04-02")
+    _ = output("confirm r1 1 --on 2026-04-02")
+    _ = output("dismiss 1-c1 --on 2026-04-03")
+
+    listed = "r1  2026-04-02 by Suzuki (090-1111-1111)  umbrella  lost 2026-04-01    no matches"
+    expect output("show 1").contains("Suzuki (090-1111-1111)")
+    expect output("reports") == listed
+
+    _ = output("dispose 1 --on 2026-04-16")
+    expect not output("show 1").contains("090-1111-1111")
+    expect output("reports") == listed
+  })
+}

@@ -34,3 +34,12 @@ code=0
 "$PROGRAM" found 傘 umbrella --at 渋谷 --finder "$(printf '\215\262\223\241')" 2> error || code=$?
 test "$code" -eq 2
 grep -q UTF-8 error
+
+# An entry is kept even if its output can't be written. Not every system has a device that's full.
+if test -c /dev/full; then
+  code=0
+  "$PROGRAM" found 傘 unprinted --at 渋谷 > /dev/full 2> error || code=$?
+  test "$code" -eq 3
+  head -n 1 error | grep -q '^lost: done, but the output was lost'
+  "$PROGRAM" list | grep -q '^21 .* unprinted '
+fi
