@@ -57,7 +57,7 @@ pub fn matching_reports(register: Register) -> List<ReportId> {
 }
 
 // Saves a register so that it's read as an older one, whose reports are matched afresh.
-pub fn as_second_version(register: Register) -> Text {
+pub fn as_version_2(register: Register) -> Text {
   saved = json.encode(register)
   expect saved.contains(`"stet_version":3`)
   saved.replace(`"stet_version":3`, `"stet_version":2`)

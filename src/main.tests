@@ -6,25 +6,26 @@ import server/scenarios {
 import tasks
 
 const example_rules: [u8] = embed "../example-rules.json"
-const first_version: [u8] = embed "first-version.json"
+
+// Each of these is named for its version of the format, and for what its build still lacked.
+
+// The very first build saved this one. It gave a finder no further time for contents logged late.
+const v1_before_time_for_contents: [u8] = embed "../test/registers/v1-before-time-for-contents.json"
 
 // Its finds are from 2026-04-01. Books then became personal, with an owner's period of 14 days.
-const second_version: [u8] = embed "second-version.json"
+const v1_before_personal_routes: [u8] = embed "../test/registers/v1-before-personal-routes.json"
 
-// The last build without loss reports saved this one.
-const before_reports: [u8] = embed "before-reports.json"
+const v2_before_reports: [u8] = embed "../test/registers/v2-before-reports.json"
 
-// The last build without corrections saved this one. Its packed book has become personal.
-const before_corrections: [u8] = embed "before-corrections.json"
+// Its packed book has become personal.
+const v2_before_corrections: [u8] = embed "../test/registers/v2-before-corrections.json"
 
-// The last build that told full-width words from half-width ones saved this one. Its umbrella is
-// "JR ビニール傘 青", and has no match with Suzuki's report of "ＪＲ".
-const before_widths: [u8] = embed "before-widths.json"
+// Its umbrella is "JR ビニール傘 青", and has no match with Suzuki's report of "ＪＲ".
+const v2_before_widths: [u8] = embed "../test/registers/v2-before-widths.json"
 
-// The last build that counted every visit to the police saved this one. Books 1 and 2 went there on
-// 2026-04-02, and became wallets: 1 after it came back, and 2 there on 2026-10-01. The rules then
-// renamed the category of umbrella 3.
-const before_second_visits: [u8] = embed "before-second-visits.json"
+// Books 1 and 2 went to the police on 2026-04-02, and became wallets: 1 after it came back, and 2
+// there on 2026-10-01. The rules then renamed the category of umbrella 3.
+const v2_before_second_visits: [u8] = embed "../test/registers/v2-before-second-visits.json"
 
 // Runs a test on April 1, 2027, with a register that has the example rules and no finds.
 fn with_empty_register(scene: fn()) {
@@ -229,7 +230,8 @@ test "a wallet that's owed to the police may be claimed when its bag may not" wi
 
 test "a handover in an older register keeps its saved deadline" with scenarios {
   with_empty_register(() => {
-    write_file("lost-property.json", second_version)  // The police got wallet 4 on 2026-07-20.
+    // The police got wallet 4 on 2026-07-20.
+    write_file("lost-property.json", v1_before_personal_routes)
     _ = output("transfer 4 central")
     _ = output("transfer 4 police")
     expect run_command("claim 4 Suzuki --on 2026-07-15")
@@ -346,7 +348,7 @@ test "a category can't be dropped while an open report names it" with scenarios 
 test "a category that an older register has already dropped stops no rules, and can come back"
     with scenarios {
   with_empty_register(() => {
-    write_file("lost-property.json", before_second_visits)
+    write_file("lost-property.json", v2_before_second_visits)
     write_renamed_rules()
     for file in ["renamed.json", "rules.json"] { expect output("adopt {file}") == "" }
     expect tags(output("search umbrella --lost 2026-04-01")) == ["3"]
@@ -410,9 +412,9 @@ test "a new route reaches what was already personal, and nothing else" with scen
 
 test "what an older register holds takes the personal route too" with scenarios {
   with_empty_register(() => {
-    write_file("lost-property.json", second_version)
+    write_file("lost-property.json", v1_before_personal_routes)
     if each(true, false) {
-      write_file("same.json", json.encode(decode(second_version).rules))
+      write_file("same.json", json.encode(decode(v1_before_personal_routes).rules))
       _ = output("adopt same.json")
     }
 
@@ -467,7 +469,7 @@ test "contents take today's protection, and today's rule for a new category" wit
 
 test "an older register's finds count as logged under the rules that it has" with scenarios {
   with_empty_register(() => {
-    write_file("lost-property.json", second_version)
+    write_file("lost-property.json", v1_before_personal_routes)
     expect output("adopt rules.json") == ""
     expect output("inside 1 book atlas --on 2026-04-02").contains("Take it out")
     expect output("show 1.2 --on 2026-04-02").contains("its owner may claim it until 2026-04-15")
@@ -567,7 +569,7 @@ test "a report in full-width letters holds its umbrella, even in an older regist
   is_older = each(false, true)
   with_empty_register(() => {
     if is_older {
-      write_file("lost-property.json", before_widths)
+      write_file("lost-property.json", v2_before_widths)
     } else {
       hand_in("umbrella 'JR ビニール傘 青'")
       expect ring("umbrella --words ＪＲ", "Suzuki", "2026-04-02")
@@ -791,7 +793,10 @@ test "a report is closed whole or not at all, and for good" with scenarios {
 
 test "an older register opens with no reports, and what it holds can match one" with scenarios {
   with_empty_register(() => {
-    write_file("lost-property.json", each(first_version, second_version, before_reports))
+    write_file(
+      "lost-property.json",
+      each(v1_before_time_for_contents, v1_before_personal_routes, v2_before_reports),
+    )
     expect output("reports") == "No report is open."
     expect ring("bag", "Suzuki", "2026-04-02").starts_with("Logged as report r1.\n1  bag")
   })
@@ -1009,7 +1014,7 @@ test "a wallet that's corrected at the police reaches them that day" with scenar
 
 test "corrections in an older register keep the effect that they had" with scenarios {
   with_empty_register(() => {
-    write_file("lost-property.json", before_second_visits)
+    write_file("lost-property.json", v2_before_second_visits)
     _ = output("transfer 3 central --on 2026-04-03")
     expect output("due --on 2026-04-10") == "Nothing is due."
     expect rights(each("1", "2")) == """
@@ -1034,7 +1039,12 @@ test "a corrected object keeps its waiver, and has the periods of its find's rul
 }
 
 test "an older register opens with no corrections" {
-  register = decode(each(first_version, second_version, before_reports, before_corrections))
+  register = decode(
+    each(
+      v1_before_time_for_contents, v1_before_personal_routes, v2_before_reports,
+      v2_before_corrections,
+    )
+  )
   expect not register.finds.is_empty()
   expect register.finds.all(find => find.objects.all(object => object.corrections.is_empty()))
 }
@@ -1085,7 +1095,7 @@ test "a register is never started afresh by mistake" with scenarios {
 // A find's claims are checked as it's read, so a new one could lock staff out of their register.
 test "a register that the first version saved reads as it did" with scenarios {
   with_register(() => {
-    write_file("lost-property.json", first_version)
+    write_file("lost-property.json", v1_before_time_for_contents)
     expect output("list --on 2026-12-03") == """
       1    bag      school bag  at central        its finder (Sato) may collect it until 2027-02-01
       1.3  id-card  pass        at police         it's due for disposal (shredding)

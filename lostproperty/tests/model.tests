@@ -2,7 +2,7 @@
 // none of the library's logic. It counts days as numbers, and keeps what's packed as a tree.
 import json
 import random
-import ../helpers { as_second_version, day, empty_register, label }
+import ../helpers { as_version_2, day, empty_register, label }
 import ../lostproperty {
   Arrival, ClaimId, Duty, Ending, Intake, Loss, Outcome, Place, Register, ReportId, Reporter,
   Standing, Tag, Task,
@@ -576,5 +576,5 @@ test "the register accepts, refuses and reports as the model does" (
   }
 
   expect json.decode_saved<Register>(json.encode(register)) == register
-  expect json.decode_saved<Register>(as_second_version(register)) == register
+  expect json.decode_saved<Register>(as_version_2(register)) == register
 }

@@ -2,7 +2,7 @@
 // against the ways in which a clerk could type each letter.
 import json
 import random
-import ../helpers { as_second_version, day, empty_register }
+import ../helpers { as_version_2, day, empty_register }
 import ../lostproperty { Intake, Label, Loss, Register, Reporter }
 
 // Each row has the same letters, in full width and then in half width.
@@ -159,7 +159,7 @@ test "an older register gains just the matches that it would have if it were log
   log_drawn_finds(edit older, seed)
   expect older.open_matches().is_empty()
 
-  var saved = as_second_version(older)
+  var saved = as_version_2(older)
   for at, words in all_words { saved = saved.replace("<{at}>", words) }
   expect json.decode_saved<Register>(saved) == current
 }
