@@ -3,6 +3,9 @@ import json
 import time { Date }
 import ./lostproperty { Intake, Label, Loss, Register, ReportId, Reporter, Rule, Rules, Tag }
 
+pub const suzuki = Reporter { name: "Suzuki", contact: "090-1234" }
+pub const end_of_calendar = Date { year: 9999, month: 12, day: 31 }
+
 // Returns the date that's `number` days after the one on which the tests' objects are found.
 pub fn day(number: Int) -> Date {
   Date { year: 2026, month: 4, day: 1 }.plus_days(number) else panic("tests stay in the calendar")
@@ -33,6 +36,15 @@ pub fn sample_rules() -> Rules {
   }
 }
 
+// Returns a category's rule, to read or to change. A mistyped name fails the test.
+pub fn rule_of(rules: Rules, category: Str) -> edit Rule {
+  rules.categories.get(category) else panic("the rules have no such category")
+}
+
+pub fn drop_category(edit rules: Rules, category: Str) {
+  expect rules.categories.swap_remove(category) is not none
+}
+
 pub fn label(category: Str) -> Label { Label { category, description: "a {category}" } }
 
 pub fn empty_register() -> Register { Register.new(sample_rules()) }
@@ -48,7 +60,6 @@ pub fn put_in(edit register: Register, bag: Tag, category: Str) -> Tag {
 
 // Logs Suzuki's report of a loss on day 0.
 pub fn ring(edit register: Register, category: Str, on: Int) -> ReportId {
-  suzuki = Reporter { name: "Suzuki", contact: "090-1234" }
   register.log_report(Loss { category, on: day(0) }, suzuki, day(on))
 }
 

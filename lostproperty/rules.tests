@@ -1,4 +1,4 @@
-import ./helpers { day, sample_rules }
+import ./helpers { day, rule_of, sample_rules }
 
 const one_category =
   `{"stations": ["Meguro"], "categories": {"hat": {"personal_information": false, `
@@ -27,8 +27,8 @@ test "a mistake in the rules is never passed over" {
 }
 
 test "the finder's period follows the owner's" {
-  expect sample_rules().categories.get("wallet")?.deadlines(day(0))
+  expect rule_of(sample_rules(), "wallet").deadlines(day(0))
     == Deadlines { central: day(2), police: day(4), owner: day(10), finder: day(15) }
-  expect sample_rules().categories.get("food")?.deadlines(day(0))
+  expect rule_of(sample_rules(), "food").deadlines(day(0))
     == Deadlines { central: none, police: none, owner: day(1), finder: none }
 }

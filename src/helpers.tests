@@ -1,6 +1,6 @@
 // What the command's tests share. They run the real main on a simulated machine.
 import json
-import lostproperty { Rules }
+import lostproperty { Rule, Rules }
 import tasks
 import time
 import server/scenarios { CommandResult, run_command, write_file }
@@ -57,6 +57,11 @@ pub fn adopt(change: fn(edit Rules)) {
   change(edit rules)
   write_file("new.json", json.encode(rules))
   expect output("adopt new.json") == ""
+}
+
+// Returns a category's rule, to read or to change. A mistyped name fails the test.
+pub fn rule_of(rules: Rules, category: Str) -> edit Rule {
+  rules.categories.get(category) else panic("the rules have no such category")
 }
 
 // Writes renamed.json, which has the example rules with 傘 in place of umbrella.

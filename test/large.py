@@ -4,18 +4,11 @@ import json
 import os
 import shutil
 import subprocess
-import time
+
+from command import lost
 
 FINDS = 50_000
 BOOKS = 5_000
-
-
-def lost(*arguments, on="2020-04-01"):
-    started = time.monotonic()
-    output = subprocess.check_output([os.environ["PROGRAM"], *arguments, "--on", on], text=True)
-    print(f"{arguments[0]}: {time.monotonic() - started:.2f} s")
-    return output
-
 
 rule = {
     "personal_information": False,

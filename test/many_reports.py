@@ -4,20 +4,12 @@
 They all have one category, day and station, so only their words tell them apart.
 """
 import json
-import os
-import subprocess
-import time
+
+from command import lost
 
 FINDS = 50_000
 REPORTS = 2_000
 MATCHES = 3 * REPORTS
-
-
-def lost(*arguments, on="2020-04-01"):
-    started = time.monotonic()
-    output = subprocess.check_output([os.environ["PROGRAM"], *arguments, "--on", on], text=True)
-    print(f"{arguments[0]}: {time.monotonic() - started:.2f} s")
-    return output
 
 
 def words(report):

@@ -1,13 +1,13 @@
-import time { Date }
 import ../helpers {
-  day, empty_register, hand_in, label, matching_reports, put_in, ring, sample_rules,
+  day, drop_category, empty_register, end_of_calendar, hand_in, label, matching_reports, put_in,
+  ring, rule_of, sample_rules,
 }
 import ../lostproperty { Correction, Deadlines, Place, Register, Rule }
 
 // Its rules also have a coat, which an owner has 20 days to claim and a finder 2, and an id-card.
 fn wider_register() -> Register {
   var rules = sample_rules()
-  bag = rules.categories.get("bag") else panic("the sample rules have bags")
+  bag = rule_of(rules, "bag")
   rules.categories["coat"] = Rule { ..bag, owner_period: :days(20), finder_period: :days(2) }
   rules.categories["id-card"] = Rule { ..bag, personal_information: true, finder_period: none }
   Register.new(rules)
@@ -115,11 +115,10 @@ test "what's corrected to a personal category stays personal, whatever is adopte
 test "a correction takes today's protection, and needs a category that today's rules have" {
   var register = empty_register(), rules = wider_register().rules
   tag = hand_in(edit register, "bag")
-  _ = rules.categories.swap_remove("wallet")
-  if edit rules.categories.get("book") is some(rule) {
-    rule.personal_information = true
-    rule.disposal_route = "pulping"
-  }
+  drop_category(edit rules, "wallet")
+  edit book = rule_of(edit rules, "book")
+  book.personal_information = true
+  book.disposal_route = "pulping"
 
   register.adopt_rules(rules)
   expect register.correct(tag, "wallet", day(1)) fails :unknown_category(_)
@@ -134,8 +133,7 @@ test "a correction changes nothing if the calendar has no room for its periods" 
   tag = hand_in(edit register, "wallet")
   before = register
 
-  last_day = Date { year: 9999, month: 12, day: 31 }
-  expect register.correct(tag, "bag", last_day) fails :past_end_of_calendar
+  expect register.correct(tag, "bag", end_of_calendar) fails :past_end_of_calendar
   expect register == before
 }
 
@@ -161,7 +159,7 @@ test "packing goes by what an object is directly in, and not by the outermost ba
   album = put_in(edit register, bag, "book")
   sleeve = put_in(edit register, album, "bag")
   booklet = put_in(edit register, sleeve, "book")
-  rules.categories["book"] = rules.categories.get("diary") else panic("the sample rules have it")
+  rules.categories["book"] = rule_of(rules, "diary")
   register.adopt_rules(rules)
 
   expect register.correct(sleeve, "diary", day(1)).is_empty()

@@ -2,10 +2,10 @@
 // none of the library's logic. It counts days as numbers, and keeps what's packed as a tree.
 import json
 import random
-import ../helpers { as_version_2, day, empty_register, label }
+import ../helpers { as_version_2, day, empty_register, label, rule_of, suzuki }
 import ../lostproperty {
-  Arrival, ClaimId, Duty, Ending, Intake, Loss, Outcome, Place, Register, ReportId, Reporter,
-  Standing, Tag, Task,
+  Arrival, ClaimId, Duty, Ending, Intake, Loss, Outcome, Place, Register, ReportId, Standing, Tag,
+  Task,
 }
 
 // The sample rules again. Categories with the same periods have the same `group`.
@@ -434,14 +434,14 @@ fn enter(edit register: Register, step: Step, model: Model) {
         words,
       }
 
-      _ = register.log_report(loss, Reporter { name: "Suzuki", contact: "090-1234" }, on)
+      _ = register.log_report(loss, suzuki, on)
     }
     :confirm(at, item) => _ = register.confirm_match(report_id(at), tag(item), on)
     :rule_out(at, item) => register.rule_out(report_id(at), tag(item), on)
     :close(at) => register.close_report(report_id(at), on)
     :revise(category, treatment, owner_days) => {
       var rules = register.rules
-      edit rule = rules.categories.get(category.name) else panic("the sample rules have it")
+      edit rule = rule_of(edit rules, category.name)
       rule.personal_information = treatment.is_personal
       rule.disposal_route = treatment.route
       rule.owner_period = :days(owner_days)

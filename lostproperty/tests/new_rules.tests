@@ -1,10 +1,12 @@
-import ../helpers { day, empty_register, hand_in, label, put_in, sample_rules }
+import ../helpers {
+  day, drop_category, empty_register, hand_in, label, put_in, rule_of, sample_rules,
+}
 import ../lostproperty { Register, Rule, Tag }
 
 test "a shorter period doesn't cut a right that has begun" {
   var register = empty_register(), rules = sample_rules()
   earlier = hand_in(edit register, "bag")
-  if edit rules.categories.get("bag") is some(rule) { rule.owner_period = :days(1) }
+  rule_of(edit rules, "bag").owner_period = :days(1)
   register.adopt_rules(rules)
   later = hand_in(edit register, "bag")
 
@@ -16,7 +18,7 @@ test "a category that becomes personal protects what's already packed" {
   var register = empty_register(), rules = sample_rules()
   bag = hand_in(edit register, "bag")
   book = put_in(edit register, bag, "book")
-  if edit rules.categories.get("book") is some(rule) { rule.personal_information = true }
+  rule_of(edit rules, "book").personal_information = true
   register.adopt_rules(rules)
 
   expect register.end(bag, :released, day(11)) fails :content_differs(_, _)
@@ -40,7 +42,7 @@ test "a category can't be dropped while something packed has it, even at the pol
   bag = hand_in(edit register, "bag")
   _ = put_in(edit register, bag, "book")
   register.transfer(bag, each(:central, :police), day(1))
-  _ = rules.categories.swap_remove("book")
+  drop_category(edit rules, "book")
 
   expect register.adopt_rules(rules) fails :category_in_use("book")
   register.end(bag, :released, day(11))
@@ -57,7 +59,7 @@ data Terms { central: Days?, police: Days?, owner: Days, finder: Days?, is_perso
 fn BookRule.rule(self, edition: Size) -> Rule? {
   match self {
     :missing => none
-    :like_bags => sample_rules().categories.get("bag")
+    :like_bags => rule_of(sample_rules(), "bag")
     :own(terms) => Rule {
       personal_information: terms.is_personal,
       to_central_within: terms.central.map(days => :days(days)),
@@ -81,7 +83,7 @@ test "contents have the periods that their find was logged under" (editions: Lis
   var register = empty_register()
   for latest, edition in editions.first_items(8) {
     var rules = sample_rules()
-    _ = rules.categories.swap_remove("book")
+    drop_category(edit rules, "book")
     if edition.rule(latest) is some(rule) {
       rules.categories["book"] = rule
     } else {

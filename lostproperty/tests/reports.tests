@@ -1,5 +1,6 @@
-import time { Date }
-import ../helpers { day, empty_register, hand_in, label, matching_reports, put_in, ring }
+import ../helpers {
+  day, empty_register, end_of_calendar, hand_in, label, matching_reports, put_in, ring,
+}
 import ../lostproperty { Duty, Loss }
 
 test "a search covers what's found from the day of the loss to 14 days after" {
@@ -127,9 +128,8 @@ test "an entry changes nothing if the calendar has no room for the finder's furt
   register.uphold_claim(register.lodge_claim(wallet, "Tanaka", day(1)), day(1))
   before = register
 
-  last_day = Date { year: 9999, month: 12, day: 31 }
-  expect register.end(wallet, :returned, last_day) fails :past_end_of_calendar
-  expect register.rule_out(id, wallet, last_day) fails :past_end_of_calendar
-  expect register.close_report(id, last_day) fails :past_end_of_calendar
+  expect register.end(wallet, :returned, end_of_calendar) fails :past_end_of_calendar
+  expect register.rule_out(id, wallet, end_of_calendar) fails :past_end_of_calendar
+  expect register.close_report(id, end_of_calendar) fails :past_end_of_calendar
   expect register == before
 }

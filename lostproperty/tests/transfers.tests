@@ -1,5 +1,4 @@
-import time { Date }
-import ../helpers { day, empty_register, hand_in, label }
+import ../helpers { day, empty_register, end_of_calendar, hand_in, label }
 import ../lostproperty { Intake, Tag }
 
 test "an object is followed from its station to the police" {
@@ -23,9 +22,8 @@ test "a find needs a known station and category, and a date with room for its pe
     station: "police",
   }) fails :unknown_station("police")
 
-  last_day = Date { year: 9999, month: 12, day: 31 }
   expect register.log_find(label("bag"), Intake {
-    on: last_day,
+    on: end_of_calendar,
     station: "Meguro",
   }) fails :past_end_of_calendar
 

@@ -2,8 +2,8 @@
 // against the ways in which a clerk could type each letter.
 import json
 import random
-import ../helpers { as_version_2, day, empty_register }
-import ../lostproperty { Intake, Label, Loss, Register, Reporter }
+import ../helpers { as_version_2, day, empty_register, suzuki }
+import ../lostproperty { Intake, Label, Loss, Register }
 
 // Each row has the same letters, in full width and then in half width.
 const alphabet: List<(Text, Text)> = [
@@ -67,7 +67,6 @@ fn typed(edit rng: random.Rng, text: [Letter]) -> Text {
 fn is_found(description: Str, words: Str) -> Bool {
   var register = empty_register()
   loss = Loss { category: "bag", on: day(0), words }
-  suzuki = Reporter { name: "Suzuki", contact: "090-1234" }
   _ = register.log_report(loss, suzuki, day(0))
   label = Label { category: "bag", description }
   _ = register.log_find(label, Intake { on: day(0), station: "Shibuya" })
@@ -146,9 +145,9 @@ test "an older register gains just the matches that it would have if it were log
       station: if rng.below(4) == 0 { "Meguro" } else { none },
     }
 
-    (reporter, on) = (Reporter { name: "Suzuki", contact: "090-1234" }, day(rng.below(12)))
-    id = current.log_report(Loss { ..loss, words: all_words[at] }, reporter, on)
-    _ = older.log_report(Loss { ..loss, words: "<{at}>" }, reporter, on)
+    on = day(rng.below(12))
+    id = current.log_report(Loss { ..loss, words: all_words[at] }, suzuki, on)
+    _ = older.log_report(Loss { ..loss, words: "<{at}>" }, suzuki, on)
     if rng.below(6) == 0 {
       current.close_report(id, on)
       older.close_report(id, on)

@@ -1,6 +1,6 @@
 // Giving an object another category. police.tests has what that means for the police.
 import server/scenarios { read_file, run_command }
-import ../helpers { adopt, hand_in, output, refused, ring, tags, with_empty_register }
+import ../helpers { adopt, hand_in, output, refused, ring, rule_of, tags, with_empty_register }
 
 test "an umbrella that's corrected to a bag is its owner's to claim again" with scenarios {
   with_empty_register(() => {
@@ -161,10 +161,7 @@ test "a corrected object keeps its waiver, and has the periods of its find's rul
   with_empty_register(() => {
     hand_in("umbrella long --finder Sato")
     _ = output("waive 1 --on 2026-04-01")
-    adopt((edit rules) => {
-      edit bag = rules.categories.get("bag") else panic("the example rules have bags")
-      bag.owner_period = :months(6)
-    })
+    adopt((edit rules) => { rule_of(edit rules, "bag").owner_period = :months(6) })
 
     expect output("correct 1 bag --on 2026-04-03").ends_with("may claim it until 2026-07-01")
     expect output("due --on 2026-07-02") == "1  bag  long  at Shibuya  dispose (donation)"

@@ -2,18 +2,18 @@
 import lostproperty { Rules }
 import server/scenarios { read_file, run_command, write_file }
 import ../helpers {
-  adopt, example_rules, hand_in, output, refused, ring, with_empty_register, with_register,
+  adopt, example_rules, hand_in, output, refused, ring, rule_of, with_empty_register, with_register,
   write_renamed_rules,
 }
 
 fn shorten_books(edit rules: Rules) {
-  edit book = rules.categories.get("book") else panic("the example rules have books")
+  edit book = rule_of(edit rules, "book")
   book.owner_period = :days(14)
   book.finder_period = :days(7)
 }
 
 fn make_books_personal(edit rules: Rules) {
-  edit book = rules.categories.get("book") else panic("the example rules have books")
+  edit book = rule_of(edit rules, "book")
   book.personal_information = true
   book.disposal_route = "shredding"
 }
@@ -56,9 +56,7 @@ test "a category is renamed only once what's held has been corrected" with scena
     expect run_command("adopt renamed.json") == refused(umbrella_in_use)
     expect read_file("lost-property.json") == saved
 
-    adopt((edit rules) => {
-      rules.categories["傘"] = rules.categories.get("umbrella") else panic("it's in the example")
-    })
+    adopt((edit rules) => { rules.categories["傘"] = rule_of(rules, "umbrella") })
 
     _ = output("correct 1 傘 --on 2026-04-02")
     expect output("adopt renamed.json") == ""
@@ -70,9 +68,7 @@ test "a report that's logged again under a category's new name keeps its date" w
   with_empty_register(() => {
     hand_in("umbrella blue")
     _ = ring("umbrella", "Suzuki", "2026-04-02")
-    adopt((edit rules) => {
-      rules.categories["傘"] = rules.categories.get("umbrella") else panic("it's in the example")
-    })
+    adopt((edit rules) => { rules.categories["傘"] = rule_of(rules, "umbrella") })
 
     expect ring("傘", "Suzuki", "2026-04-02") == "Logged as report r2.\nNothing matches."
     expect output("correct 1 傘 --on 2026-04-20").ends_with("\nIt matches report r2.")
@@ -146,9 +142,7 @@ test "a new route reaches what was already personal, and nothing else" with scen
     _ = output("transfer 1 central --on 2026-04-09")
     adopt((edit rules) => {
       for category in ["id-card", "book"] {
-        if edit rules.categories.get(category) is some(rule) {
-          rule.disposal_route = "incineration"
-        }
+        rule_of(edit rules, category).disposal_route = "incineration"
       }
     })
 
@@ -183,7 +177,7 @@ test "contents take today's protection, and today's rule for a new category" wit
     adopt((edit rules) => {
       make_books_personal(edit rules)
       shorten_books(edit rules)
-      rules.categories["toy"] = rules.categories.get("umbrella") else panic("it's in the example")
+      rules.categories["toy"] = rule_of(rules, "umbrella")
     })
 
     expect output("inside 1 book atlas --on 2026-04-10").contains("Take it out")
