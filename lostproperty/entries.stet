@@ -4,7 +4,7 @@
 import time { Date }
 import ./find { Find, Intake }
 import ./loss_report { Loss, LossReport }
-import ./matching { Match, MatchStatus }
+import ./matching { Match, MatchStatus, Scope }
 import ./object { Arrival, Correction, Ending, Label, Object, Outcome, Place }
 import ./owner_claim { ClaimStatus, OwnerClaim }
 import ./period { Period }
@@ -536,13 +536,14 @@ internal spec fn confirms(
   on: Date,
 ) -> Bool {
   lodges(was, now, id, tag, report.reporter.name, max(report.on, was.intake.on))
-    and checks(was, now, report.id, tag, :confirmed(on))
+    and checks(was, now, report.id, :only(tag), :confirmed(on))
 }
 
-// Without a tag, this is about all of the report's open matches.
-internal spec fn rules_out(was: Find, now: Find, id: ReportId, tag: Tag?, on: Date) -> Bool {
-  ended = was.matches.filter(pair => is_named(pair, id, tag))
-  checks(was, now, id, tag, :ruled_out(on))
+// Just the report's open matches in this scope are ruled out, and the finder is given time for
+// them.
+internal spec fn rules_out(was: Find, now: Find, id: ReportId, scope: Scope, on: Date) -> Bool {
+  ended = was.matches.filter(pair => is_named(pair, id, scope))
+  checks(was, now, id, scope, :ruled_out(on))
     and makes_up_for_matches(was.objects, now.objects, ended, on)
     and now.number == was.number
     and now.intake == was.intake
@@ -550,24 +551,24 @@ internal spec fn rules_out(was: Find, now: Find, id: ReportId, tag: Tag?, on: Da
     and now.last_entry_on == on
 }
 
-spec fn checks(was: Find, now: Find, id: ReportId, tag: Tag?, status: MatchStatus) -> Bool {
+spec fn checks(was: Find, now: Find, id: ReportId, scope: Scope, status: MatchStatus) -> Bool {
   now.matches.size == was.matches.size and every at, pair in was.matches {
-    now.matches[at] == if is_named(pair, id, tag) { Match { ..pair, status } } else { pair }
+    now.matches[at] == if is_named(pair, id, scope) { Match { ..pair, status } } else { pair }
   }
 }
 
-spec fn is_named(pair: Match, id: ReportId, tag: Tag?) -> Bool {
-  pair.status is :open and pair.report == id and if tag is some(named) { pair.tag == named }
+spec fn is_named(pair: Match, id: ReportId, scope: Scope) -> Bool {
+  pair.status is :open and pair.report == id and if scope is :only(named) { pair.tag == named }
 }
 
 internal spec fn may_close(find: Find, id: ReportId, on: Date) -> Bool {
-  find.last_entry_on <= on or every pair in find.matches { not is_named(pair, id, none) }
+  find.last_entry_on <= on or every pair in find.matches { not is_named(pair, id, :whole_find) }
 }
 
 // Closing a report is an entry in just the finds that it matches.
 internal spec fn closes(was: Find, now: Find, id: ReportId, on: Date) -> Bool {
-  is_matched = any pair in was.matches { is_named(pair, id, none) }
-  if is_matched { rules_out(was, now, id, none, on) } else { now == was }
+  is_matched = any pair in was.matches { is_named(pair, id, :whole_find) }
+  if is_matched { rules_out(was, now, id, :whole_find, on) } else { now == was }
 }
 
 // New rules change only the mark and the route of what's held in a category that they call

@@ -3,7 +3,7 @@
 import json { Json }
 import time { Date }
 import ./loss_report { LossReport }
-import ./matching { Match, matches_of_object, matches_of_report, missed_match, rematch }
+import ./matching { Match, Scope, matches_of_object, matches_of_report, missed_match, rematch }
 import ./object { Arrival, Correction, Ending, Label, Object, Outcome, Place }
 import ./owner_claim { ClaimStatus, OwnerClaim }
 import ./packing { RuleChange }
@@ -302,7 +302,7 @@ internal fn Find.correct(
   taken_out = change.taken_out(@objects)
   objects = @repacked(corrected, change)
 
-  ended = @matches.filter(pair => pair.is_open_on(tag))
+  ended = @matches.filter(pair => pair.is_open_for_object(tag))
   @objects = with_time_for_matches(objects, ended, on)
   rematch(edit @matches, reports, @intake, corrected, on)
   @last_entry_on = on
@@ -615,23 +615,22 @@ internal fn Find.confirm_match(edit self, report: LossReport, tag: Tag, on: Date
 
   id = @lodge_claim(tag, report.reporter.name, claim_on)
   for edit pair in @matches {
-    if pair.is_open_for(report.id, tag) { pair.status = :confirmed(on) }
+    if pair.is_open_for_report(report.id, :only(tag)) { pair.status = :confirmed(on) }
   }
 
   @last_entry_on = on
   id
 }
 
-// Rules out a report's match with one object, or all of its matches here if there's no tag.
-internal fn Find.rule_out(edit self, report: ReportId, tag: Tag?, on: Date) {
-  claim if succeeds { entries.rules_out(old self, self, report, tag, on) }
+internal fn Find.rule_out(edit self, report: ReportId, scope: Scope, on: Date) {
+  claim if succeeds { entries.rules_out(old self, self, report, scope, on) }
 
   @check_date(on)
 
-  ended = @matches.filter(pair => pair.is_open_for(report, tag))
+  ended = @matches.filter(pair => pair.is_open_for_report(report, scope))
   @objects = with_time_for_matches(@objects, ended, on)
   for edit pair in @matches {
-    if pair.is_open_for(report, tag) { pair.status = :ruled_out(on) }
+    if pair.is_open_for_report(report, scope) { pair.status = :ruled_out(on) }
   }
 
   @last_entry_on = on
@@ -648,10 +647,10 @@ internal fn Find.close_report(edit self, report: ReportId, on: Date) {
 
   claim if fails Refusal.past_end_of_calendar { entries.is_too_late_to_end_matches(old self, on) }
 
-  pair = @matches.first_where(pair => pair.is_open_for(report, none)) else return
+  pair = @matches.first_where(pair => pair.is_open_for_report(report, :whole_find)) else return
   if on < @last_entry_on { fail Refusal.match_has_later_entry(pair.tag, @last_entry_on) }
 
-  @rule_out(report, none, on)
+  @rule_out(report, :whole_find, on)
 }
 
 // Ends the matches that an entry undoes by leaving the find with these objects. Returns the objects
@@ -880,7 +879,7 @@ fn Find.lodged(self, id: ClaimId) -> read OwnerClaim {
 }
 
 internal fn Find.open_match(self, report: ReportId, tag: Tag) -> Match {
-  @matches.first_where(pair => pair.is_open_for(report, tag))
+  @matches.first_where(pair => pair.is_open_for_report(report, :only(tag)))
     else fail Refusal.not_a_match(report, tag)
 }
 

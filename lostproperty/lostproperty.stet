@@ -593,11 +593,13 @@ pub fn Register.rule_out(edit self, id: ReportId, tag: Tag, on: Date) fails Refu
   claim if succeeds { changes_only(old self, self, at, on) }
   claim if is_allowed { succeeds or fails :past_end_of_calendar } else { fails }
   claim if fails :past_end_of_calendar { entries.is_too_late_to_end_matches(old @finds[at], on) }
-  claim if succeeds { entries.rules_out(old @finds[at], @finds[at], id, tag, on) }
+  claim if succeeds {
+    entries.rules_out(old @finds[at], @finds[at], id, :only(tag), on)
+  }
 
   _ = @open_report(id, on)
   _ = @find_of(tag).open_match(id, tag)
-  @finds[@index_of(tag)].rule_out(id, tag, on)
+  @finds[@index_of(tag)].rule_out(id, :only(tag), on)
 }
 
 // Rules out all of a report's remaining matches, and ends it for good.

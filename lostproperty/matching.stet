@@ -22,6 +22,9 @@ pub data Match {
   status: MatchStatus,
 }
 
+// Which of a report's matches in one find an entry is about.
+internal type Scope = only(Tag) | whole_find
+
 // Lists a new object's matches, in order of report.
 internal fn matches_of_object(
   reports: [LossReport],
@@ -105,7 +108,7 @@ internal fn rematch(
   }
 
   for edit pair in matches {
-    if pair.is_open_on(object.tag) { pair.status = :lapsed(on) }
+    if pair.is_open_for_object(object.tag) { pair.status = :lapsed(on) }
   }
 
   checked = matches.filter(pair => pair.tag == object.tag and pair.status is not :lapsed(_))
@@ -147,12 +150,14 @@ fn new_match(report: LossReport, intake: Intake, object: Object) -> Match? {
   Match { report: report.id, tag: object.tag, claim_on, status: :open }
 }
 
-// Whether this is an open match of a report with one object, or with any if there's no tag.
-internal fn Match.is_open_for(self, report: ReportId, tag: Tag?) -> Bool {
-  @status is :open and @report == report and (tag is none or tag == @tag)
+internal fn Match.is_open_for_report(self, report: ReportId, scope: Scope) -> Bool {
+  @status is :open and @report == report and match scope {
+    :only(tag) => @tag == tag
+    :whole_find => true
+  }
 }
 
-internal fn Match.is_open_on(self, tag: Tag) -> Bool { @status is :open and @tag == tag }
+internal fn Match.is_open_for_object(self, tag: Tag) -> Bool { @status is :open and @tag == tag }
 
 // Whether an entry ends this match by leaving its find with these objects.
 internal fn Match.lapses(self, objects: [Object]) -> Bool {

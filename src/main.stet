@@ -7,7 +7,7 @@ import lostproperty {
 }
 import system
 import time { Date }
-import ./report
+import ./printing
 
 // Keeps a railway's register of lost property.
 data Options {
@@ -19,12 +19,12 @@ data Options {
 type Command =
   | init(rules: cli.File)  // start a register with the railway's rules
   | adopt(rules: cli.File)  // change to new rules
-  | found(category: Name, description: Words, Found)  // log an object that was handed in
-  | inside(bag: Tag, category: Name, description: Words)  // log an object that's inside another
+  | found(category: Name, description: Utf8Name, Found)  // log an object that was handed in
+  | inside(bag: Tag, category: Name, description: Utf8Name)  // log an object that's inside another
   | unpack(tag: Tag)  // take an object out of its bag
   | correct(tag: Tag, category: Name)  // give an object another category
   | transfer(tag: Tag, place: Place)  // log a move to a station, central or police
-  | lodge(tag: Tag, claimant: Words)  // log an owner's claim, which pauses disposal
+  | lodge(tag: Tag, claimant: Utf8Name)  // log an owner's claim, which pauses disposal
   | uphold(id: ClaimId)  // accept a claim
   | dismiss(id: ClaimId)  // close a claim that's false or given up
   | waive(tag: Tag)  // log that the finder gives up an object and its contents
@@ -32,7 +32,7 @@ type Command =
   | release(tag: Tag)  // hand an object to its finder
   | dispose(tag: Tag)  // dispose of an object by its category's route
   | search(category: Name, Lost)  // list what's held that fits a passenger's loss
-  | report(category: Name, name: Words, contact: Words, Lost)  // log a passenger's loss
+  | report(category: Name, name: Utf8Name, contact: Utf8Name, Lost)  // log a passenger's loss
   | confirm(report: ReportId, tag: Tag)  // turn a match into the reporter's claim
   | rule_out(report: ReportId, tag: Tag)  // log that a match isn't the reporter's
   | close(report: ReportId)  // rule out a report's matches, and end it
@@ -42,20 +42,20 @@ type Command =
   | show(tag: Tag)  // print the record of an object
 
 // What staff type freely. In another encoding it couldn't be read back, and no entry can be edited.
-type Words = Name where is_utf8(it), "must be in UTF-8"
-type SearchWords = Text where is_utf8(it), "must be in UTF-8"
+type Utf8Name = Name where is_utf8(it), "must be in UTF-8"
+type Utf8Text = Text where is_utf8(it), "must be in UTF-8"
 
 fn is_utf8(typed: Str) -> Bool { system.raw_name_bytes(typed).utf8() is not none }
 
 data Found {
-  station: Name,   // where it was handed in
-  finder: Words?,  // who found it, unless staff did
+  station: Name,      // where it was handed in
+  finder: Utf8Name?,  // who found it, unless staff did
 }
 
 data Lost {
-  day: Date,            // the day of the loss
-  station: Name?,       // only what was found at this station
-  words: SearchWords?,  // only what has each of these words in its description
+  day: Date,         // the day of the loss
+  station: Name?,    // only what was found at this station
+  words: Utf8Text?,  // only what has each of these words in its description
 }
 
 fn Lost.loss(self, category: Name) -> Loss {
@@ -132,20 +132,20 @@ fn run(options: Options) -> Text {
     :found(category, description, found) => desk.update((edit register) => {
       intake = Intake { on: day, station: found.station, finder: found.finder }
       tag = register.log_find(Label { category, description }, intake)
-      report.logged(register, tag)
+      printing.logged(register, tag)
     })
     :inside(bag, category, description) => desk.update((edit register) => {
       tag = register.log_content(bag, Label { category, description }, day)
-      report.logged(register, tag)
+      printing.logged(register, tag)
     })
     :unpack(tag) => desk.update_find(tag, (edit register) => register.unpack(tag, day))
     :correct(tag, category) => desk.update((edit register) => {
       taken_out = register.correct(tag, category, day)
-      report.corrected(register.find_of(tag), tag, taken_out, day)
+      printing.corrected(register.find_of(tag), tag, taken_out, day)
     })
     :transfer(tag, to) => desk.update_find(tag, (edit register) => register.transfer(tag, to, day))
     :lodge(tag, claimant) => desk.update((edit register) => {
-      report.logged_claim(register.lodge_claim(tag, claimant, day))
+      printing.logged_claim(register.lodge_claim(tag, claimant, day))
     })
     :uphold(id) =>
       desk.update_find(id.find_tag(), (edit register) => register.uphold_claim(id, day))
@@ -155,22 +155,23 @@ fn run(options: Options) -> Text {
     :give_back(tag) => desk.update_find(tag, (edit register) => register.end(tag, :returned, day))
     :release(tag) => desk.update_find(tag, (edit register) => register.end(tag, :released, day))
     :dispose(tag) => desk.update_find(tag, (edit register) => register.end(tag, :disposed, day))
-    :search(category, lost) => report.search(desk.load(), lost.loss(category), day)
+    :search(category, lost) => printing.search(desk.load(), lost.loss(category), day)
     :report(category, name, contact, lost) => desk.update((edit register) => {
       id = register.log_report(lost.loss(category), Reporter { name, contact }, day)
-      report.logged_report(register, id, day)
+      printing.logged_report(register, id, day)
     })
-    :confirm(id, tag) =>
-      desk.update((edit register) => { report.logged_claim(register.confirm_match(id, tag, day)) })
+    :confirm(id, tag) => desk.update((edit register) => {
+      printing.logged_claim(register.confirm_match(id, tag, day))
+    })
     :rule_out(id, tag) => desk.update_find(tag, (edit register) => register.rule_out(id, tag, day))
     :close(id) => desk.update((edit register) => {
       register.close_report(id, day)
       "Closed report {id}.\n"
     })
-    :reports => report.open_reports(desk.load())
-    :due(filter) => report.duties(desk.load(), filter.place, day)
-    :list(filter) => report.inventory(desk.load(), filter.place, day)
-    :show(tag) => report.record(desk.load(), tag, day)
+    :reports => printing.open_reports(desk.load())
+    :due(filter) => printing.duties(desk.load(), filter.place, day)
+    :list(filter) => printing.inventory(desk.load(), filter.place, day)
+    :show(tag) => printing.record(desk.load(), tag, day)
   }
 }
 
@@ -205,7 +206,7 @@ fn Desk.update(self, enter: pure fn(edit Register) -> Text fails Refusal) -> Tex
 fn Desk.update_find(self, tag: Tag, enter: pure fn(edit Register) fails Refusal) -> Text {
   @update((edit register) => {
     enter(edit register)
-    report.find(register.find_of(tag), @day)
+    printing.find(register.find_of(tag), @day)
   })
 }
 

@@ -1,4 +1,4 @@
-// Words what the register says, for staff to read.
+// Turns what the register says into the text that the command prints.
 import lostproperty {
   ClaimId, Duty, Find, Loss, LossReport, Match, Object, OwnerClaim, Place, Register, ReportId,
   Reporter, Tag,
