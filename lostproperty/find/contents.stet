@@ -1,0 +1,97 @@
+// Logging what's inside an object, and taking it out.
+part of find
+
+// An object stays in its bag only if the two have the same rule. Its periods run from the day of
+// the find, however much later it's noticed, but its finder doesn't lose by earlier holds.
+internal fn Find.log_content(
+  edit self,
+  bag_tag: Tag,
+  label: Label,
+  rule: Rule,
+  reports: [LossReport],
+  on: Date,
+) -> Tag {
+  proved require promises.are_numbered(reports)
+
+  claim if promises.has_every_match(old self, reports) { promises.has_every_match(self, reports) }
+  claim if promises.has_no_false_match(old self, reports) {
+    promises.has_no_false_match(self, reports)
+  }
+
+  claim if succeeds {
+    entries.logs_content(old self, self, bag_tag, label, rule, on)
+  }
+
+  claim every at in old @matches.size..@matches.size {
+    promises.is_of_open_report(@matches[at], reports, @intake)
+  }
+
+  @check_date(on)
+  bag = @held(bag_tag)
+  deadlines = rule.deadlines(@intake.on) else fail Refusal.past_end_of_calendar
+  tag = Tag { find: @number, position: @objects.size }
+  stays_packed = rule == bag.rule
+
+  var content = Object {
+    tag,
+    label,
+    rule,
+    deadlines: if stays_packed { bag.deadlines } else { deadlines },
+    trail: if stays_packed { bag.trail } else { [Arrival { on, place: bag.place() }] },
+    visits_from: if stays_packed { bag.visits_from } else { 0 },
+    is_waived: bag.is_waived,
+    found_in: bag.found_in + [bag_tag.position],
+    carrier: if stays_packed { bag.carrier } else { tag.position },
+  }
+
+  if not stays_packed and @end_of_last_hold(content, on) is some(day) {
+    content = with_full_finder_period(content, day)
+  }
+
+  // What's taken out at the police counts as being handed over today.
+  if not stays_packed and deadlines.police is not none and bag.place() is :police {
+    content.deadlines.owner = max(deadlines.owner, on)
+  }
+
+  @matches.append(matches_of_object(reports, @intake, content))
+  @objects.push(content)
+  @last_entry_on = on
+  tag
+}
+
+// Returns the last day on which the police, a claim or a match would have kept the finder waiting,
+// for content that has only now been noticed and taken out.
+fn Find.end_of_last_hold(self, content: Object, on: Date) -> Date? {
+  claim result == entries.held_until(self, content.deadlines, promises.place_of(content), on)
+
+  if content.deadlines.police is not none and content.place() is :police { return on }
+
+  @end_of_last_check(content.deadlines)
+}
+
+internal fn Find.unpack(edit self, tag: Tag, on: Date) {
+  @check_date(on)
+  bag = @held(tag).packed_in() else fail Refusal.not_packed(tag)
+
+  // Anything else that's packed comes out just if what it's directly in does.
+  prove every at, object in @objects {
+    if object.carrier != at and at != tag.position and object.found_in.last() is some(outer) {
+      object.is_part_of(tag.position) == @objects[outer].is_part_of(tag.position)
+    }
+  }
+
+  // Nothing that was logged earlier can be inside it.
+  for edit object in @objects[tag.position..] {
+    if object.carrier == bag.position and object.is_part_of(tag.position) {
+      object.carrier = tag.position
+    }
+  }
+
+  prove every at, object in @objects {
+    was = old @objects[at]
+    comes_out = was.carrier == bag.position and was.is_part_of(tag.position)
+    object == Object { ..was, carrier: if comes_out { tag.position } else { was.carrier } }
+  }
+
+  @last_entry_on = on
+}
