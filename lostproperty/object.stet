@@ -127,7 +127,15 @@ pub fn Object.last_day_to_claim(self) -> Date? {
   if @is_owed_to_police() { none } else { @deadlines.owner }
 }
 
-// Whether the object is still held, and a claim of this date wouldn't be too late.
+// Whether a claim of this date is in time. Lodging a claim, what a claim covers and what a report
+// matches all go by this.
+internal fn Object.is_claim_in_time(self, day: Date) -> Bool {
+  claim result == if @last_day_to_claim() is some(last_day) { day <= last_day }
+
+  day <= @deadlines.owner or @is_owed_to_police()
+}
+
+// A new claim also needs the object to be held, though an earlier one still covers what has gone.
 internal fn Object.is_claimable_on(self, day: Date) -> Bool {
-  @outcome is none and (day <= @deadlines.owner or @is_owed_to_police())
+  @outcome is none and @is_claim_in_time(day)
 }

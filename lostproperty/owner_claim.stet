@@ -17,8 +17,7 @@ pub data OwnerClaim {
 
 // A claim on a bag is also one on all that was found in it, and could still be claimed that day.
 internal fn OwnerClaim.covers(self, object: Object) -> Bool {
-  object.is_part_of(@tag.position)
-    and (@lodged_on <= object.deadlines.owner or object.is_owed_to_police())
+  object.is_part_of(@tag.position) and object.is_claim_in_time(@lodged_on)
 }
 
 // Whether this claim keeps an object of the same find from its finder and from disposal. Things

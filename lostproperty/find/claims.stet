@@ -9,8 +9,9 @@ internal fn Find.lodge_claim(edit self, tag: Tag, claimant: Name, on: Date) -> C
       == old @claims + [OwnerClaim { id: result, tag, claimant, lodged_on: on, status: :pending }]
   }
 
-  last_day = @held(tag).last_day_to_claim()
-  if on < @intake.on or (last_day is some(day) and day < on) {
+  object = @held(tag)
+  if on < @intake.on or not object.is_claim_in_time(on) {
+    last_day = object.last_day_to_claim()
     fail Refusal.outside_owner_period(tag, first_day: @intake.on, last_day)
   }
 
