@@ -46,11 +46,9 @@ fn Find.decide(edit self, id: ClaimId, status: ClaimStatus, on: Date) {
   @check_date(on)
   lodged = @lodged(id)
 
-  @objects = @objects.map(object => {
-    had_time_left = object.deadlines.finder is some(last_day) and lodged.lodged_on <= last_day
-    was_kept_waiting = object.outcome is none and lodged.holds(object) and had_time_left
-    if was_kept_waiting { with_full_finder_period(object, on) } else { object }
-  })
+  hold = Hold { began_on: lodged.lodged_on, ended_on: on }
+  @objects =
+    @objects.map(object => if lodged.holds(object) { after_hold(object, hold) } else { object })
 
   edit decided = @claims[id.number - 1]
   if decided.status is :upheld(day) { decided.was_upheld_on = day }

@@ -44,29 +44,20 @@ internal fn Find.log_content(
     carrier: if stays_packed { bag.carrier } else { tag.position },
   }
 
-  if not stays_packed and @end_of_last_hold(content, on) is some(day) {
-    content = with_full_finder_period(content, day)
-  }
-
-  // What's taken out at the police counts as being handed over today.
-  if not stays_packed and deadlines.police is not none and bag.place() is :police {
-    content.deadlines.owner = max(deadlines.owner, on)
+  if not stays_packed {
+    // What's taken out at the police counts as being handed over today.
+    if deadlines.police is not none and bag.place() is :police {
+      content = with_full_finder_period(content, on)
+      content.deadlines.owner = max(deadlines.owner, on)
+    } else {
+      content = @after_past_holds(content)
+    }
   }
 
   @matches.append(matches_of_object(reports, @intake, content))
   @objects.push(content)
   @last_entry_on = on
   tag
-}
-
-// Returns the last day on which the police, a claim or a match would have kept the finder waiting,
-// for content that has only now been noticed and taken out.
-fn Find.end_of_last_hold(self, content: Object, on: Date) -> Date? {
-  claim result == entries.held_until(self, content.deadlines, promises.place_of(content), on)
-
-  if content.deadlines.police is not none and content.place() is :police { return on }
-
-  @end_of_last_check(content.deadlines)
 }
 
 internal fn Find.unpack(edit self, tag: Tag, on: Date) {

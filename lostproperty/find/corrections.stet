@@ -107,6 +107,8 @@ fn Find.repacked(self, corrected: Object, change: RuleChange) -> List<Object> {
 // Returns an object with another rule, whose periods run from the day of the find. Neither its
 // owner nor its finder loses any time that they had.
 fn Find.under_rule(self, object: Object, rule: Rule, on: Date) -> Object {
+  proved require object.outcome is none
+
   spec expected = entries.under_rule(self, object, rule, on)
 
   claim if succeeds {
@@ -160,7 +162,5 @@ fn Find.under_rule(self, object: Object, rule: Rule, on: Date) -> Object {
     changed.deadlines.owner = max(changed.deadlines.owner, on)
   }
 
-  changed = with_full_finder_period(changed, changed.deadlines.owner)
-  checked_on = @end_of_last_check(changed.deadlines) else return changed
-  with_full_finder_period(changed, checked_on)
+  @after_past_holds(with_full_finder_period(changed, changed.deadlines.owner))
 }

@@ -134,9 +134,6 @@ fn with_time_for_matches(objects: [Object], ended: [Match], on: Date) -> List<Ob
 
   days = ended.map(pair => pair.claim_on)
   (some(first_day), some(latest_day)) = (days.min(), days.max()) else return objects
-  objects.map(object => {
-    had_time_left = object.deadlines.finder is some(last_day) and first_day <= last_day
-    was_kept_waiting = object.outcome is none and had_time_left
-    if was_kept_waiting { with_full_finder_period(object, max(on, latest_day)) } else { object }
-  })
+  hold = Hold { began_on: first_day, ended_on: max(on, latest_day) }
+  objects.map(object => after_hold(object, hold))
 }
