@@ -23,6 +23,7 @@ part find/claims
 part find/matches
 part find/outcomes
 part find/rights
+part find/police
 part find/further_time
 
 // How an object came in. There's no finder if staff found it, or if the finder gave no name.

@@ -44,11 +44,12 @@ internal fn Find.log_content(
     carrier: if stays_packed { bag.carrier } else { tag.position },
   }
 
+  // What stays packed has its bag's time already. At the police, a period from today outlasts the
+  // holds that have ended by today. Unlike a correction, this doesn't wait for the date of a later
+  // report whose match a backdated entry ended.
   if not stays_packed {
-    // What's taken out at the police counts as being handed over today.
-    if deadlines.police is not none and bag.place() is :police {
-      content = with_full_finder_period(content, on)
-      content.deadlines.owner = max(deadlines.owner, on)
+    if counts_as_reaching_police(:not_needed, police_visit(content)) {
+      content = after_reaching_police(content, on)
     } else {
       content = @after_past_holds(content)
     }

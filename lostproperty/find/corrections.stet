@@ -156,11 +156,11 @@ fn Find.under_rule(self, object: Object, rule: Rule, on: Date) -> Object {
   is_newly_sent = object.deadlines.police is none and plain.police is not none
   if is_newly_sent { changed.visits_from = object.trail.size - 1 }
 
-  // This counts as a handover if it ends the need for the police, or makes one that they meet by
-  // holding the object.
-  if (object.is_owed_to_police() or is_newly_sent) and not changed.is_owed_to_police() {
-    changed.deadlines.owner = max(changed.deadlines.owner, on)
+  if counts_as_reaching_police(police_visit(object), police_visit(changed)) {
+    changed = after_reaching_police(changed, on)
+  } else {
+    changed = with_full_finder_period(changed, changed.deadlines.owner)
   }
 
-  @after_past_holds(with_full_finder_period(changed, changed.deadlines.owner))
+  @after_past_holds(changed)
 }

@@ -37,6 +37,8 @@ internal fn Find.transfer(edit self, tag: Tag, to: Place, on: Date) {
 
 // Returns an object as it is once the one with this tag has moved.
 fn transferred(object: Object, tag: Tag, to: Place, on: Date) -> Object {
+  proved require object.visits_from < object.trail.size
+
   claim if succeeds {
     longer = object.trail + [Arrival { on, place: to }]
     result.trail == if object.carrier == tag.position { longer } else { object.trail }
@@ -55,11 +57,10 @@ fn transferred(object: Object, tag: Tag, to: Place, on: Date) -> Object {
   if object.carrier != tag.position { return object }
 
   var moved = object
-  if to is :police and object.is_owed_to_police() {
-    moved = with_full_finder_period(object, on)
-    moved.deadlines.owner = max(object.deadlines.owner, on)
+  moved.trail.push(Arrival { on, place: to })
+  if counts_as_reaching_police(police_visit(object), police_visit(moved)) {
+    return after_reaching_police(moved, on)
   }
 
-  moved.trail.push(Arrival { on, place: to })
   moved
 }
