@@ -1,6 +1,8 @@
 // What has to go to the police, and the time that everyone has once it's there.
 import server/scenarios { run_command }
-import ../helpers { hand_in, output, refused, rights, tags, with_empty_register, with_register }
+import ../helpers {
+  hand_in, output, refused, rights, ring, tags, with_empty_register, with_register,
+}
 
 test "a record doesn't end the finder's right while the police are owed the object" with scenarios {
   with_register(() => {
@@ -82,6 +84,21 @@ test "a move, a correction and late contents all reach the police alike" with sc
       1.2  wallet  purse  at police  its finder (Sato) may collect it until 2026-12-31
       1.3  wallet  black  at police  its finder (Sato) may collect it until 2026-12-31
       """
+  })
+}
+
+test "a later report's lapsed match counts for a correction at the police, but not for new contents"
+    with scenarios {
+  with_empty_register(() => {
+    hand_in("wallet brown --finder Sato")
+    _ = ring("wallet", "Suzuki", "2026-08-20")
+    _ = output("transfer 1 police --on 2026-04-02")
+    for entry in ["inside 1 book purse", "inside 1.1 wallet black", "correct 1.1 wallet"] {
+      _ = output("{entry} --on 2026-04-03")
+    }
+
+    expect rights("1.1").ends_with("after 2026-07-01 until 2026-10-20")
+    expect rights("1.2").ends_with("after 2026-07-01 until 2026-09-01")
   })
 }
 
