@@ -4,13 +4,12 @@
 import json { Json }
 import time { Date }
 import ./loss_report { LossReport }
-import ./matching { Match, Scope, matches_of_object, matches_of_report, missed_match, rematch }
+import ./matching { Match, Scope, matches_of_object, matches_of_report, rematch }
 import ./object { Arrival, Correction, Ending, Label, Object, Outcome, Place }
 import ./owner_claim { ClaimStatus, OwnerClaim }
 import ./packing { RuleChange }
 import ./promises { keeps_date_order, keeps_records, respects_rights, waits_for_claims }
 import ./refusal { Refusal }
-import ./report_index { ReportIndex }
 import ./rules { Deadlines, Name, Rule, Rules }
 import ./standing { FinderRight, Standing }
 import ./tag { ClaimId, ReportId, Serial, Tag }
@@ -25,6 +24,7 @@ part find/outcomes
 part find/rights
 part find/police
 part find/further_time
+part older/missed_matches
 
 // How an object came in. There's no finder if staff found it, or if the finder gave no name.
 pub data Intake { on: Date, station: Name, finder: Name? = none }

@@ -111,37 +111,30 @@ internal fn rematch(
     if pair.is_open_for_object(object.tag) { pair.status = :lapsed(on) }
   }
 
-  checked = matches.filter(pair => pair.tag == object.tag and pair.status is not :lapsed(_))
+  // Picking these out first saves reading all of a large find's matches for each candidate.
+  checked = matches.filter(pair => pair.counts_for(object.tag))
   candidates = matches_of_object(reports, intake, object)
-  matches.append(candidates.filter(pair => not checked.any(other => other.report == pair.report)))
+  matches.append(candidates.filter(pair => not is_recorded(checked, pair.report, object.tag)))
 }
 
-// Returns the match of a report with an object, unless these matches already record it.
-internal fn missed_match(
-  matches: [Match],
-  report: LossReport,
-  intake: Intake,
-  object: Object,
-) -> Match? {
-  claim if result is some(pair) {
-    is_new(pair, report, intake, object)
-      and not promises.is_recorded(matches, report.id, object.tag)
-  }
+// Whether a pair of a report and an object is among these matches, and so can't be added again.
+internal fn is_recorded(matches: [Match], report: ReportId, tag: Tag) -> Bool {
+  claim result == promises.is_recorded(matches, report, tag)
 
-  is_recorded = matches.any(pair => {
-    pair.report == report.id and pair.tag == object.tag and pair.status is not :lapsed(_)
-  })
-
-  if is_recorded { none } else { new_match(report, intake, object) }
+  matches.any(pair => pair.report == report and pair.counts_for(tag))
 }
 
-spec fn is_new(pair: Match, report: LossReport, intake: Intake, object: Object) -> Bool {
+// An object's match counts while it's open and once it's been checked, but not if it lapsed.
+fn Match.counts_for(self, tag: Tag) -> Bool { @tag == tag and @status is not :lapsed(_) }
+
+// Whether this is the open match that a report and an object should get.
+internal spec fn is_new(pair: Match, report: LossReport, intake: Intake, object: Object) -> Bool {
   claim_on = max(report.on, intake.on)
   promises.could_match(report, intake, object)
     and pair == Match { report: report.id, tag: object.tag, claim_on, status: :open }
 }
 
-fn new_match(report: LossReport, intake: Intake, object: Object) -> Match? {
+internal fn new_match(report: LossReport, intake: Intake, object: Object) -> Match? {
   claim (result is not none) == promises.could_match(report, intake, object)
 
   if report.closed_on is not none { return none }

@@ -457,15 +457,6 @@ internal spec fn is_claimable(object: Object, on: Date) -> Bool {
   object.outcome is none and (on <= object.deadlines.owner or skips_police(object))
 }
 
-// This is all that an older register kept to, so it's what one is checked for as it's read.
-internal spec fn marks_personal(find: Find, rules: Rules) -> Bool {
-  every object in find.objects {
-    if object.outcome is none and rules.categories.get(object.label.category) is some(rule) {
-      object.rule.personal_information or not rule.personal_information
-    }
-  }
-}
-
 internal spec fn protects_personal(find: Find, rules: Rules) -> Bool {
   every object in find.objects {
     if object.outcome is none and rules.categories.get(object.label.category) is some(rule) {

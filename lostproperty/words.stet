@@ -8,7 +8,7 @@ internal fn has_words(description: Str, words: Str) -> Bool {
 }
 
 // A passenger's words, each in plain form.
-internal type Words { plain: List<Text> }
+internal type Words { internal readonly plain: List<Text> }
 
 internal fn Words.new(typed: Str) -> Words {
   var plain = ""
@@ -21,7 +21,7 @@ internal fn Words.are_in(self, description: Description) -> Bool {
 }
 
 // A description in plain form, and the offsets in that at which each typed character ends.
-internal type Description { plain: Text, ends: List<Size> }
+internal type Description { internal readonly plain: Text, ends: List<Size> }
 
 internal fn Description.new(typed: Str) -> Description {
   var plain = "", ends = List<Size>()
@@ -36,35 +36,6 @@ internal fn Description.new(typed: Str) -> Description {
 // A word can't end inside a typed character, so カート isn't in カード. It is in ｶｰﾄﾞ, as ｶｰﾄ is.
 fn Description.has(self, word: Str) -> Bool {
   @plain.contains(word) and @ends.any(end => @plain.bytes.first_items(end).ends_with(word))
-}
-
-// Has a bit for each pair of adjacent bytes in some plain text. Words can't be in a description
-// whose sketch doesn't cover theirs, and that's much quicker to test.
-internal type Sketch { bits: [u64; 4] = [0; 4] }
-
-internal fn Words.sketch(self) -> Sketch {
-  var sketch = Sketch {}
-  for word in @plain { sketch.add(word) }
-  sketch
-}
-
-internal fn Description.sketch(self) -> Sketch {
-  var sketch = Sketch {}
-  sketch.add(@plain)
-  sketch
-}
-
-fn Sketch.add(edit self, text: [u8]) {
-  for at in 1..text.size {
-    bit = Int(text[at - 1] *% 31 +% text[at])
-    @bits[bit / 64] |= u64(1) << (bit % 64)
-  }
-}
-
-internal fn Sketch.covers(self, other: Sketch) -> Bool {
-  var missing: u64 = 0
-  for at in 0..4 { missing |= other.bits[at] & ~@bits[at] }
-  missing == 0
 }
 
 // Plain form is Unicode's NFKD for just the characters that have two widths, so ビ and ﾋﾞ both

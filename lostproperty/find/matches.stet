@@ -8,27 +8,6 @@ internal fn Find.match_report(edit self, report: LossReport) {
   @matches.append(matches_of_report(report, @intake, @objects))
 }
 
-// Records the matches that an earlier version missed, by its stricter test of the words.
-internal fn Find.add_missed_matches(edit self, reports: [LossReport], index: ReportIndex) {
-  proved require promises.are_numbered(reports) and index.size() == reports.size
-
-  claim @objects == old @objects and @last_entry_on == old @last_entry_on
-  claim every at in old @matches.size..@matches.size {
-    promises.is_of_open_report(@matches[at], reports, @intake)
-  }
-
-  claim if promises.has_no_false_match(old self, reports) {
-    promises.has_no_false_match(self, reports)
-  }
-
-  for object in @objects {
-    if object.outcome is not none { continue }
-    for at in index.candidates(object.label, @intake.on) {
-      if missed_match(@matches, reports[at], @intake, object) is some(pair) { @matches.push(pair) }
-    }
-  }
-}
-
 // The claim has the match's date, but the check is an entry on its own day.
 internal fn Find.confirm_match(edit self, report: LossReport, tag: Tag, on: Date) -> ClaimId {
   proved require every pair in @matches {
