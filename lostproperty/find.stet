@@ -8,7 +8,7 @@ import ./matching { Match, Scope, matches_of_object, matches_of_report, rematch 
 import ./object { Arrival, Correction, Ending, Label, Object, Outcome, Place }
 import ./owner_claim { ClaimStatus, OwnerClaim }
 import ./packing { RuleChange }
-import ./promises { keeps_date_order, keeps_records, respects_rights, waits_for_claims }
+import ./promises
 import ./refusal { Refusal }
 import ./rules { Deadlines, Name, Rule, Rules }
 import ./standing { FinderRight, Standing }
@@ -86,27 +86,27 @@ pub type Find {
       and if pair.status is :open { promises.is_claimable(object, pair.claim_on) }
   }
 
-  claim every method { keeps_records(old self, self) }
-  claim every method except [correct] { promises.keeps_categories(old self, self) }
-  claim every method { promises.keeps_corrections(old self, self) }
+  // The proofs of `Register`'s rules rest on these. They're explained there, in the same order.
+  claim every method { promises.keeps_records(old self, self) }
+  claim every method { promises.waits_for_claims(old self, self) }
+  claim every method except [lodge_claim, confirm_match, uphold_claim, dismiss_claim, decide] {
+    @claims == old @claims
+  }
+
   claim every method { promises.keeps_from_finder(old self, self) }
-  claim every method { keeps_date_order(old self, self) }
-  claim every method { waits_for_claims(old self, self) }
-  claim every method { respects_rights(old self, self) }
-  claim every method { promises.keeps_matches(old self, self) }
+  claim every method { promises.respects_rights(old self, self) }
   claim every method { promises.waits_for_checks(old self, self) }
   claim every method { promises.spares_finder(old self, self) }
+  claim every method { promises.keeps_matches(old self, self) }
   claim every method {
     if promises.are_distinct(old @matches) { promises.are_distinct(@matches) }
   }
 
+  claim every method { promises.keeps_date_order(old self, self) }
+  claim every method { promises.keeps_corrections(old self, self) }
+  claim every method except [correct] { promises.keeps_categories(old self, self) }
   claim every method {
     if fails { identical(self, old self) }
-  }
-
-  // A claim stays pending until staff decide it.
-  claim every method except [lodge_claim, confirm_match, uphold_claim, dismiss_claim, decide] {
-    @claims == old @claims
   }
 
 pub Find is Json

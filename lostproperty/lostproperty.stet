@@ -18,7 +18,7 @@ import ./matching
 import ./object as objects
 import ./owner_claim
 import ./period
-import ./promises { keeps_date_order, keeps_records, respects_rights, waits_for_claims }
+import ./promises
 import ./refusal
 import ./rules as railway
 import ./standing as standings
@@ -87,89 +87,24 @@ pub type Register {
   // even after the rules change.
   claim every find in @finds { promises.protects_personal(find, @rules) }
 
+  // What every entry keeps to follows, under a heading for each rule or subject. SPEC.md's three
+  // promises come first. promises.stet defines the terms, in the same order.
+
+  // **Every object has one location and at most one final outcome.**
+
+  // No find is dropped. `Find` claims that each object has one record, and is where its bag is.
+  claim every method { old @finds.size <= @finds.size }
+
+  // No object is dropped or loses its trail or anyone's time, and an outcome is final.
   claim every method {
-    old @finds.size <= @finds.size and every at, was in old @finds {
-      now = @finds[at]
-      keeps_records(was, now)
-        and keeps_date_order(was, now)
-        and waits_for_claims(was, now)
-        and respects_rights(was, now)
-    }
+    every at, was in old @finds { promises.keeps_records(was, @finds[at]) }
   }
 
-  claim every method {
-    every at, was in old @finds { promises.keeps_verifications(was, @finds[at]) }
-  }
+  // **Nothing is disposed of with an owner's claim pending.**
 
-  claim every method except [correct] {
-    every at, was in old @finds { promises.keeps_categories(was, @finds[at]) }
-  }
-
-  // **No correction is ever erased from an object's record.**
+  // Nor is anything handed over, and neither can be backdated to before the decision.
   claim every method {
-    every at, was in old @finds { promises.keeps_corrections(was, @finds[at]) }
-  }
-
-  // **Once corrected to a personal category, an object never goes to its finder,** since `correct`
-  // marks it.
-  claim every method {
-    every at, was in old @finds { promises.keeps_from_finder(was, @finds[at]) }
-  }
-
-  // Personal information is disposed of only by today's route for it, even inside a bag.
-  claim every method {
-    every at, was in old @finds { promises.respects_personal_routes(was, @finds[at], @rules) }
-  }
-
-  // **What's corrected to a rule with the police is never released or disposed of until they've
-  // held it since,** because `respects_rights` forbids that while they're owed it.
-  claim every method {
-    every at, was in old @finds { promises.owes_police(was, @finds[at]) }
-  }
-
-  // Neither an owner's time nor a finder's is over on the day that an object counts as reaching the
-  // police.
-  claim every method {
-    every at, was in old @finds { promises.waits_for_police(was, @finds[at]) }
-  }
-
-  claim every method {
-    every at, was in old @finds { promises.keeps_cover(was, @finds[at]) }
-  }
-
-  // **Nothing is released or disposed of while a report matches anything in its find.**
-  claim every method {
-    every at, was in old @finds { promises.waits_for_checks(was, @finds[at]) }
-  }
-
-  // **A finder never loses their chance to collect by waiting for a check.**
-  claim every method {
-    every at, was in old @finds { promises.spares_finder(was, @finds[at]) }
-  }
-
-  claim every method {
-    every at, was in old @finds { promises.keeps_matches(was, @finds[at]) }
-  }
-
-  // The recorded matches are the true ones: none is missing, false or there twice. A register
-  // starts that way, with no reports. These are claimed of each entry, since a claim on the type
-  // would compare every report with every object as a register is read.
-  claim every method {
-    if every was in old @finds { promises.has_every_match(was, old @reports) } {
-      every find in @finds { promises.has_every_match(find, @reports) }
-    }
-  }
-
-  claim every method {
-    if every was in old @finds { promises.has_no_false_match(was, old @reports) } {
-      every find in @finds { promises.has_no_false_match(find, @reports) }
-    }
-  }
-
-  claim every method {
-    if every was in old @finds { promises.are_distinct(was.matches) } {
-      every find in @finds { promises.are_distinct(find.matches) }
-    }
+    every at, was in old @finds { promises.waits_for_claims(was, @finds[at]) }
   }
 
   // A claim stays pending until staff decide it.
@@ -177,15 +112,117 @@ pub type Register {
     every at, was in old @finds { @finds[at].claims == was.claims }
   }
 
-  claim every method except [adopt_rules] { identical(@rules, old @rules) }
-  claim every method except [log_report, close_report] { @reports == old @reports }
+  // A claim goes on covering what it did.
+  claim every method {
+    every at, was in old @finds { promises.keeps_cover(was, @finds[at]) }
+  }
 
-  // Nothing else ends a match.
+  // **Personal information is never released to a finder.**
+
+  // What has the mark keeps it, and isn't released. `correct` marks what it makes personal.
+  claim every method {
+    every at, was in old @finds { promises.keeps_from_finder(was, @finds[at]) }
+  }
+
+  // It's disposed of only by today's route for it, even inside a bag.
+  claim every method {
+    every at, was in old @finds { promises.respects_personal_routes(was, @finds[at], @rules) }
+  }
+
+  // **Nothing leaves while someone else has a right to it.**
+
+  // Each outcome respects the owner, the finder and what the police are owed.
+  claim every method {
+    every at, was in old @finds { promises.respects_rights(was, @finds[at]) }
+  }
+
+  // **The police get what they're owed, and nobody loses time by that.**
+
+  // What's corrected to a rule with the police is owed to them until they've held it since.
+  claim every method {
+    every at, was in old @finds { promises.owes_police(was, @finds[at]) }
+  }
+
+  // Neither an owner's time nor a finder's is over on the day that an object reaches the police.
+  claim every method {
+    every at, was in old @finds { promises.waits_for_police(was, @finds[at]) }
+  }
+
+  // **Nothing is released or disposed of while a report matches anything in its find.**
+
+  // Nor can that be backdated to before the match ended.
+  claim every method {
+    every at, was in old @finds { promises.waits_for_checks(was, @finds[at]) }
+  }
+
+  // A finder never loses their chance to collect by waiting for a check.
+  claim every method {
+    every at, was in old @finds { promises.spares_finder(was, @finds[at]) }
+  }
+
+  // A match keeps its record, and ends only once.
+  claim every method {
+    every at, was in old @finds { promises.keeps_matches(was, @finds[at]) }
+  }
+
+  // No other entry ends a match.
   claim every method except [confirm_match, rule_out, close_report, transfer, end, correct] {
     every at, was in old @finds {
       every index, pair in was.matches { @finds[at].matches.get(index) == pair }
     }
   }
+
+  // No other entry adds a report or changes one.
+  claim every method except [log_report, close_report] { @reports == old @reports }
+
+  // **The recorded matches are the true ones.**
+
+  // None is missing. A register starts that way, with no reports. These three are claimed of each
+  // entry, since a claim on the type would compare every report with every object as it's read.
+  claim every method {
+    if every was in old @finds { promises.has_every_match(was, old @reports) } {
+      every find in @finds { promises.has_every_match(find, @reports) }
+    }
+  }
+
+  // None is false.
+  claim every method {
+    if every was in old @finds { promises.has_no_false_match(was, old @reports) } {
+      every find in @finds { promises.has_no_false_match(find, @reports) }
+    }
+  }
+
+  // None is there twice.
+  claim every method {
+    if every was in old @finds { promises.are_distinct(was.matches) } {
+      every find in @finds { promises.are_distinct(find.matches) }
+    }
+  }
+
+  // **The past isn't rewritten.**
+
+  // A find's entries go in date order, except that a claim may be logged late.
+  claim every method {
+    every at, was in old @finds { promises.keeps_date_order(was, @finds[at]) }
+  }
+
+  // A claim that was upheld always shows that.
+  claim every method {
+    every at, was in old @finds { promises.keeps_verifications(was, @finds[at]) }
+  }
+
+  // No correction is ever erased from an object's record.
+  claim every method {
+    every at, was in old @finds { promises.keeps_corrections(was, @finds[at]) }
+  }
+
+  // Only a correction changes an object's category or its periods.
+  claim every method except [correct] {
+    every at, was in old @finds { promises.keeps_categories(was, @finds[at]) }
+  }
+
+  // The rules change only when new ones are adopted.
+  claim every method except [adopt_rules] { identical(@rules, old @rules) }
 
   // A find stays under the rules that it was logged under, whatever is adopted later.
   claim every method {
@@ -635,21 +672,13 @@ pub fn Register.duties(self, today: Date) -> List<Duty> {
   }
 
   // Each object is listed with the right task, for the place where it is.
-  claim every find in @finds {
-    every object in find.objects {
-      if promises.duty_of(find, object, today) is some(due) { result.has(due) }
-    }
-  }
+  claim every find in @finds { lists_all(result, find, today) }
 
   // Each open match is listed for checking, at the place where its object is.
   claim every find in @finds { lists_checks(result, find) }
 
   // Nothing else is listed.
-  claim every listed in result {
-    @finds.get(listed.tag.find - 1) is some(find)
-      and find.objects.get(listed.tag.position) is some(object)
-      and (promises.duty_of(find, object, today) == listed or promises.is_check(find, listed))
-  }
+  claim every listed in result { is_due(self, listed, today) or is_due_check(self, listed) }
 
   // Checks come last. Before them, no object is listed twice.
   claim every at in 1..result.size {
@@ -695,14 +724,44 @@ fn Register.moves(self, today: Date) -> List<Duty> {
 
 fn Register.checks(self) -> List<Duty> {
   claim every find in @finds { lists_checks(result, find) }
-  claim every listed in result {
-    @finds.get(listed.tag.find - 1) is some(find) and promises.is_check(find, listed)
-  }
+  claim every listed in result { is_due_check(self, listed) }
 
   @open_matches().map(pair => {
     place = @finds[pair.tag.find - 1].objects[pair.tag.position].place()
     Duty { tag: pair.tag, place, task: :check(pair.report) }
   })
+}
+
+// Whether the list has the task of each of a find's objects, apart from their checks.
+spec fn lists_all(duties: [Duty], find: Find, today: Date) -> Bool {
+  every object in find.objects {
+    if promises.duty_of(find, object, today) is some(due) { duties.has(due) }
+  }
+}
+
+// Whether it has a check for each of a find's open matches.
+spec fn lists_checks(duties: [Duty], find: Find) -> Bool {
+  every pair in find.matches {
+    if pair.status is :open and find.objects.get(pair.tag.position) is some(object) {
+      duties.has(Duty {
+        tag: pair.tag,
+        place: promises.place_of(object),
+        task: :check(pair.report),
+      })
+    }
+  }
+}
+
+// Whether a line of the list is its object's task for the day.
+spec fn is_due(register: Register, listed: Duty, today: Date) -> Bool {
+  register.finds.get(listed.tag.find - 1) is some(find)
+    and find.objects.get(listed.tag.position) is some(object)
+    and promises.duty_of(find, object, today) == listed
+}
+
+// Whether it's the check of an open match.
+spec fn is_due_check(register: Register, listed: Duty) -> Bool {
+  register.finds.get(listed.tag.find - 1) is some(find) and promises.is_check(find, listed)
 }
 
 // Lists the held objects that fit a loss, in order of tag, even if it's too late to claim them.
@@ -813,28 +872,4 @@ spec fn changes_only(was: Register, now: Register, index: Int, on: Date) -> Bool
       identical(now.finds[at], find)
     }
   }
-}
-
-spec fn lists_all(duties: [Duty], find: Find, today: Date) -> Bool {
-  every object in find.objects {
-    if promises.duty_of(find, object, today) is some(due) { duties.has(due) }
-  }
-}
-
-spec fn lists_checks(duties: [Duty], find: Find) -> Bool {
-  every pair in find.matches {
-    if pair.status is :open and find.objects.get(pair.tag.position) is some(object) {
-      duties.has(Duty {
-        tag: pair.tag,
-        place: promises.place_of(object),
-        task: :check(pair.report),
-      })
-    }
-  }
-}
-
-spec fn is_due(register: Register, listed: Duty, today: Date) -> Bool {
-  register.finds.get(listed.tag.find - 1) is some(find)
-    and find.objects.get(listed.tag.position) is some(object)
-    and promises.duty_of(find, object, today) == listed
 }
