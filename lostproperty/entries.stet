@@ -215,7 +215,7 @@ internal spec fn under_rule(find: Find, object: Object, given: Rule, on: Date) -
   Object { ..changed, deadlines: try with_period_after(unheld, period, max(day, owner)) }
 }
 
-spec fn with_period_after(deadlines: Deadlines, period: Period, day: Date) -> Deadlines? {
+internal spec fn with_period_after(deadlines: Deadlines, period: Period, day: Date) -> Deadlines? {
   promised = deadlines.finder else return deadlines
   Deadlines { ..deadlines, finder: max(promised, try period.last_day_after(day)) }
 }

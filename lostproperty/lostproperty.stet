@@ -618,6 +618,19 @@ pub fn Register.close_report(edit self, id: ReportId, on: Date) fails Refusal {
     find.close_report(id, on)
   }
 
+  // Only finders' deadlines move. Without this step, the claims on matches need a long search.
+  prove every at, was in @finds {
+    now = checked[at]
+    now.intake == was.intake
+      and now.objects.size == was.objects.size
+      and every position, object in now.objects {
+        every report in @reports {
+          promises.could_match(report, now.intake, object)
+            == promises.could_match(report, was.intake, was.objects[position])
+        }
+      }
+  }
+
   @finds = checked
   @reports[id.number - 1].closed_on = on
 }

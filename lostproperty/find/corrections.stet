@@ -156,10 +156,23 @@ fn Find.under_rule(self, object: Object, rule: Rule, on: Date) -> Object {
   is_newly_sent = object.deadlines.police is none and plain.police is not none
   if is_newly_sent { changed.visits_from = object.trail.size - 1 }
 
-  if counts_as_reaching_police(police_visit(object), police_visit(changed)) {
+  spec kept = changed.deadlines
+  reaches_police = counts_as_reaching_police(police_visit(object), police_visit(changed))
+  if reaches_police {
     changed = after_reaching_police(changed, on)
   } else {
     changed = with_full_finder_period(changed, changed.deadlines.owner)
+  }
+
+  // Without these steps, the claim on the result needs a long search.
+  spec is_like_handover = (promises.skips_police(object) and plain.police is none)
+    or (is_newly_sent and promises.place_of(object) is :police)
+  spec owner = if is_like_handover { max(kept.owner, on) } else { kept.owner }
+  prove reaches_police == is_like_handover
+  prove if changed.rule.finder_period is some(period) {
+    entries.with_period_after(Deadlines { ..kept, owner }, period, owner) == changed.deadlines
+  } else {
+    changed.deadlines == Deadlines { ..kept, owner }
   }
 
   @after_past_holds(changed)

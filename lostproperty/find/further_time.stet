@@ -30,8 +30,17 @@ fn Find.after_past_holds(self, object: Object) -> Object {
     result == Object { ..object, deadlines: Deadlines { ..object.deadlines, finder } }
   }
 
+  claim if succeeds { promises.keeps_time(object, result) }
+  claim if checked_on is some(day) and object.rule.finder_period is some(period) {
+    later = entries.with_period_after(object.deadlines, period, max(day, object.deadlines.owner))
+    if succeeds { later == result.deadlines } else { later is none }
+  } else {
+    succeeds and result == object
+  }
+
   claim if fails {
     fails Refusal.past_end_of_calendar
+      and object.deadlines.finder is not none
       and checked_on is some(day)
       and entries.has_no_room_after(object, day)
   }
