@@ -1,10 +1,19 @@
 # Station Lost Property
 
-A library that follows found objects and their contents through a railway's stations, its central storage and the police. It says where everything is, who may collect it and what must be forwarded today, and matches passengers' loss reports to what's found. A small command, `lost`, drives it. [NOTES.md](NOTES.md) has the detailed rules.
+This program keeps the lost property register of a Japanese railway. Staff log what's handed in, what's inside it, where it goes and who asks for it. The program says where everything is, who may collect it and what must be forwarded or disposed of today, and it refuses an entry that would take away someone's right.
 
-## The command
+It's a library written in Stet, with a small command called `lost` that drives it. [NOTES.md](NOTES.md) has the rules that must always hold, and the details that this page leaves out.
 
-Build it with `stet build -o tmp/lost`, and put tmp/ on your PATH.
+## Running the command
+
+Build the command from the top of this project, and put it on your PATH.
+
+```sh
+stet build -o tmp/lost
+export PATH="$PWD/tmp:$PATH"
+```
+
+Then, in the same folder, start a register and follow a school bag from the station to its owner.
 
 ```console
 $ lost init example-rules.json
@@ -35,7 +44,11 @@ $ lost return 1 --on 2026-04-09
 1.2  id-card  student pass  at Shibuya  its owner (Suzuki) may collect it
 ```
 
-When a passenger rings, `search` looks for what they lost and logs nothing. `report` takes the same options and notes the call. What it matches, then or later, is on hold until staff `confirm` or `rule-out` the match, or `close` the report. Spaces, `、` and `,` separate words, and it makes no difference whether they're typed full-width or half-width. After a `confirm`, `show` gives the reporter's contact for as long as anything in that find is held.
+The register is kept in lost-property.json, or in the file that `--register` names, and several clerks can use it at once. `init` never overwrites one, so delete that file to run the example again. Without `--on`, the day is today in Japan, and no entry can be dated later than that.
+
+### When a passenger rings
+
+`search` looks for what a passenger has lost, and logs nothing. `report` takes the same options and notes the call. Whatever a report matches, then or later, is on hold until staff `confirm` or `rule-out` the match, or `close` the report.
 
 ```console
 $ lost report umbrella Tanaka 090-1234-5678 --lost 2026-04-09 --words blue --on 2026-04-09
@@ -52,7 +65,11 @@ $ lost confirm r1 2 --on 2026-04-30
 Logged as claim 2-c1.
 ```
 
-`correct` gives a held object another category, and `show` lists its corrections. The new periods run from the find, but a correction never brings an owner's or a finder's deadline forward, and only a personal category takes away a finder's right. What's corrected from a rule without the police to one with them has to go there, even if it has been before. If they hold it then, it counts as reaching them that day.
+Words are separated by spaces, `、` or `,`, and it makes no difference whether they're typed full-width or half-width. After a `confirm`, `show` gives the reporter's contact for as long as anything in that find is held.
+
+### When a category was wrong
+
+`correct` gives a held object another category, and `show` lists its corrections.
 
 ```console
 $ lost found bag satchel --at Shibuya --on 2026-05-01
@@ -65,13 +82,15 @@ $ lost correct 3.1 id-card --on 2026-05-02
 Take out 3.1.
 ```
 
-`lost --help` lists the rest: `list`, `show`, `unpack`, `dismiss`, `waive`, `release` (to a finder) and `adopt` (new rules). Without `--on`, the day is today in Japan. The register is kept in lost-property.json, or the file that `--register` names, and several clerks can use it at once. Each command reads the whole file, which takes 0.1 to 0.2 s for 50,000 objects and 2,000 open reports.
+### Other commands and exit codes
 
-The exit code is 1 for a refusal, 2 for a bad command line or file, and 3 if the command was carried out but its output was lost, or 141 if that was to a closed pipe. Names, descriptions, contacts and search words have to be in UTF-8.
+`lost --help` lists the rest, which are `list`, `unpack`, `dismiss`, `waive`, `release` (to a finder) and `adopt` (new rules).
+
+The exit code is 1 for a refusal, and 2 for a bad command line or file. It's 3 if the command was carried out but its output was lost, or 141 if that output was to a closed pipe. Names, descriptions, contacts and search words have to be in UTF-8.
 
 ## The railway's rules
 
-A JSON file lists the stations and gives each category a rule. The periods in [example-rules.json](example-rules.json) are only an illustration. Write a period as `"14 days"` or `"3 months"`.
+A JSON file lists the stations and gives each category a rule. The periods in [example-rules.json](example-rules.json) are only an illustration. Each period is written like `"14 days"` or `"3 months"`.
 
 | Field | Meaning |
 |-|-|
@@ -82,15 +101,74 @@ A JSON file lists the stations and gives each category a rule. The periods in [e
 | `finder_period` | How long its finder may collect it after that. If it's left out, they never may, unless the object was corrected from a category that has one |
 | `disposal_route` | Where it goes when nobody has a right to it |
 
+### Renaming a category
+
 Two categories never match each other, even if they have the same rule, so `adopt` refuses rules that drop a category while anything held has it or an open report names it. To rename one:
 1. Adopt rules that have both names, with the same rule.
 2. Log each open report of the old name again under the new one. Give `--on` its first date, so that it's still in time.
 3. `correct` each held object to the new name, packed or not. Until that's done, search under both names.
 4. `close` the old reports, and adopt rules that have only the new name.
 
-## The library
+## Using the library in another project
 
-The library is the package in lostproperty/, and uses no files or clock. Make a `Register` from the `Rules`, log entries in it, and ask it for an `object`'s `location`, its `standing`, the `open_matches` or the day's `duties`. A register can be saved as JSON. [lostproperty.stet](lostproperty/lostproperty.stet) has the calls, and [demo/main.stet](demo/main.stet) is a short program to start from.
+Copy the folder lostproperty/ to the top of your Stet project, and add this line to your package.stet. The library reads no files and no clock, so it needs no grants.
+
+```text
+folder lostproperty restricted
+```
+
+Your code can then import it by name. This program expects a copy of example-rules.json beside package.stet, and prints `1: its owner may claim it until 2026-04-15`.
+
+```stet
+// src/main.stet
+import lostproperty { Intake, Label, Register, Rules }
+import time { Date }
+
+const rules: [u8] = embed "../example-rules.json"
+
+fn main() {
+  today = Date { year: 2026, month: 4, day: 1 }
+  var register = Register.new(Rules.from_json(rules))
+  label = Label { category: "umbrella", description: "blue" }
+  tag = register.log_find(label, Intake { on: today, station: "Shibuya" })
+  Console.print("{tag}: {register.standing(tag, today)}")
+}
+```
+
+Each entry takes its date, and fails with a `Refusal` if it isn't allowed. You can save a register with `json.encode`, and read it back with `json.decode_saved`. [lostproperty.stet](lostproperty/lostproperty.stet) has the calls, and [demo/main.stet](demo/main.stet) is a longer example.
+
+## What's proved
+
+Stet proves that the library keeps the three promises of [SPEC.md](SPEC.md), whatever staff log.
+
+1. **Every recorded object has one location and at most one final outcome,** even after its bag is unpacked.
+2. **Nothing is disposed of with an owner's claim pending.** Nor is it handed to anyone, and that goes for everything that was found with it.
+3. **An object in a personal information category is never released to a finder,** even if it's inside a bag, or became personal while it was held.
+
+A railway can also rely on these, which are proved too.
+
+- An object is returned only to someone whose claim was upheld.
+- Nothing is released or disposed of while its owner has time to claim it, while the police are owed it, or while a report matches anything in its find. Nothing is disposed of while its finder may collect it.
+- No entry moves an owner's or a finder's deadline to an earlier day.
+- What today's rules call personal information is disposed of only by their route for it.
+- The day's list has every loose object that's due to be forwarded, with the place where it is, unless an upheld claim covers it.
+- No entry misses a match between a report and an object, or makes a false one. Whether a description has the report's words is only tested.
+- An entry is accepted exactly when the rules allow it, unless a period would end after the year 9999. A refused entry changes nothing, and no call of the library panics.
+
+The exact terms, and many smaller rules, are in the claims under `Register` and on each of its calls in [lostproperty.stet](lostproperty/lostproperty.stet).
+
+The proofs are about what staff have logged. A claim that's logged late can't undo an outcome that came first, and an upheld claimant is taken for the owner, even if that's the finder. The proofs also take Stet's calendar and other standard code as right, and don't cover running out of memory.
+
+A saved register is checked as it's read, and refused if it's inconsistent, as when a packed book is away from its bag. Its deadlines, its past rules and which objects fit each report are among the things that are taken on trust.
+
+## What's only tested
+
+- Reading the rules, tags and periods from text is only tested, and so is saving a register and reading it back.
+- So is reading a register that an earlier build saved, including the matches that its reports gain.
+- So are the comparison of words in either width, the order of a search's rows and of the checks, that none of those is listed twice, and the reason that's given for a refusal.
+- Nearly all of the command is only tested, including its output, whose contacts `show` gives, today's date, clerks who act at once, and crashes while it saves. It's proved to refuse a day after the one that it takes for today before it changes a register, and that the filter behind `due --at` keeps just that place's duties.
+
+Random histories are also compared with a plain model of the rules, in case a claim misstates one.
 
 ## Limits
 
@@ -104,84 +182,21 @@ The library is the package in lostproperty/, and uses no files or clock. Make a 
 - Once new rules have dropped a station, a search for what was found there has to leave out `--at`.
 - Clerks who reach the register by two hard links get two registers, without a warning. A symbolic link works.
 - The register isn't told of the police's public notice, from which the law counts. The railway's periods have to allow for that delay.
+- Contents that are logged late and stay packed count their bag's visit to the police, though they hadn't been noticed then.
 - The register's file is trusted. Whoever can write it can change a deadline unnoticed.
 - A closed report stays in the file, with its reporter's contact. Only `show` prints that, for a find in which the report was confirmed, until the whole find has gone.
-- Older registers still open, with no corrections, and with no reports if they're from before those. Their open reports are matched afresh each time that they're read, which can take half a second more at the size above, until an entry saves them. An earlier build then refuses them.
+- Each command reads the whole file, which takes 0.1 to 0.2 s for 50,000 objects and 2,000 open reports.
+- Registers that earlier builds saved still open, with the deadlines and the visits to the police that they had. Their open reports are matched afresh each time that they're read, which can take half a second more at that size, until an entry saves them. An earlier build then refuses them.
 
-## What's proved
+## Working on it
 
-The claims are on the library's own calls. [promises.stet](lostproperty/promises.stet) and [entries.stet](lostproperty/entries.stet) define their terms.
+`stet test --scripts` runs the tests, and `stet prove --thorough` proves the claims, which takes several minutes.
 
-For every entry:
-- Each object keeps its one record and tag. What's packed has the same place, trail, forwarding dates and outcome as its bag.
-- An object's trail only grows, and its record never changes once it has an outcome.
-- Neither its owner's deadline nor its finder's ever moves earlier. An owner may claim past theirs while the police are owed the object, but a handover or a correction can end that, even if it's backdated.
-- Only a correction changes an object's category or periods. Otherwise its owner's deadline moves only if the police get it late, and then to that day.
-- No correction is ever erased or altered.
-- While a claim is pending, nothing from the same find is disposed of or handed over. Nor can that be dated before the decision on any claim that's been logged.
-- A claim that was upheld keeps the day of that, even once it's dismissed.
-- A claim that's been logged never stops covering an object because the object has reached the police or been corrected.
-- Only a claim can be dated before the find's last entry. A report isn't an entry in a find.
-- No match is missed or false, whether the report or the object came first. A pair is only recorded again after it has ended unchecked.
-- Nothing is released or disposed of while a report matches anything in its find. Nor can that be dated before a check, or another entry that ended a match.
-- Only a check, a closing, a transfer, a return or a correction ends a match. A pair that was confirmed or ruled out never matches again.
-- When a match ends, either it becomes a pending claim, or the finder's deadline leaves them time to collect afterwards. That doesn't hold if they had no right to begin with, their time ran out before the match, or the object has since become personal information.
-- An object in a personal information category is never released to a finder, even inside a bag, or if the category became personal while it was held, or it was corrected to that category. It never loses the mark.
-- What's in a category that today's rules mark personal is disposed of only by today's route for it, even inside a bag.
-- An object is returned only on an upheld claim, for it or for a bag that it was found in. If there are several, the innermost wins. It never leaves in a bag that this claim doesn't cover, even if the two claimants share a name.
-- It's released or disposed of only after its owner's deadline, with no upheld claim on it, and after it has been to the police if its rule calls for that.
-- What's corrected from a rule without the police to one with them isn't released or disposed of until they've held it since, unless another correction ends that need.
-- Whenever an object reaches the police who were owed it, or a correction counts as that, its owner has that day. If it has a finder's period, that ends later.
-- It's released only to its finder, by their deadline and without a waiver. It isn't disposed of while they have that right, and then only by its route.
-- A refused entry changes nothing.
-
-For each kind of entry:
-- It's accepted exactly when the rules allow it, unless a period would end after the year 9999. An entry about one find changes no other, and a report changes only by being closed.
-- A new find gets its category's rule. Contents get the one that their category had when their find was logged, whatever has been adopted since, or today's if it had none. If it's personal today, they get that mark and today's route.
-- A new object's deadlines are counted as NOTES.md says. Contents stay packed exactly if their rule is their bag's.
-- A correction records its day and the earlier category, and gives the rule and the deadlines that NOTES.md says. It unpacks just what it should, and lists that by tag. It ends just that object's matches, and changes nothing else about any object but the finder's time for those.
-- A transfer, an unpacking, a waiver and an outcome each reach just the contents that they should.
-- No claim is refused as too late while its object is still owed to the police.
-- Upholding a claim upholds that claim, and dismissing it dismisses it. Nothing else changes a claim.
-- A match can be confirmed on any day that's no earlier than its report and its find's last entry. That logs a pending claim in the reporter's name, with the report's date or the find's if that's later.
-- A check reaches just its own match, and a closing just its report's.
-- A decision on a claim, the end of a match, or the handover that the police are owed, gives the finder the further time that NOTES.md says, also for contents that are logged later.
-- New rules change nothing about what's held, except that what's in a category that they call personal gets that mark and their route.
-- After new rules, a search without a station still lists every held object that it did, and no open report has lost its category.
-
-For the answers:
-- An object's location and standing agree with its record, and with the rights above.
-- The dates that the library gives for a finder's right are exactly the days on which they have it, if nothing more is logged. An owner's right is reported as kept open by a claim exactly if a pending or upheld one covers the object, and as having no last day exactly if the police are owed it.
-- The day's list has each loose object that's due once, with the right task, due date and place. After those it has a check for each match, packed or not, at its object's place, and nothing else.
-- What's due at the police is on that list, by itself or as the bag that it's packed in. It may be left off if an upheld claim covers the loose object or that bag.
-- A loose object that's due for disposal is on that list, unless the police hold it. It's listed for unpacking if something packed in it can't go the same way.
-- A search lists just the held objects that fit, and is refused just when a report would be.
-
-No call of the library panics.
-
-For the command:
-- It never changes a register for a day that's after the one that it takes for today. Working out today, and giving the entry the day that was checked, are only tested.
-- The filter behind `lost due --at` keeps all of that place's duties, and no others. Printing them is only tested.
-
-## Where the proofs stop
-
-- They're about what staff have logged. A claim that's logged late can't undo an outcome that came first, so the record may then show that outcome after the claim's date.
-- They take an upheld claimant for the owner, even if that's the finder.
-- Contents that are logged late and stay packed count their bag's visit to the police, though they hadn't been noticed then. What was corrected in an older register still counts its earlier visits.
-- A deadline is proved right when it's set. One that's read from a file is trusted, and so are the rules that a find was logged under and the matches that it has.
-- They take Stet's calendar and other standard code as right, and don't cover running out of memory.
-
-## What's only tested
-
-- Reading the rules, tags and periods from text, and saving a register and reading it back.
-- Reading an older register. What it holds in a personal category is proved to get today's route, but that the rest is kept, that its finds count as logged under its saved rules, and that its reports gain the right matches, are only tested.
-- Whether a description has a search's or a report's words, in either width. What's proved about matches and searches relies on that.
-- The order of a search's rows, of the checks and of a new or corrected object's reports, and that none is listed twice.
-- Which reason is given for a refusal, or for a finder's having no dates.
-- The rest of the command: which call each word makes, its output, whose contacts `show` gives, its date, clerks who act at once, and crashes while it saves.
-
-Random histories are also compared with a plain model of NOTES.md, in case a claim misstates a rule.
-
-## What's checked at run time
-
-A saved register is checked as it's read. It's refused if it breaks the rules on objects' tags, packed contents or personal information, or has an intake, an arrival, an outcome, a claim, a check or a correction that's dated after its find's last entry, if its past rules count more finds than it has, or if an object's visits to the police count from beyond its trail. It's also refused if a match lacks its object or its report, has the wrong date, or is open when its report is closed or its claim would be refused. The rest is trusted, including its deadlines, its past rules, what a loose object was found in, which objects fit each report, and which object each claim is for.
+| Where | What's there |
+|-|-|
+| lostproperty/lostproperty.stet | `Register` has the library's calls, and its claims are in order of their rules. |
+| lostproperty/find.stet and find/ | A `Find` is an object with all that was inside it, and each kind of entry has a file. |
+| lostproperty/promises.stet and entries.stet | These define the claims' terms. Like the model in tests/, they repeat the code on purpose, so that one slip can't change both. |
+| lostproperty/older/ | This reads the registers that earlier builds saved. |
+| src/ | This is the command. As in the library, most of its tests are in tests/, by subject. |
+| test/ | These scripts try the built command, and registers/ has files that earlier builds saved. |
