@@ -1,5 +1,6 @@
-// Compares the register with a plain model of one find, which is written from NOTES.md and uses
-// none of the library's logic. It counts days as numbers, and keeps what's packed as a tree.
+// Compares the register with a plain model of one find, which is written from NOTES.md and
+// README.md and uses none of the library's logic. It counts days as numbers, and keeps what's
+// packed as a tree.
 import json
 import random
 import ../helpers { as_version_2, day, empty_register, label, rule_of, suzuki }
